@@ -23,3 +23,24 @@ pub fn cell_nearest(point: Vec2) -> Cell {
 
 expect cell_nearest(center_of(cell_at(7, 30))) == cell_at(7, 30)
 expect cell_nearest(vec2(-5, 900)) == cell_at(0, rows - 1)
+
+pub type Side = left | right | up | down
+
+// The cell next door, unless that's off the paper.
+pub fn beside(cell: Cell, side: Side) -> Cell? {
+  claim if result is some(other) { are_neighbors(cell, other) }
+
+  match side {
+    :left => if column_of(cell) > 0 { cell - 1 } else { none }
+    :right => if column_of(cell) < columns - 1 { cell + 1 } else { none }
+    :up => Cell.of(cell - columns)
+    :down => Cell.of(cell + columns)
+  }
+}
+
+// Cells that only meet at a corner aren't neighbors.
+pub spec fn are_neighbors(a: Cell, b: Cell) -> Bool {
+  (column_of(a) - column_of(b)).abs() + (row_of(a) - row_of(b)).abs() == 1
+}
+
+expect beside(cell_at(0, 5), :left) is none and beside(cell_at(0, 5), :up) == cell_at(0, 4)

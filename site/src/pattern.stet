@@ -1,0 +1,95 @@
+// A balloon as the player draws it: what each cell is made of, and its color.
+import shading { Vec2, mix, saturate, vec2 }
+import ./grid { Cell, cell_count, center_of, column_of, row_of }
+
+// Cloth and vents are hollow, and a wall is solid.
+pub type Part = empty | cloth | wall | vent
+
+pub table Dye | label: Str | hex: u32 {
+  gold        | "Gold"     | 0xffc233
+  orange      | "Orange"   | 0xff7a1f
+  red         | "Red"      | 0xf0303a
+  pink        | "Pink"     | 0xff86b4
+  violet      | "Violet"   | 0xa35cff
+  blue        | "Blue"     | 0x38a0ff
+  green       | "Green"    | 0x3fdc8f
+  cream       | "Cream"    | 0xfff1dc
+  ink         | "Ink"      | 0x2c2038
+}
+
+pub data Patch { part: Part = :empty, dye: Dye = :gold }
+
+// The collar is the sleeve round the flame, and its lowest row is the mouth.
+pub const mouth_row = 45
+pub const mouth = vec2(28, 46)
+pub const mouth_half_width = 3
+
+pub fn is_collar(cell: Cell) -> Bool {
+  25 <= column_of(cell) <= 30 and 39 <= row_of(cell) <= mouth_row
+}
+
+pub fn is_mouth(cell: Cell) -> Bool { is_collar(cell) and row_of(cell) == mouth_row }
+
+pub fn is_margin(cell: Cell) -> Bool {
+  not (2 <= column_of(cell) < grid.columns - 2 and 2 <= row_of(cell) <= mouth_row)
+}
+
+// However it's drawn on, a balloon keeps its collar, and nothing blocks its mouth from below.
+pub type Pattern { pub readonly patches: List<Patch> } where patches.size == cell_count
+  claim every cell in 0..cell_count {
+    if is_collar(cell) { @patches[cell].part == :cloth }
+  }
+  claim every cell in 0..cell_count {
+    if is_margin(cell) { @patches[cell].part == :empty }
+  }
+
+// A bare collar.
+pub fn Pattern.new() -> Pattern {
+  Pattern {
+    patches: List.filled_by(cell_count, cell => Patch {
+      part: if is_collar(cell) { :cloth } else { :empty },
+    }),
+  }
+}
+
+pub fn Pattern.part(self, cell: Cell) -> Part { @patches[cell].part }
+pub fn Pattern.is_hollow(self, cell: Cell) -> Bool { @part(cell) is :cloth | :vent }
+
+// The collar takes only the dye, and the margin takes nothing.
+pub fn Pattern.set(edit self, cell: Cell, patch: Patch) {
+  if is_margin(cell) { return }
+  @patches[cell] = if is_collar(cell) { Patch { ..patch, part: :cloth } } else { patch }
+}
+
+pub type Brush = cloth(Dye) | dye(Dye) | wall | vent | cut
+
+// Walls, vents and dye need fabric to go on.
+fn Brush.applied_to(self, patch: Patch) -> Patch {
+  if self is :cloth(dye) { return Patch { part: :cloth, dye } }
+  if patch.part == :empty { return patch }
+  match self {
+    :dye(dye) => Patch { ..patch, dye }
+    :wall => Patch { ..patch, part: :wall }
+    :vent => Patch { ..patch, part: :vent }
+    else => Patch { ..patch, part: :empty }
+  }
+}
+
+// A line with round ends, which may taper.
+pub data Stroke { from: Vec2, to: Vec2, radius: F32, end_radius: F32 }
+
+fn Stroke.covers(self, point: Vec2) -> Bool {
+  span = @to - @from
+  along = saturate((point - @from).dot(span) / max(span.length_squared(), 0.0001))
+  (point - @from - span * along).length() <= mix(@radius, @end_radius, along)
+}
+
+pub fn Pattern.paint(edit self, brush: Brush, stroke: Stroke) {
+  @paint_where(brush, point => stroke.covers(point))
+}
+
+pub fn Pattern.paint_where(edit self, brush: Brush, covers: fn(Vec2) -> Bool) {
+  for cell in 0..cell_count {
+    if covers(center_of(cell)) { @set(cell, brush.applied_to(@patches[cell])) }
+  }
+}
