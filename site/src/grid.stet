@@ -14,6 +14,10 @@ pub fn cell_at(column: Column, row: Row) -> Cell { row * columns + column }
 pub fn column_of(cell: Cell) -> Column { cell % columns }
 pub fn row_of(cell: Cell) -> Row { cell / columns }
 
+pub fn cells_where(is_wanted: fn(Cell) -> Bool) -> List<Cell> {
+  List.filled_by(cell_count, cell => Cell(cell)).filter(cell => is_wanted(cell))
+}
+
 // Points on the paper are measured in cells from its top left corner.
 pub fn center_of(cell: Cell) -> Vec2 { vec2(F32(column_of(cell)) + 0.5, F32(row_of(cell)) + 0.5) }
 
