@@ -1,0 +1,100 @@
+// The inside of a balloon. The flame swells the air above it, which rises and pushes cold air out
+// of the mouth. Air that loses heat through the cloth shrinks, and draws the night back in.
+import ./air { Air }
+import ./controls { Controls, step_seconds }
+import ./currents { Currents, zeros }
+import ./drafts { Sources }
+import ./envelope { Envelope }
+import ./grid { Cell, cell_count, column_of, columns, row_of }
+import ./pattern { Pattern }
+
+// The flame is all inside the collar, so no wall can be drawn through it.
+const flame_cells =
+  grid.cells_where(cell => 26 <= column_of(cell) <= 29 and 39 <= row_of(cell) <= 41)
+
+// The flame can't make air warmer than it is itself.
+pub const flame_warmth = 0.7
+const flame_rate = 4.6
+const jet_speed = 14.0
+const jet_grip = 0.2
+
+// The share of its warmth that a cell loses in a second, through its front and back, and through
+// each side that faces the night. So a thin ear cools far faster than a round belly.
+const loss_through_faces = 0.02
+const loss_through_side = 0.16
+
+const vent_rate = 5.0
+
+pub type Interior { pub readonly bag: Envelope, pub readonly air: Air, pub readonly flow: Currents }
+
+pub fn Interior.new(take drawn: Pattern) -> Interior {
+  bag = Envelope(drawn)
+  Interior { air: bag.cold_air(), flow: Currents(bag), bag }
+}
+
+// Changes the balloon's shape in flight. The cells that it keeps keep their air.
+pub fn Interior.resew(edit self, take drawn: Pattern) {
+  claim @air.at_first == old @air.at_first
+
+  @bag = Envelope(drawn)
+  @flow = Currents(@bag)
+  for cell in 0..cell_count { @air.refit(cell, @bag.holds_air(cell)) }
+}
+
+// `tilt` is in radians, clockwise.
+pub fn Interior.step(edit self, hands: Controls, tilt: F64) {
+  claim @air.at_first == old @air.at_first
+
+  var warmth = zeros(), surplus = zeros()
+  for cell in @bag.rooms { warmth[cell] = @air.warmth(cell) }
+  sources = @sources(hands, warmth)
+  for cell in @bag.rooms {
+    surplus[cell] = sources.swelling[cell] - sources.venting[cell]
+  }
+
+  @flow.coast(@bag)
+  @flow.buoy(@bag, warmth, tilt)
+  if hands.is_burning { @blow(hands.lean) }
+  @flow.settle(@bag, surplus)
+  @bag.move_air(edit @air, drafts.amounts(@bag, @flow, sources, warmth, step_seconds))
+}
+
+fn Interior.sources(self, hands: Controls, warmth: [F64]) -> Sources {
+  var swelling = zeros(), venting = zeros()
+  for cell in @bag.rooms {
+    swelling[cell] =
+      -warmth[cell] * (loss_through_faces + loss_through_side * @sides_to_night(cell))
+    venting[cell] = @venting(cell, hands)
+  }
+
+  if hands.is_burning {
+    for cell in flame_cells { swelling[cell] += flame_rate * (flame_warmth - warmth[cell]) }
+  }
+
+  Sources { swelling, venting }
+}
+
+fn Interior.sides_to_night(self, cell: Cell) -> F64 {
+  F64(
+    [cell - 1, cell + 1, cell - columns, cell + columns].count(other => not @bag.is_attached[other])
+  )
+}
+
+// A vent draws like a chimney, so it's stronger the warmer its air and the higher it is.
+pub fn Interior.venting(self, cell: Cell, hands: Controls) -> F64 {
+  if @bag.pattern.part(cell) != :vent or not hands.opens_vent_at(cell) { return 0.0 }
+  vent_rate * max(@air.warmth(cell) * F64(pattern.mouth_row - row_of(cell)) / 10.0, 0.0).sqrt()
+}
+
+// The jet drags along the air in the flame and just above it.
+fn Interior.blow(edit self, lean: F64) {
+  for row in 35..=41 {
+    shift = (lean * F64(max(39 - row, 0)) * 0.7).round().to_int_clamped(-3, 3)
+    for column in 26..=29 {
+      cell = grid.cell_at(column + shift, row)
+      if not @bag.is_room[cell] { continue }
+      rightward = (lean * jet_speed - @flow.across[cell]) * jet_grip
+      @flow.push(@bag, cell, rightward, (-jet_speed - @flow.down[cell]) * jet_grip)
+    }
+  }
+}
