@@ -1,0 +1,18 @@
+const load = 250_000_000
+
+test "spare lift takes seconds to show, and the tether stops it" {
+  var flying = Flight()
+  for _ in 0..60 { flying.rise(Lift { total: 300_000_000 }, load) }
+  expect 0.1 < flying.meters() < 0.3
+  for _ in 0..300 { flying.rise(Lift { total: 300_000_000 }, load) }
+  expect flying.meters() > 4
+  for _ in 0..3000 { flying.rise(Lift { total: 300_000_000 }, load) }
+  expect (flying.meters(), flying.climb) == (36.0, 0)
+}
+
+test "it settles with its center of lift over the basket" {
+  var flying = Flight()
+  lopsided = Lift { total: load, moment_across: 5 * load, moment_up: 50 * load }
+  for _ in 0..1200 { flying.turn(lopsided, load) }
+  expect (flying.degrees() + 5.71).abs() < 0.02
+}
