@@ -70,11 +70,12 @@ pub fn Envelope.holds_air(self, cell: Cell) -> Bool {
   @is_attached[cell] and @pattern.is_hollow(cell)
 }
 
-pub fn Envelope.cold_air(self) -> Air {
-  Air(List.filled_by(cell_count, cell => if @holds_air(cell) {
-    Size.of(air.cold_weight)
-  } else {
-    none
+// A first filling of air. Its rooms go from cold at the mouth to `warmth` at the top of the paper.
+pub fn Envelope.first_air(self, warmth: F64 = 0.0) -> Air {
+  Air(List.filled_by(cell_count, cell => {
+    if not @holds_air(cell) { return none }
+    share = if @is_room[cell] { 1.0 - F64(grid.row_of(cell)) / F64(pattern.mouth_row) } else { 0.0 }
+    Size.of((F64(air.cold_weight) * (1.0 - warmth * share)).to_int_clamped(0, air.cold_weight))
   }))
 }
 

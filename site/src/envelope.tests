@@ -14,7 +14,7 @@ test "a pocket holds air, but isn't a room" {
   bag = Envelope(box_with_pocket())
   expect bag.holds_air(cell_at(15, 20)) and not bag.is_room[cell_at(15, 20)]
   expect bag.is_attached[cell_at(20, 20)] and not bag.holds_air(cell_at(20, 20))
-  expect bag.cold_air().at_first == (27 * 29 + 42) * 2_400_000
+  expect bag.first_air().at_first == (27 * 29 + 42) * 2_400_000
 }
 
 test "a thin slanting wall doesn't leak" {

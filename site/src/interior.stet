@@ -20,16 +20,16 @@ const jet_grip = 0.2
 
 // The share of its warmth that a cell loses in a second, through its front and back, and through
 // each side that faces the night. So a thin ear cools far faster than a round belly.
-const loss_through_faces = 0.02
-const loss_through_side = 0.16
+const loss_through_faces = 0.03
+const loss_through_side = 0.2
 
 const vent_rate = 5.0
 
 pub type Interior { pub readonly bag: Envelope, pub readonly air: Air, pub readonly flow: Currents }
 
-pub fn Interior.new(take drawn: Pattern) -> Interior {
+pub fn Interior.new(take drawn: Pattern, warmth: F64 = 0.0) -> Interior {
   bag = Envelope(drawn)
-  Interior { air: bag.cold_air(), flow: Currents(bag), bag }
+  Interior { air: bag.first_air(warmth: warmth), flow: Currents(bag), bag }
 }
 
 // Changes the balloon's shape in flight. The cells that it keeps keep their air.

@@ -17,7 +17,7 @@ fn Interior.lightness_where(self, is_wanted: fn(Cell) -> Bool) -> Int {
 test "cold air that's left alone does nothing" {
   var inside = Interior(box())
   inside.run(rest, 30)
-  expect inside.air == inside.bag.cold_air()
+  expect inside.air == inside.bag.first_air()
 }
 
 test "a burn pushes cold air out of the mouth long before the crown is warm" {

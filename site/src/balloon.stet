@@ -1,0 +1,53 @@
+// A whole balloon: the air in it, and the flight that comes of that.
+import ./controls { Controls }
+import ./flight { Flight, Load }
+import ./interior { Interior }
+import ./lift { lift_of }
+import ./pattern { Pattern }
+
+// These are in milligrams. All cloth has to be carried, whether or not the heat reaches it.
+const basket_weight = 40_000_000
+const patch_weight = 230_000
+
+// `flame` fades between 0.0 and 1.0 as the burner goes out and lights. `lift` is the last step's.
+pub type Balloon {
+  pub readonly inside: Interior,
+  pub readonly flight: Flight,
+  pub readonly load: Load,
+  pub readonly lift: Int = 0,
+  pub readonly hands: Controls = Controls {},
+  pub readonly flame: F64 = 0.0,
+}
+
+// With some `warmth`, the ground crew have already stood it up.
+pub fn Balloon.new(take drawn: Pattern, warmth: F64 = 0.0) -> Balloon {
+  inside = Interior(drawn, warmth: warmth)
+  Balloon { load: load_of(inside), inside, flight: Flight() }
+}
+
+fn load_of(inside: Interior) -> Load {
+  basket_weight + patch_weight * inside.bag.is_attached.count(is_attached => is_attached)
+}
+
+pub fn Balloon.resew(edit self, take drawn: Pattern) {
+  @inside.resew(drawn)
+  @load = load_of(@inside)
+}
+
+pub fn Balloon.step(edit self, hands: Controls) {
+  claim @lift == lift_of(@inside.air).total
+
+  // The flame is no rocket. Whatever the pilot does, it's the air that has to lift the load.
+  claim if @lift <= @load and old @flight.climb <= 0 { @flight.height <= old @flight.height }
+
+  @hands = hands
+  @flame += ((if hands.is_burning { 1.0 } else { 0.0 }) - @flame) * 0.16
+  @inside.step(hands, @flight.radians())
+  lifting = lift_of(@inside.air)
+  @lift = lifting.total
+  @flight.rise(lifting, @load)
+  @flight.turn(lifting, @load)
+}
+
+// Lift that's left over, as a share of the load.
+pub fn Balloon.spare_lift(self) -> F64 { F64(@lift) / F64(@load) - 1.0 }

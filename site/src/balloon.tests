@@ -1,0 +1,24 @@
+import ./helpers { box, box_with_pocket }
+
+fn Balloon.run(edit self, is_burning: Bool, seconds: Int) {
+  for _ in 0..seconds * 60 { @step(Controls { is_burning }) }
+}
+
+test "a burn lifts it several seconds later, and it sinks again as it cools" {
+  var craft = Balloon(box(), warmth: 0.26)
+  craft.run(true, 3)
+  at_cutoff = craft.flight.meters()
+  craft.run(false, 5)
+  expect at_cutoff > 0 and craft.flight.meters() > 3 * at_cutoff
+  craft.run(false, 30)
+  expect craft.flight.height == 0
+}
+
+test "the side with a cold pocket hangs low" {
+  var even = Balloon(box()), lopsided = Balloon(box_with_pocket())
+  even.run(true, 3)
+  lopsided.run(true, 4)
+  lopsided.run(false, 12)
+  expect even.flight.degrees().abs() < 0.2
+  expect lopsided.flight.degrees() < -3
+}
