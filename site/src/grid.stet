@@ -5,6 +5,7 @@ pub const columns = 56
 pub const rows = 48
 pub const cell_count = columns * rows
 pub const cell_meters = 0.5
+pub const paper_size = vec2(F32(columns), F32(rows))
 
 pub type Cell = Int where 0 <= it < cell_count
 pub type Column = Int where 0 <= it < columns

@@ -1,35 +1,55 @@
-// Draws the world from far to near.
+// Draws the world from far to near, and keeps the pictures that last from frame to frame.
 import browser
-import graphics { Frame, RenderPass }
+import graphics { Frame, RenderPass, Texture }
 import shading { transparent, vec2 }
 import ./film
 import ./lake
+import ./pattern { Pattern }
+import ./rigging
 import ./shore
+import ./silk
 import ./sky
 import ./stage { Stage }
+import ./tailor { Fabric }
 import ./world { World }
 
-pub fn draw(festival: World, canvas: HTMLCanvasElement) {
+// `fabric` was sewn from the pattern `sewn`.
+pub type Painter { sewn: Pattern, fabric: Fabric }
+
+pub fn Painter.new(festival: World) -> Painter {
+  bag = festival.craft.inside.bag
+  Painter { sewn: bag.pattern, fabric: tailor.sew(bag) }
+}
+
+pub fn Painter.draw(edit self, festival: World, canvas: HTMLCanvasElement) {
+  bag = festival.craft.inside.bag
+  if bag.pattern != @sewn { (@sewn, @fabric) = (bag.pattern, tailor.sew(bag)) }
+
   var frame = Frame(canvas)
-  (width, height) = (frame.width, frame.height)
-  stage = festival.stage(vec2(F32(width), F32(height)))
-  far = frame.render_to_texture(
-    width,
-    height,
-    transparent,
-    (edit pass) => draw_far(edit pass, stage),
-  )
-  near =
-    frame.render_to_texture(width, height, transparent, (edit pass) => pass.camera = stage.near)
-  scene = frame.render_to_texture(width, height, transparent, (edit pass) => {
+  stage = festival.stage(vec2(F32(frame.width), F32(frame.height)))
+  far = layer(edit frame, (edit pass) => @draw_far(edit pass, stage))
+  near = layer(edit frame, (edit pass) => @draw_near(edit pass, festival, stage))
+  scene = layer(edit frame, (edit pass) => {
     pass.fill(pixel => lake.scene_at(pixel.uv, far, near, stage))
   })
 
   film.develop(frame, scene)
 }
 
-fn draw_far(edit pass: RenderPass, stage: Stage) {
+fn layer(edit frame: Frame, draw: fn(edit RenderPass)) -> Texture {
+  frame.render_to_texture(frame.width, frame.height, transparent, draw)
+}
+
+fn Painter.draw_far(self, edit pass: RenderPass, stage: Stage) {
   pass.camera = stage.far
   pass.fill(pixel => sky.backdrop(pixel.position_2d(), stage))
   pass.fill_with_alpha(:premultiplied, pixel => shore.color_at(pixel.position_2d(), stage))
+}
+
+fn Painter.draw_near(self, edit pass: RenderPass, festival: World, stage: Stage) {
+  pose = festival.pose()
+  pass.camera = stage.near
+  rigging.draw_mooring(edit pass, pose, stage)
+  silk.draw(edit pass, festival.craft, festival.cloth, @fabric, pose, stage.time)
+  rigging.draw_basket(edit pass, festival.craft, pose, stage)
 }

@@ -3,7 +3,7 @@ import browser
 import gpu
 import graphics
 import ./controls { step_seconds }
-import ./painter
+import ./painter { Painter }
 import ./shapes { Shape }
 import ./world { World }
 
@@ -29,6 +29,7 @@ task find_gpu {
 task play {
   run while @has_gpu == true and @screen is some(canvas)
 
+  var artist = Painter(@festival)
   var last_frame = await Window.next_frame(), unspent = step_seconds / 4.0
   loop {
     now = await Window.next_frame()
@@ -42,6 +43,6 @@ task play {
     }
 
     graphics.resize_to_display(canvas, most_pixels: 2_600_000)
-    painter.draw(@festival, canvas)
+    artist.draw(@festival, canvas)
   }
 }
