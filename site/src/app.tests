@@ -13,18 +13,51 @@ fn open_festival() -> BrowserTab {
 }
 
 // Drawing in software is slow, so it's only on for the frames that a test looks at.
-fn look(tab: BrowserTab) {
-  tab.set_gpu_drawing(true)
-  wait(300ms)
+fn look_after(tab: BrowserTab, time: Duration) {
   tab.set_gpu_drawing(false)
+  wait(time)
+  tab.set_gpu_drawing(true)
+  wait(200ms)
+}
+
+fn red_at(tab: BrowserTab, x: F64, y: F64) -> Int { tab.color_at(css("canvas"), x, y).r }
+
+test "the balloon glows over its basket, and shows in the lake" {
+  set_time_limit(180s)
+  tab = open_festival()
+  look_after(tab, 1s)
+  (cheek, eye, between_ears) =
+    (red_at(tab, 340.0, 195.0), red_at(tab, 363.0, 186.0), red_at(tab, 400.0, 70.0))
+  expect cheek > 170 and eye < cheek - 50 and between_ears < 80
+  (flame, basket, reflection) =
+    (red_at(tab, 400.0, 318.0), red_at(tab, 400.0, 360.0), red_at(tab, 400.0, 425.0))
+  expect flame > 230 and basket > 100 and reflection > 130
 }
 
 test "the lake is a darker copy of the sky" {
+  set_time_limit(180s)
   tab = open_festival()
-  look(tab)
+  look_after(tab, 100ms)
   sky = tab.color_at(css("canvas"), 230.0, 200.0)
   water = tab.color_at(css("canvas"), 230.0, 420.0)
   expect sky.b > sky.r and sky.b > water.b > 25
+}
+
+test "cloth appears where it's drawn, and Undo takes it off again" {
+  set_time_limit(180s)
+  tab = open_festival()
+  tab.click("Draw")
+  look_after(tab, 1s)
+  expect red_at(tab, 570.0, 230.0) < 50
+  tab.point_at(css("canvas"), 500.0, 230.0)
+  tab.pointer_down()
+  tab.point_at(css("canvas"), 590.0, 230.0)
+  tab.pointer_up()
+  look_after(tab, 100ms)
+  expect red_at(tab, 570.0, 230.0) > 60
+  tab.click("Undo")
+  look_after(tab, 100ms)
+  expect red_at(tab, 570.0, 230.0) < 50
 }
 
 test "a browser with no GPU is told so" {

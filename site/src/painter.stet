@@ -4,6 +4,7 @@ import graphics { Frame, RenderPass, Texture }
 import shading { transparent, vec2 }
 import ./film
 import ./lake
+import ./paper
 import ./pattern { Pattern }
 import ./rigging
 import ./shore
@@ -50,6 +51,10 @@ fn Painter.draw_near(self, edit pass: RenderPass, festival: World, stage: Stage)
   pose = festival.pose()
   pass.camera = stage.near
   rigging.draw_mooring(edit pass, pose, stage)
-  silk.draw(edit pass, festival.craft, festival.cloth, @fabric, pose, stage.time)
+  if festival.close_up > 0.01 {
+    paper.draw(edit pass, festival.craft.inside.bag, pose, festival.close_up, stage.pixel)
+  }
+
+  silk.draw(edit pass, festival, @fabric, stage.time)
   rigging.draw_basket(edit pass, festival.craft, pose, stage)
 }

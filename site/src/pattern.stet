@@ -13,7 +13,7 @@ pub table Dye | label: Str | hex: u32 {
   violet      | "Violet"   | 0xa35cff
   blue        | "Blue"     | 0x38a0ff
   green       | "Green"    | 0x3fdc8f
-  cream       | "Cream"    | 0xfff1dc
+  cream       | "Cream"    | 0xffe9c0
   ink         | "Ink"      | 0x2c2038
 }
 

@@ -2,16 +2,28 @@
 import browser
 import gpu
 import graphics
+import shading { Vec2, vec2 }
 import ./controls { step_seconds }
 import ./painter { Painter }
+import ./pattern { Pattern }
 import ./shapes { Shape }
 import ./world { World }
 
 pub var has_gpu: Bool? = none
+pub var is_drawing = false
 var screen: HTMLCanvasElement? = none
 var festival = World(Shape.rabbit.pattern())
 
 pub fn show_on(canvas: HTMLCanvasElement) { @screen = canvas }
+pub fn switch_mode() { @is_drawing = not @is_drawing }
+pub fn current_pattern() -> Pattern { @festival.craft.inside.bag.pattern }
+pub fn resew(drawn: Pattern) { @festival.resew(drawn) }
+pub fn launch(drawn: Pattern) { @festival.launch(drawn) }
+
+pub fn paper_under(event: PointerEvent) -> Vec2 {
+  size = vec2(F32(max(event.width, 1.0)), F32(max(event.height, 1.0)))
+  @festival.paper_at(vec2(F32(event.x), F32(event.y)), size)
+}
 
 // A browser may take its GPU away, as after a long sleep, and then have none for a while.
 task find_gpu {
@@ -38,7 +50,7 @@ task play {
     unspent = min(unspent + (now - last_frame) / 1000.0, 6.25 * step_seconds)
     last_frame = now
     while unspent >= step_seconds {
-      @festival.step()
+      @festival.step(none, @is_drawing)
       unspent -= step_seconds
     }
 

@@ -2,26 +2,20 @@
 import gpu
 import graphics { RenderPass }
 import shading { Rgb, Rgba, Vec2, abs, floor, mix, noise, rgb, saturate, smoothstep, sqrt, vec2 }
-import ./balloon { Balloon }
-import ./cloth { Cloth }
 import ./grid { cell_count, cell_nearest, center_of, paper_size }
 import ./pattern { mouth }
-import ./pose { Pose }
 import ./tailor { Fabric }
+import ./world { World }
 
 data Thread { point: Vec2, firmness: F32 }
 
 // `cords` is 1 for each of the left and right cords that's pulled.
 data Lighting { flame: F32, cords: Vec2, time: F32 }
 
-pub fn draw(
-  edit pass: RenderPass,
-  craft: Balloon,
-  hanging: Cloth,
-  fabric: Fabric,
-  pose: Pose,
-  time: F32,
-) {
+pub fn draw(edit pass: RenderPass, festival: World, fabric: Fabric, time: F32) {
+  craft = festival.craft
+  hanging = festival.cloth
+  (pose, flatness) = (festival.pose(), festival.close_up)
   knots = gpu.Buffer.of(hanging.knots)
   panels = gpu.Buffer.of(hanging.panels.map(center_of))
   warmths = gpu.Buffer.of(List.filled_by(cell_count, cell => F32(craft.inside.air.warmth(cell))))
@@ -42,7 +36,10 @@ pub fn draw(
     (corner, panel) => {
       point = panels.items()[panel] + vec2(F32(corner % 2), F32(corner / 2))
       knot = knots.items()[cell_nearest(point)]
-      (camera.project(pose.to_world(knot.at)), Thread { point, firmness: knot.firmness })
+      (
+        camera.project(pose.to_world(knot.at.mix(point, flatness))),
+        Thread { point, firmness: knot.firmness },
+      )
     },
     (_, thread, _) => color_of(thread, fabric, warmth_at(warmths, thread.point, time), lighting),
   )
@@ -73,7 +70,7 @@ fn color_of(thread: Thread, fabric: Fabric, warmth: F32, lighting: Lighting) -> 
   folds = mix(0.55 + smoothstep(0, 0.3, crease) * 0.6, 1, thread.firmness)
   light =
     moonlight(form) + firelight(point, form) * lighting.flame * (0.25 + thread.firmness * 0.45)
-  cloth = (skin.rgb() * light + (skin.rgb() + warmth * 0.25) * heat_glow(warmth)) * folds
+  cloth = (skin.rgb() * light + (skin.rgb() + warmth * warmth * 0.7) * heat_glow(warmth)) * folds
   walled =
     cloth.mix(rgb(0.03, 0.012, 0.012) * (1 + lighting.flame * 2), smoothstep(0.42, 0.56, form.b))
   opening = if point.x < mouth.x { lighting.cords.x } else { lighting.cords.y }
@@ -82,18 +79,18 @@ fn color_of(thread: Thread, fabric: Fabric, warmth: F32, lighting: Lighting) -> 
 
 // Warm air is shown glowing, from ember red to gold, so that the eye can follow it.
 fn heat_glow(warmth: F32) -> Rgb {
-  heat = min(warmth * 4.6, 1.9)
-  rgb(1.1 * heat.powi(2), 0.55 * heat.powi(3), 0.17 * heat.powi(3) + 0.02 * heat)
+  heat = 1.7 * (warmth * 3).tanh()
+  rgb(1.1 * heat.powi(2), 0.2 * heat.powi(2) + 0.25 * heat.powi(3), 0.2 * heat.powi(3))
 }
 
 pub fn moonlight(form: Rgba) -> Rgb {
-  rgb(0.05, 0.06, 0.12) * (0.8 + saturate(form.rg().dot(vec2(0.7, -0.7))) * 1.8)
+  rgb(0.045, 0.05, 0.11) * (0.8 + saturate(form.rg().dot(vec2(0.7, -0.7))) * 1.8)
 }
 
 pub fn firelight(point: Vec2, form: Rgba) -> Rgb {
   facing = sqrt(saturate(1 - form.rg().length_squared()))
   reach = (point - mouth + vec2(0, 9)).length_squared() / 330
-  rgb(2.4, 1.55, 0.85) * ((0.3 + facing * 0.7) / (1 + reach))
+  rgb(3.2, 1.7, 0.85) * ((0.15 + facing * 0.85) / (1 + reach))
 }
 
 // A vent is a dark ring round a flap, and shows the bare heat when it's open.

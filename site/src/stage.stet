@@ -14,6 +14,11 @@ pub fn Framing.of_flight(height: F32) -> Framing {
   Framing { top: -height - 28.5, bottom: 9 + height * 0.3 }
 }
 
+// It leaves room under the mouth for the toolbar.
+pub fn Framing.of_paper(height: F32) -> Framing {
+  Framing { top: -height - 27.5, bottom: 2.5 - height }
+}
+
 // `pixel` and `far_pixel` are the size of one pixel, in each camera's units.
 pub data Stage { near: Camera2d, far: Camera2d, pixel: F32, far_pixel: F32, time: F32 }
 

@@ -60,25 +60,39 @@ fn puffed(bag: Envelope) -> List<F32> {
   puffs
 }
 
-// Averages the cells round a point. Dye is blurred less than the outline, to keep an eye sharp.
+// Averages the cells round a point. Walls and vents are thin, so they are blurred less.
 fn blended(swatches: gpu.Buffer<Swatch>, point: Vec2) -> Swatch {
   var sum = Swatch { color: black, cover: 0, wall: 0, vent: 0, puff: 0, slope: Vec2.zero() }
   var dyed: F32 = 1e-20
   for tap in 0..25 {
     center = point.map(floor) + vec2(F32(tap % 5), F32(tap / 5)) - 1.5
     swatch = swatches.items()[grid.cell_nearest(center)]
-    nearness = exp(-(center - point).length_squared() * 0.75)
-    (wide, narrow) = (nearness * 0.239, nearness.powi(3))
-    sum.color += swatch.color * narrow
-    dyed += swatch.cover * narrow
+    nearness = exp(-(center - point).length_squared() * 0.55)
+    (wide, narrow) = (max(nearness - 0.03, 0) * 0.202, nearness.powi(3) * 0.6)
+    sum.color += swatch.color * wide
+    dyed += swatch.cover * wide
     sum.cover += swatch.cover * wide
-    sum.wall += swatch.wall * narrow * 0.72
-    sum.vent += swatch.vent * narrow * 0.72
+    sum.wall += swatch.wall * narrow
+    sum.vent += swatch.vent * narrow
     sum.puff += swatch.puff * wide
     sum.slope += swatch.slope * wide
   }
 
-  Swatch { ..sum, color: sum.color / dyed }
+  Swatch { ..sum, color: dye_nearest(sum.color / dyed, swatches, point) }
+}
+
+// Choosing the nearby dye that's most like the blurred color gives crisp, rounded patches.
+fn dye_nearest(blurred: Rgb, swatches: gpu.Buffer<Swatch>, point: Vec2) -> Rgb {
+  var sum = black, total: F32 = 1e-20
+  for tap in 0..9 {
+    swatch = swatches.items()[grid.cell_nearest(point + vec2(F32(tap % 3), F32(tap / 3)) - 1)]
+    weight =
+      swatch.cover / ((swatch.color - blurred).opaque().xyz().length_squared() + 0.01).powi(8)
+    sum += swatch.color * weight
+    total += weight
+  }
+
+  sum / total
 }
 
 fn skin_of(swatch: Swatch) -> Rgba {

@@ -1,9 +1,9 @@
 // Everything that changes at the festival. It holds nothing on the GPU, so it outlives a lost one.
-import shading { Vec2 }
+import shading { Vec2, mix }
 import ./balloon { Balloon }
-import ./controls { step_seconds }
-import ./pattern { Pattern }
 import ./cloth { Cloth }
+import ./controls { Controls, step_seconds }
+import ./pattern { Pattern }
 import ./pilot
 import ./pose { Pose }
 import ./stage { Framing, Stage }
@@ -11,10 +11,12 @@ import ./stage { Framing, Stage }
 // The ground crew hand over a balloon that's nearly ready to lift.
 const first_warmth = 0.24
 
+// `close_up` goes from 0 in flight to 1 at the drawing table, where the balloon is shown upright
+// and flat, however it's really flying.
 pub type World {
   pub readonly craft: Balloon,
   pub readonly cloth: Cloth,
-  framing: Framing = Framing.of_flight(0),
+  pub readonly close_up: F32 = 0,
   time: F64 = 0.0,
 }
 
@@ -23,16 +25,38 @@ pub fn World.new(take drawn: Pattern) -> World {
   World { cloth: Cloth(craft.inside.bag), craft }
 }
 
-pub fn World.step(edit self) {
+pub fn World.launch(edit self, take drawn: Pattern) {
+  @craft = Balloon(drawn, warmth: first_warmth)
+  @cloth = Cloth(@craft.inside.bag)
+}
+
+pub fn World.resew(edit self, take drawn: Pattern) {
+  if drawn == @craft.inside.bag.pattern { return }
+  @craft.resew(drawn)
+  @cloth = Cloth(@craft.inside.bag)
+}
+
+// With no `player`, the festival's pilot flies.
+pub fn World.step(edit self, player: Controls?, is_drawing: Bool) {
   @time += step_seconds
-  @craft.step(pilot.steer(@craft, 6.0))
+  @craft.step(player else pilot.steer(@craft, 6.0))
   @cloth.step(@craft.inside, F32(@time))
-  @framing += (Framing.of_flight(F32(@craft.flight.meters())) - @framing) * 0.08
+  @close_up = mix(@close_up, if is_drawing { 1 } else { 0 }, 0.12)
 }
 
 pub fn World.pose(self) -> Pose {
-  Pose(F32(@craft.flight.meters()), F32(@craft.flight.radians()))
+  Pose(F32(@craft.flight.meters()), F32(@craft.flight.radians()) * (1 - @close_up))
 }
 
-// The shaders' clock starts again every hour, before an F32 gets too coarse for it.
-pub fn World.stage(self, pixels: Vec2) -> Stage { Stage(@framing, pixels, F32(@time % 3600.0)) }
+pub fn World.stage(self, pixels: Vec2) -> Stage {
+  height = F32(@craft.flight.meters())
+  framing = Framing.of_flight(height) * (1 - @close_up) + Framing.of_paper(height) * @close_up
+
+  // The shaders' clock starts again every hour, before an F32 gets too coarse for it.
+  Stage(framing, pixels, F32(@time % 3600.0))
+}
+
+// The point of the paper that shows at `at`, in a picture whose size is `pixels`.
+pub fn World.paper_at(self, at: Vec2, pixels: Vec2) -> Vec2 {
+  @pose().to_paper(@stage(pixels).near_at(at / pixels))
+}

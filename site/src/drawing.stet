@@ -1,0 +1,73 @@
+// The drawing table's state and its toolbar.
+import icons { Icon }
+import extra/undo
+import ./pattern { Dye, Pattern }
+import ./session
+import ./workshop { Pen, Tool }
+
+var tool = Tool.cloth
+var dye = Dye.gold
+var pen: Pen? = none
+var history = undo.History<Pattern>.new(max_steps: 60)
+
+pub fn press(event: PointerEvent) {
+  release()
+  @pen = Pen(@tool, @dye, session.paper_under(event), session.current_pattern())
+  drag(event)
+}
+
+pub fn drag(event: PointerEvent) {
+  if edit @pen is some(held) {
+    var drawn = session.current_pattern()
+    held.move(edit drawn, session.paper_under(event))
+    session.resew(drawn)
+  }
+}
+
+pub fn release() {
+  held = @pen.take() else return
+  var drawn = session.current_pattern()
+  held.lift(edit drawn)
+  if drawn != held.before { @history.record(held.before) }
+  session.resew(drawn)
+}
+
+// Puts another balloon on the raft, as a step that can be undone.
+pub fn start_from(drawn: Pattern) {
+  @history.record(session.current_pattern())
+  session.launch(drawn)
+}
+
+pub fn go_back() {
+  release()
+  var drawn = session.current_pattern()
+  if @history.undo(edit drawn) { session.resew(drawn) }
+}
+
+pub view Toolbar() {
+  <p class="hint">{@tool.hint}</p>
+  <div class="bar">
+    <div class="segmented" role="group" aria-label="Tool">
+      for choice in Tool.all {
+        <button aria-pressed={choice == @tool} on.click={@tool = choice}>{choice.label}</button>
+      }
+    </div>
+    <div class="dyes" role="group" aria-label="Color">
+      for choice in Dye.all {
+        <button
+          class="plain"
+          aria-label={choice.label}
+          aria-pressed={choice == @dye}
+          style.background-color="rgb({choice.hex >> 16} {(choice.hex >> 8) & 255} {choice.hex & 255})"
+          on.click={@dye = choice}
+        ></button>
+      }
+    </div>
+    <button class="ghost" disabled={not @history.can_undo()} on.click={go_back()}>
+      <Icon name={icons.undo_2}/>"Undo"
+    </button>
+    <button class="ghost" on.click={start_from(Pattern())}>
+      <Icon name={icons.eraser}/>"Clear"
+    </button>
+  </div>
+}

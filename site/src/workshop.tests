@@ -1,0 +1,20 @@
+import shading { vec2 }
+
+fn trace_through(edit drawn: Pattern, tool: Tool, points: [Vec2]) {
+  var pen = Pen(tool, :blue, points[0], drawn)
+  for point in points { pen.move(edit drawn, point) }
+  pen.lift(edit drawn)
+}
+
+const middle = grid.cell_at(28, 20)
+
+test "an outline fills once it's closed, and a hole that's cut in it stays" {
+  var drawn = Pattern()
+  trace_through(edit drawn, :cloth, [vec2(26, 39), vec2(10, 10), vec2(46, 10)])
+  expect drawn.part(middle) == :empty
+  trace_through(edit drawn, :cloth, [vec2(46, 10), vec2(30, 39)])
+  expect drawn.patches[middle] == Patch { part: :cloth, dye: :blue }
+  trace_through(edit drawn, :cut, [vec2(28, 20)])
+  trace_through(edit drawn, :cloth, [vec2(5, 5)])
+  expect drawn.part(middle) == :empty
+}
