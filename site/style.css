@@ -18,3 +18,21 @@ main > footer { position: fixed; inset: auto 1rem 0.8rem; display: flex; flex-wr
 .dyes { display: flex; gap: 0.35rem; padding: 0.2rem 0.5rem; }
 .dyes button { width: 1.5rem; height: 1.5rem; min-height: 0; border: 1px solid #fff4; border-radius: 50%; }
 .dyes [aria-pressed=true] { box-shadow: 0 0 0 2px #0a0d20, 0 0 0 4px #fff; }
+.bar button { touch-action: none; }
+
+aside { position: fixed; top: 1rem; right: 1rem; width: 11.5rem; padding: 0.7rem 0.8rem; border-radius: 0.8rem; background: #0a0d2080; font-size: 0.8rem; font-variant-numeric: tabular-nums; pointer-events: none; }
+aside dl, aside dd, aside dt, aside p { margin: 0; font-size: inherit; }
+aside dl { grid-template-columns: 1fr; gap: 0; }
+aside dl > div { display: flex; justify-content: space-between; gap: 0.5rem; }
+aside dt { color: #b3b0cc; font-weight: 400; }
+aside progress { width: 100%; margin: 0.4rem 0; }
+aside p { min-height: 3em; color: #ffdca8; }
+aside .ledger { margin-top: 0.4rem; padding-top: 0.4rem; border-top: 1px solid #fff2; }
+
+@media (max-width: 640px) {
+  main > header { top: 0.6rem; left: 0.7rem; }
+  h1 { font-size: 1.05rem; }
+  aside { top: 0.5rem; right: 0.5rem; width: 9.5rem; padding: 0.4rem 0.6rem; font-size: 0.7rem; }
+  main > footer { inset-inline: 0.3rem; justify-content: center; text-align: center; }
+  .bar button { padding-inline: 0.55rem; }
+}

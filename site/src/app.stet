@@ -3,7 +3,9 @@ import browser
 import icons { Icon }
 import widgets/menus
 import widgets/shortcuts { Command, Listener }
+import ./cockpit
 import ./drawing
+import ./readings { Reading }
 import ./session
 import ./shapes { Shape }
 
@@ -20,24 +22,38 @@ fn press_key(event: KeyEvent) {
   match @listener.press(event, commands) {
     some(:switch_mode) => session.switch_mode()
     some(:undo) => drawing.go_back()
-    none => {}
+    none => cockpit.follow_key(event, true)
   }
 }
 
+fn release_pointer() {
+  drawing.release()
+  if not session.is_drawing { cockpit.let_go() }
+}
+
 view Page() {
-  <main class="dark" class.drawing={session.is_drawing} on.keydown={press_key(event)}>
+  <main
+    class="dark"
+    class.drawing={session.is_drawing}
+    on.keydown={press_key(event)}
+    on.keyup={cockpit.follow_key(event, false)}
+  >
     <canvas
       role="img"
       aria-label="A glowing hot-air balloon, tethered over a lake at a night festival."
       on.mount={session.show_on(element)}
-      on.pointerdown={if session.is_drawing { drawing.press(event) }}
-      on.pointermove={drawing.drag(event)}
-      on.pointerup={drawing.release()}
-      on.pointercancel={drawing.release()}
+      on.pointerdown={
+        if event.button != 0 { return }
+        if session.is_drawing { drawing.press(event) } else { cockpit.press(event) }
+      }
+      on.pointermove={if session.is_drawing { drawing.drag(event) } else { cockpit.aim(event) }}
+      on.pointerup={release_pointer()}
+      on.pointercancel={release_pointer()}
     ></canvas>
     <Heading/>
+    <Instruments/>
     <footer>
-      if session.is_drawing { <drawing.Toolbar/> }
+      if session.is_drawing { <drawing.Toolbar/> } else { <cockpit.Levers/> }
     </footer>
     if session.has_gpu == false { <p class="alert no-gpu">"This page needs WebGPU."</p> }
   </main>
@@ -64,4 +80,19 @@ view Heading() {
       </menus.Menu>
     </div>
   </header>
+}
+
+view Instruments() {
+  <aside aria-label="Instruments">
+    <Figures class="flight" rows={session.readings.flight}/>
+    <progress aria-label="Hover held" max="1" value={session.readings.progress}></progress>
+    <p role="status">{session.readings.advice}</p>
+    <Figures class="ledger wide-only" rows={session.readings.air}/>
+  </aside>
+}
+
+view Figures(rows: [Reading], ...dl) {
+  <dl ...>
+    for row in rows { <div><dt>{row.label}</dt><dd>{row.value}</dd></div> }
+  </dl>
 }

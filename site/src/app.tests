@@ -60,6 +60,44 @@ test "cloth appears where it's drawn, and Undo takes it off again" {
   expect red_at(tab, 570.0, 230.0) < 50
 }
 
+fn figures(tab: BrowserTab, selector: Str) -> List<F64> {
+  tab.texts(css(selector)).filter_map(text => text.cut(' ').0.to_float())
+}
+
+test "holding Space takes over from the pilot, pushes air out, and lifts the balloon later" {
+  set_time_limit(180s)
+  tab = open_festival()
+  tab.key_down("space")
+  wait(3s)
+  tab.key_up("space")
+  expect tab.attribute("Autopilot", "aria-pressed") == "false"
+  [at_first, entered, left, inside] =
+    figures(tab, ".ledger dd") else panic("the ledger has four rows")
+  expect left > entered + 60.0 and (at_first + entered - left - inside).abs() <= 2.0
+  expect figures(tab, ".flight dd")[0] < 2.0
+  wait(5s)
+  expect figures(tab, ".flight dd")[0] > 4.0
+}
+
+test "left alone it sits on the raft, and touching the sky lights it" {
+  set_time_limit(180s)
+  tab = open_festival()
+  tab.click("Autopilot")
+  look_after(tab, 1s)
+  shown = tab.texts(css(".flight dd"))
+  expect (shown[0], shown[2], shown[3]) == ("0.0 of 5 m", "level", "0")
+    and shown[1].ends_with(" of 224 kg")
+  expect tab.is_visible("Burn, and wait: the lift comes late.")
+  dark = red_at(tab, 340.0, 195.0)
+  tab.point_at(css("canvas"), 400.0, 100.0)
+  tab.pointer_down()
+  look_after(tab, 300ms)
+  expect red_at(tab, 340.0, 195.0) > dark + 40
+
+  // This is the outermost light of the mark's upper row.
+  expect tab.color_at(css("canvas"), 198.0, 287.0).b > 150
+}
+
 test "a browser with no GPU is told so" {
   expect open_tab("/").is_visible("This page needs WebGPU.")
 }

@@ -4,6 +4,8 @@ import graphics { Frame, RenderPass, Texture }
 import shading { transparent, vec2 }
 import ./film
 import ./lake
+import ./lights
+import ./mark
 import ./paper
 import ./pattern { Pattern }
 import ./rigging
@@ -50,6 +52,10 @@ fn Painter.draw_far(self, edit pass: RenderPass, stage: Stage) {
 fn Painter.draw_near(self, edit pass: RenderPass, festival: World, stage: Stage) {
   pose = festival.pose()
   pass.camera = stage.near
+  if festival.close_up < 0.5 {
+    lights.draw(edit pass, mark.lights_of(festival.game, stage.time))
+  }
+
   rigging.draw_mooring(edit pass, pose, stage)
   if festival.close_up > 0.01 {
     paper.draw(edit pass, festival.craft.inside.bag, pose, festival.close_up, stage.pixel)

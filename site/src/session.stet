@@ -3,9 +3,11 @@ import browser
 import gpu
 import graphics
 import shading { Vec2, vec2 }
+import ./cockpit
 import ./controls { step_seconds }
 import ./painter { Painter }
 import ./pattern { Pattern }
+import ./readings { Readings }
 import ./shapes { Shape }
 import ./world { World }
 
@@ -13,6 +15,8 @@ pub var has_gpu: Bool? = none
 pub var is_drawing = false
 var screen: HTMLCanvasElement? = none
 var festival = World(Shape.rabbit.pattern())
+
+pub live readings = Readings.of(@festival.craft, @festival.game)
 
 pub fn show_on(canvas: HTMLCanvasElement) { @screen = canvas }
 pub fn switch_mode() { @is_drawing = not @is_drawing }
@@ -50,7 +54,7 @@ task play {
     unspent = min(unspent + (now - last_frame) / 1000.0, 6.25 * step_seconds)
     last_frame = now
     while unspent >= step_seconds {
-      @festival.step(none, @is_drawing)
+      @festival.step(cockpit.hands, @is_drawing)
       unspent -= step_seconds
     }
 

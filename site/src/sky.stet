@@ -13,7 +13,7 @@ pub fn backdrop(at: Vec2, stage: Stage) -> Rgb {
   air = zenith.mix(dusk, exp(-altitude / 15))
     + afterglow * exp(-altitude / 6) * smoothstep(50, -45, at.x)
   cloud = clouds(at, stage.time)
-  moon_at = vec2(stage.far.size.x * 0.27, -27)
+  moon_at = vec2(stage.far.size.x * 0.23, -26)
   halo = moonlight * exp(-(at - moon_at).length() / 5)
   sky = air
     + (stars(at, stage) * smoothstep(3, 16, altitude) + moon(at - moon_at, stage))

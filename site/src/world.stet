@@ -2,6 +2,7 @@
 import shading { Vec2, mix }
 import ./balloon { Balloon }
 import ./cloth { Cloth }
+import ./contest { Contest }
 import ./controls { Controls, step_seconds }
 import ./pattern { Pattern }
 import ./pilot
@@ -16,6 +17,7 @@ const first_warmth = 0.24
 pub type World {
   pub readonly craft: Balloon,
   pub readonly cloth: Cloth,
+  pub readonly game: Contest = Contest(),
   pub readonly close_up: F32 = 0,
   time: F64 = 0.0,
 }
@@ -39,7 +41,8 @@ pub fn World.resew(edit self, take drawn: Pattern) {
 // With no `player`, the festival's pilot flies.
 pub fn World.step(edit self, player: Controls?, is_drawing: Bool) {
   @time += step_seconds
-  @craft.step(player else pilot.steer(@craft, 6.0))
+  @craft.step(player else pilot.steer(@craft, @game.mark_meters()))
+  @game.step(@game.standing(@craft.flight.meters(), @craft.flight.degrees()), player is not none)
   @cloth.step(@craft.inside, F32(@time))
   @close_up = mix(@close_up, if is_drawing { 1 } else { 0 }, 0.12)
 }

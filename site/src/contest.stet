@@ -1,0 +1,50 @@
+// The game: hold the basket level at the mark for a few seconds, and the mark moves on.
+import ./controls { steps_a_second }
+
+pub const steps_to_hold = 6 * steps_a_second
+pub const level_degrees = 2.5
+
+const marks = [5.0, 9.0, 3.0, 12.0, 7.0, 2.0, 14.0, 4.0]
+
+pub table Standing | advice: Str {
+  low              | "Burn, and wait: the lift comes late."
+  high             | "Too high. Let it cool, or open a vent."
+  tilted_left      | "The left side is low. Send the heat left."
+  tilted_right     | "The right side is low. Send the heat right."
+  hovering         | "Hovering level. Hold it there."
+}
+
+// `round` counts every hover, and `score` only those that the player flew from start to finish.
+pub type Contest {
+  pub readonly round: Size = 0,
+  pub readonly score: Size = 0,
+  pub readonly held: Int = 0,
+  was_helped: Bool = false,
+}
+  claim 0 <= @held < steps_to_hold and @score <= @round
+
+pub fn Contest.new() -> Contest { Contest {} }
+pub fn Contest.mark_meters(self) -> F64 { marks[@round % marks.size] }
+pub fn Contest.progress(self) -> F64 { F64(@held) / F64(steps_to_hold) }
+
+// The band narrows as the player gets better.
+pub fn Contest.leeway_meters(self) -> F64 { max(1.5 - F64(@score) * 0.15, 0.6) }
+
+pub fn Contest.standing(self, meters: F64, degrees: F64) -> Standing {
+  if meters < @mark_meters() - @leeway_meters() { return :low }
+  if meters > @mark_meters() + @leeway_meters() { return :high }
+  if degrees < -level_degrees { return :tilted_left }
+  if degrees > level_degrees { :tilted_right } else { :hovering }
+}
+
+// Time off the mark is taken away again, so a brief slip doesn't cost the whole hover.
+pub fn Contest.step(edit self, standing: Standing, is_player: Bool) {
+  claim if standing != :hovering or not is_player { @score == old @score }
+
+  @was_helped = not is_player or (@was_helped and @held > 0)
+  @held = if standing == :hovering { @held + 1 } else { max(@held - 1, 0) }
+  if @held < steps_to_hold { return }
+  @held = 0
+  @round += 1
+  if not @was_helped { @score += 1 }
+}
