@@ -98,6 +98,17 @@ test "left alone it sits on the raft, and touching the sky lights it" {
   expect tab.color_at(css("canvas"), 198.0, 287.0).b > 150
 }
 
+test "the pilot's hover moves the mark, lights the other balloons and sets off fireworks" {
+  set_time_limit(180s)
+  tab = open_festival()
+  look_after(tab, 16s)
+  expect tab.texts(css(".flight dd"))[0].ends_with(" of 9 m")
+  (heart, fox) = (red_at(tab, 85.0, 272.0), red_at(tab, 700.0, 290.0))
+  expect heart > 180 and fox > 180
+  across_the_burst = List.filled_by(24, x => tab.color_at(css("canvas"), 140.0 + F64(x), 177.0).b)
+  expect across_the_burst.any(blue => blue > 200)
+}
+
 test "a browser with no GPU is told so" {
   expect open_tab("/").is_visible("This page needs WebGPU.")
 }

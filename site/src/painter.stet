@@ -1,14 +1,18 @@
 // Draws the world from far to near, and keeps the pictures that last from frame to frame.
 import browser
 import graphics { Frame, RenderPass, Texture }
-import shading { transparent, vec2 }
+import shading { smoothstep, transparent, vec2 }
+import ./envelope { Envelope }
 import ./film
+import ./fireworks
+import ./guests
 import ./lake
 import ./lights
 import ./mark
 import ./paper
 import ./pattern { Pattern }
 import ./rigging
+import ./shapes { Shape }
 import ./shore
 import ./silk
 import ./sky
@@ -16,12 +20,13 @@ import ./stage { Stage }
 import ./tailor { Fabric }
 import ./world { World }
 
-// `fabric` was sewn from the pattern `sewn`.
-pub type Painter { sewn: Pattern, fabric: Fabric }
+// `fabric` was sewn from the pattern `sewn`, and there's a guest's fabric for each Shape.
+pub type Painter { sewn: Pattern, fabric: Fabric, guest_fabrics: List<Fabric> }
 
 pub fn Painter.new(festival: World) -> Painter {
   bag = festival.craft.inside.bag
-  Painter { sewn: bag.pattern, fabric: tailor.sew(bag) }
+  guest_fabrics = Shape.all.map(shape => tailor.sew(Envelope(shape.pattern()), sharpness: 4))
+  Painter { sewn: bag.pattern, fabric: tailor.sew(bag), guest_fabrics }
 }
 
 pub fn Painter.draw(edit self, festival: World, canvas: HTMLCanvasElement) {
@@ -30,7 +35,7 @@ pub fn Painter.draw(edit self, festival: World, canvas: HTMLCanvasElement) {
 
   var frame = Frame(canvas)
   stage = festival.stage(vec2(F32(frame.width), F32(frame.height)))
-  far = layer(edit frame, (edit pass) => @draw_far(edit pass, stage))
+  far = layer(edit frame, (edit pass) => @draw_far(edit pass, festival, stage))
   near = layer(edit frame, (edit pass) => @draw_near(edit pass, festival, stage))
   scene = layer(edit frame, (edit pass) => {
     pass.fill(pixel => lake.scene_at(pixel.uv, far, near, stage))
@@ -43,9 +48,18 @@ fn layer(edit frame: Frame, draw: fn(edit RenderPass)) -> Texture {
   frame.render_to_texture(frame.width, frame.height, transparent, draw)
 }
 
-fn Painter.draw_far(self, edit pass: RenderPass, stage: Stage) {
+fn Painter.draw_far(self, edit pass: RenderPass, festival: World, stage: Stage) {
   pass.camera = stage.far
   pass.fill(pixel => sky.backdrop(pixel.position_2d(), stage))
+  lights.draw(
+    edit pass,
+    fireworks.salute(festival.game.round, festival.since_hover, stage.far.size.x),
+  )
+  cheer = smoothstep(4, 3.6, festival.since_hover)
+  for index, shape in Shape.all {
+    guests.draw(edit pass, shape, @guest_fabrics[index], cheer, stage)
+  }
+
   pass.fill_with_alpha(:premultiplied, pixel => shore.color_at(pixel.position_2d(), stage))
 }
 

@@ -19,6 +19,7 @@ pub type World {
   pub readonly cloth: Cloth,
   pub readonly game: Contest = Contest(),
   pub readonly close_up: F32 = 0,
+  pub readonly since_hover: F32 = 100,
   time: F64 = 0.0,
 }
 
@@ -42,9 +43,15 @@ pub fn World.resew(edit self, take drawn: Pattern) {
 pub fn World.step(edit self, player: Controls?, is_drawing: Bool) {
   @time += step_seconds
   @craft.step(player else pilot.steer(@craft, @game.mark_meters()))
-  @game.step(@game.standing(@craft.flight.meters(), @craft.flight.degrees()), player is not none)
+  @judge(player is not none)
   @cloth.step(@craft.inside, F32(@time))
   @close_up = mix(@close_up, if is_drawing { 1 } else { 0 }, 0.12)
+}
+
+fn World.judge(edit self, is_player: Bool) {
+  round = @game.round
+  @game.step(@game.standing(@craft.flight.meters(), @craft.flight.degrees()), is_player)
+  @since_hover = if @game.round > round { 0 } else { @since_hover + F32(step_seconds) }
 }
 
 pub fn World.pose(self) -> Pose {
