@@ -76,5 +76,6 @@ fn Painter.draw_near(self, edit pass: RenderPass, festival: World, stage: Stage)
   }
 
   silk.draw(edit pass, festival, @fabric, stage.time)
+  lights.draw(edit pass, festival.motes.lights(festival.cloth, pose, festival.close_up))
   rigging.draw_basket(edit pass, festival.craft, pose, stage)
 }

@@ -4,6 +4,7 @@ import ./balloon { Balloon }
 import ./cloth { Cloth }
 import ./contest { Contest }
 import ./controls { Controls, step_seconds }
+import ./motes { Motes }
 import ./pattern { Pattern }
 import ./pilot
 import ./pose { Pose }
@@ -17,6 +18,7 @@ const first_warmth = 0.24
 pub type World {
   pub readonly craft: Balloon,
   pub readonly cloth: Cloth,
+  pub readonly motes: Motes = Motes(),
   pub readonly game: Contest = Contest(),
   pub readonly close_up: F32 = 0,
   pub readonly since_hover: F32 = 100,
@@ -45,6 +47,7 @@ pub fn World.step(edit self, player: Controls?, is_drawing: Bool) {
   @craft.step(player else pilot.steer(@craft, @game.mark_meters()))
   @judge(player is not none)
   @cloth.step(@craft.inside, F32(@time))
+  @motes.step(@craft)
   @close_up = mix(@close_up, if is_drawing { 1 } else { 0 }, 0.12)
 }
 
