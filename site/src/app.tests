@@ -109,6 +109,38 @@ test "the pilot's hover moves the mark, lights the other balloons and sets off f
   expect across_the_burst.any(blue => blue > 200)
 }
 
+test "the octopus's warm crown glows, its cold arms droop, and its vents open" {
+  set_time_limit(180s)
+  tab = open_festival()
+  tab.click("Autopilot")
+  tab.click("Balloons")
+  tab.click("Octopus")
+  look_after(tab, 100ms)
+  (crown, neck, arm_tip) =
+    (red_at(tab, 400.0, 50.0), red_at(tab, 400.0, 260.0), red_at(tab, 242.0, 150.0))
+  expect crown > neck + 60
+  wait(10s)
+  tab.key_down("a")
+  look_after(tab, 100ms)
+  expect red_at(tab, 242.0, 150.0) < arm_tip - 40
+  (left_vent, right_vent) = (red_at(tab, 353.0, 60.0), red_at(tab, 447.0, 60.0))
+  expect left_vent > right_vent + 60
+}
+
+test "a wall shows as a dark line where it's drawn" {
+  set_time_limit(180s)
+  tab = open_festival()
+  tab.press("e")
+  tab.click("Wall")
+  wait(1s)
+  tab.point_at(css("canvas"), 350.0, 179.0)
+  tab.pointer_down()
+  tab.point_at(css("canvas"), 385.0, 179.0)
+  tab.pointer_up()
+  look_after(tab, 100ms)
+  expect red_at(tab, 370.0, 179.0) < red_at(tab, 430.0, 179.0) - 40
+}
+
 test "a browser with no GPU is told so" {
   expect open_tab("/").is_visible("This page needs WebGPU.")
 }
