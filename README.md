@@ -2,7 +2,7 @@
 
 A tethered hot-air balloon at a night festival, drawn in the browser by WebGPU. Warm air glows, so you can watch each burn rise, pool under the crown and creep into the lobes, some seconds before the balloon answers. Ears and tails that stay cold droop.
 
-- **Fly.** Hold the sky, or Space, to burn. The flame leans toward the pointer, or with ← and →. A and D open the vents on each side, and ↓ opens them all. Keep the basket level between the two rows of lights for six seconds, and they move on. The festival's pilot flies until you take over.
+- **Fly.** Hold the sky, or Space, to burn. The flame leans toward the pointer, or with ← and →. A and D open the vents on each side, and ↓ opens them all. Keep the basket level between the two rows of lights for six seconds, and they move on, to a salute of fireworks. The festival's pilot flies until you take over.
 - **Draw.** Press Draw, or E, to add cloth, inner walls, vents and dye, or to cut. A closed outline fills itself in. The air keeps moving while you work. Balloons has six to start from.
 
 ```
@@ -34,6 +34,7 @@ These are only tested:
 - A sealed pocket keeps its weight of air, so one that's sealed while it's warm keeps its lift and its glow. A vent in a sealed pocket does nothing.
 - Cloth adds to the load, but only air tilts the balloon. Drooping is for the eye, and doesn't move a cell's arm.
 - The collar round the flame can't be cut or walled. Cloth that isn't joined to it doesn't fly.
+- The balloons on the far shore are scenery, with no air of their own. The reflection is foreshortened so that it stays in the picture.
 - A drawing isn't kept after a reload.
 
 ## The code

@@ -53,7 +53,7 @@ fn Sketch.funnel(edit self, dye: Dye, top: F32, flare: F32) {
   })
 }
 
-// Its ears are thin, so they cool and flop between burns.
+// Its ears are thin, so they cool quickly, and flop if the burner rests too long.
 fn Sketch.rabbit(edit self) {
   @funnel(:red, 34, 0.7)
   @oval(:cloth(:cream), at(0, 28.5), 14, 11.5)
@@ -82,7 +82,7 @@ fn Sketch.teardrop(edit self) {
   for side in both_sides { @oval(:vent, at(8 * side, 8), 1, 1) }
 }
 
-// Its tail is a long way from the flame, so it flies nose up until that fills.
+// Its tail is a long way from the flame and runs cool, so it tends to fly nose up.
 fn Sketch.whale(edit self) {
   @funnel(:cream, 33, 0.6)
   @oval(:cloth(:blue), at(-4, 25), 17, 12)
@@ -102,7 +102,7 @@ fn Sketch.whale(edit self) {
   @oval(:vent, at(6, 19), 1, 1)
 }
 
-// Its tail is joined on low down, and only fills if the flame is leaned that way.
+// Its tail is joined on low down, out of the way of a flame that points straight up.
 fn Sketch.fox(edit self) {
   @funnel(:orange, 27, 0.5)
   @oval(:cloth(:orange), at(-2, 21), 13, 10)
