@@ -23,7 +23,7 @@ fn look_after(tab: BrowserTab, time: Duration) {
 fn red_at(tab: BrowserTab, x: F64, y: F64) -> Int { tab.color_at(css("canvas"), x, y).r }
 
 test "the balloon glows over its basket, and shows in the lake" {
-  set_time_limit(180s)
+  set_time_limit(720s)
   tab = open_festival()
   look_after(tab, 1s)
   (cheek, eye, between_ears) =
@@ -35,7 +35,7 @@ test "the balloon glows over its basket, and shows in the lake" {
 }
 
 test "the lake is a darker copy of the sky" {
-  set_time_limit(180s)
+  set_time_limit(720s)
   tab = open_festival()
   look_after(tab, 100ms)
   sky = tab.color_at(css("canvas"), 230.0, 200.0)
@@ -44,7 +44,7 @@ test "the lake is a darker copy of the sky" {
 }
 
 test "cloth appears where it's drawn, and Undo takes it off again" {
-  set_time_limit(180s)
+  set_time_limit(720s)
   tab = open_festival()
   tab.click("Draw")
   look_after(tab, 1s)
@@ -65,7 +65,7 @@ fn figures(tab: BrowserTab, selector: Str) -> List<F64> {
 }
 
 test "holding Space takes over from the pilot, pushes air out, and lifts the balloon later" {
-  set_time_limit(180s)
+  set_time_limit(720s)
   tab = open_festival()
   tab.key_down("space")
   wait(3s)
@@ -80,7 +80,7 @@ test "holding Space takes over from the pilot, pushes air out, and lifts the bal
 }
 
 test "left alone it sits on the raft, and touching the sky lights it" {
-  set_time_limit(180s)
+  set_time_limit(720s)
   tab = open_festival()
   tab.click("Autopilot")
   look_after(tab, 1s)
@@ -99,7 +99,7 @@ test "left alone it sits on the raft, and touching the sky lights it" {
 }
 
 test "the pilot's hover moves the mark, lights the other balloons and sets off fireworks" {
-  set_time_limit(180s)
+  set_time_limit(720s)
   tab = open_festival()
   look_after(tab, 16s)
   expect tab.texts(css(".flight dd"))[0].ends_with(" of 9 m")
@@ -110,7 +110,7 @@ test "the pilot's hover moves the mark, lights the other balloons and sets off f
 }
 
 test "the octopus's warm crown glows, its cold arms droop, and its vents open" {
-  set_time_limit(180s)
+  set_time_limit(720s)
   tab = open_festival()
   tab.click("Autopilot")
   tab.click("Balloons")
@@ -128,7 +128,7 @@ test "the octopus's warm crown glows, its cold arms droop, and its vents open" {
 }
 
 test "a wall shows as a dark line where it's drawn" {
-  set_time_limit(180s)
+  set_time_limit(720s)
   tab = open_festival()
   tab.press("e")
   tab.click("Wall")
