@@ -1,0 +1,32 @@
+import ./grid { Cell }
+import ./helpers { paint_box }
+import ./shapes { Shape }
+
+fn World.fly(edit self, player: Controls?, seconds: Int) {
+  for _ in 0..seconds * 60 { @step(player, false) }
+}
+
+fn World.lift_in(self, cells: [Cell]) -> Int {
+  cells.sum(cell => @craft.inside.air.lightness(cell))
+}
+
+fn rabbit_with_walled_ear() -> Pattern {
+  var drawn = Shape.rabbit.pattern()
+  paint_box(edit drawn, :wall, 14, 15, 26, 16)
+  drawn
+}
+
+const left_ear = grid.cells_where(cell => grid.column_of(cell) < 28 and grid.row_of(cell) < 15)
+
+test "an ear that's walled off while it's warm loses its lift, a little at a time" {
+  set_time_limit(240s)
+  var festival = World(Shape.rabbit.pattern())
+  festival.fly(none, 10)
+  at_first = festival.lift_in(left_ear)
+  expect at_first > 15_000_000
+  festival.resew(rabbit_with_walled_ear())
+  festival.step(none, false)
+  expect 100 * festival.lift_in(left_ear) >= 99 * at_first
+  festival.fly(none, 60)
+  expect 5 * festival.lift_in(left_ear) < at_first
+}
