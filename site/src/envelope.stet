@@ -70,6 +70,11 @@ pub fn Envelope.holds_air(self, cell: Cell) -> Bool {
   @is_attached[cell] and @pattern.is_hollow(cell)
 }
 
+// Whether a cell is in a pocket that's sealed off from the mouth.
+pub spec fn Envelope.is_sealed_in(self, cell: Int, pocket: Set<Int>) -> Bool {
+  pocket.has(cell) and is_sealed(pocket, @pattern.hollows()) and not pocket.has(doorstep)
+}
+
 // A first filling of air. Its rooms go from cold at the mouth to `warmth` at the top of the paper.
 pub fn Envelope.first_air(self, warmth: F64 = 0.0) -> Air {
   Air(List.filled_by(cell_count, cell => {

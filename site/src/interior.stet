@@ -1,6 +1,6 @@
 // The inside of a balloon. The flame swells the air above it, which rises and pushes cold air out
 // of the mouth. Air that loses heat through the cloth shrinks, and draws the night back in.
-import ./air { Air }
+import ./air { Air, cold_weight }
 import ./controls { Controls, step_seconds }
 import ./currents { Currents, zeros }
 import ./drafts { Sources }
@@ -18,10 +18,10 @@ const flame_rate = 4.6
 const jet_speed = 14.0
 const jet_grip = 0.2
 
-// The share of its warmth that a cell loses in a second, through its front and back, and through
+// The percent of its warmth that a cell loses in a second, through its front and back, and through
 // each side that faces the night. So a thin ear cools far faster than a round belly.
-const loss_through_faces = 0.03
-const loss_through_side = 0.2
+const loss_through_faces = 3
+const loss_through_side = 20
 
 const vent_rate = 5.0
 
@@ -36,6 +36,13 @@ pub fn Interior.new(take drawn: Pattern, warmth: F64 = 0.0) -> Interior {
 pub fn Interior.resew(edit self, take drawn: Pattern) {
   claim @air.at_first == old @air.at_first
 
+  // So sealing a pocket, or opening it again, changes none of its air.
+  claim every cell in 0..cell_count {
+    if (old @air.is_inside)[cell] and @bag.holds_air(cell) {
+      @air.weights[cell] == (old @air.weights)[cell]
+    }
+  }
+
   @bag = Envelope(drawn)
   @flow = Currents(@bag)
   for cell in 0..cell_count { @air.refit(cell, @bag.holds_air(cell)) }
@@ -44,6 +51,28 @@ pub fn Interior.resew(edit self, take drawn: Pattern) {
 // `tilt` is in radians, clockwise.
 pub fn Interior.step(edit self, hands: Controls, tilt: F64) {
   claim @air.at_first == old @air.at_first
+
+  // Whatever the flame, the cords and the tilt, a sealed cell loses its share of its own warmth.
+  claim every pocket: Set<Int> {
+    every cell: Cell {
+      if @bag.is_sealed_in(cell, pocket) {
+        loses_its_share(old @air.lightness(cell), @air.lightness(cell), loss_percent(@bag, cell))
+      }
+    }
+  }
+
+  // So it never gets lighter or passes the night's cold, and it never stops short of it.
+  claim every pocket: Set<Int> {
+    every cell: Cell {
+      if @bag.is_sealed_in(cell, pocket) {
+        if old @air.lightness(cell) > 0 {
+          (old @air.weights)[cell] < @air.weights[cell] <= cold_weight
+        } else {
+          @air.weights[cell] == (old @air.weights)[cell]
+        }
+      }
+    }
+  }
 
   var warmth = zeros(), surplus = zeros()
   for cell in @bag.rooms { warmth[cell] = @air.warmth(cell) }
@@ -59,11 +88,15 @@ pub fn Interior.step(edit self, hands: Controls, tilt: F64) {
   @bag.move_air(edit @air, drafts.amounts(@bag, @flow, sources, warmth, step_seconds))
 }
 
+// The lightness that's lost in a step is a sixtieth of `percent`, rounded up to a milligram.
+spec fn loses_its_share(before: Int, after: Int, percent: Int) -> Bool {
+  0 <= (before - after) * 6000 - max(before, 0) * percent < 6000
+}
+
 fn Interior.sources(self, hands: Controls, warmth: [F64]) -> Sources {
   var swelling = zeros(), venting = zeros()
   for cell in @bag.rooms {
-    swelling[cell] =
-      -warmth[cell] * (loss_through_faces + loss_through_side * @sides_to_night(cell))
+    swelling[cell] = -warmth[cell] * (F64(loss_percent(@bag, cell)) / 100.0)
     venting[cell] = @venting(cell, hands)
   }
 
@@ -74,10 +107,12 @@ fn Interior.sources(self, hands: Controls, warmth: [F64]) -> Sources {
   Sources { swelling, venting }
 }
 
-fn Interior.sides_to_night(self, cell: Cell) -> F64 {
-  F64(
-    [cell - 1, cell + 1, cell - columns, cell + columns].count(other => not @bag.is_attached[other])
-  )
+fn loss_percent(bag: Envelope, cell: Cell) -> Int {
+  // All air cools, and none of it suddenly.
+  claim 3 <= result <= 83
+
+  neighbors = [cell - 1, cell + 1, cell - columns, cell + columns]
+  loss_through_faces + loss_through_side * neighbors.count(other => not bag.is_attached[other])
 }
 
 // A vent draws like a chimney, so it's stronger the warmer its air and the higher it is.
