@@ -19,6 +19,7 @@ These are proved:
 
 - The air inside equals what was there, plus what entered, minus what left, and no cell holds less than nothing. A move between two cells changes neither count (air.stet).
 - An envelope's passages only join hollow cells that are side by side, or lead out at the mouth or a vent. No flow along them changes the air in a pocket that's sealed off from the mouth (envelope.stet).
+- At each step, whatever the controls and the tilt, each warm cell of a sealed pocket loses its share of its own warmth, rounded up to a milligram. So it gets heavier at every step until it's exactly as cold as the night, and then never changes. What it gains has entered, and nothing has left it. Sealing or opening a pocket changes none of the air in its cells (interior.stet). The share is from 3% to 83% a second. That it's the same as for open air is only tested.
 - Lift is the sum, over the cells, of the night air that each displaces less its own air, and the turning moments are those terms times each cell's arm. So a cold cell adds nothing to either (lift.stet).
 - Whatever the controls, a balloon doesn't start upward unless that lift is more than its load (balloon.stet). A hundredth more or less than the load does move it. It stays between the raft and the end of its tether, and from level, the side with more lift never dips first (flight.stet).
 
@@ -31,7 +32,7 @@ These are only tested:
 ## What the brief left open
 
 - Sewing counts as an opening: a new cell's cold air has entered, and the air of a cell that's cut away or walled over has left. Choosing another balloon, or Clear, begins a new ledger.
-- A sealed pocket keeps its weight of air, so one that's sealed while it's warm keeps its lift and its glow. A vent in a sealed pocket does nothing.
+- A sealed pocket cools through its cloth as other air does, but has no currents, so each cell cools by itself. Night air seeps in at its seams, which are an opening for that alone. Its glow, lift and firmness fade with its warmth. A vent in a sealed pocket does nothing.
 - Cloth adds to the load, but only air tilts the balloon. Drooping is for the eye, and doesn't move a cell's arm.
 - The collar round the flame can't be cut or walled. Cloth that isn't joined to it doesn't fly.
 - The balloons on the far shore are scenery, with no air of their own. The reflection is foreshortened so that it stays in the picture.

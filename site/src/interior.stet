@@ -1,7 +1,7 @@
 // The inside of a balloon. The flame swells the air above it, which rises and pushes cold air out
 // of the mouth. Air that loses heat through the cloth shrinks, and draws the night back in.
-import ./air { Air, cold_weight }
-import ./controls { Controls, step_seconds }
+import ./air { Air, Passage, cold_weight }
+import ./controls { Controls, step_seconds, steps_a_second }
 import ./currents { Currents, zeros }
 import ./drafts { Sources }
 import ./envelope { Envelope }
@@ -86,6 +86,30 @@ pub fn Interior.step(edit self, hands: Controls, tilt: F64) {
   if hands.is_burning { @blow(hands.lean) }
   @flow.settle(@bag, surplus)
   @bag.move_air(edit @air, drafts.amounts(@bag, @flow, sources, warmth, step_seconds))
+  cool_pockets(@bag, edit @air)
+}
+
+// A sealed pocket has no currents, so each of its cells cools by itself. As its air shrinks, the
+// night seeps in at the seams.
+fn cool_pockets(bag: Envelope, edit inside: Air) {
+  // Nothing leaves by a seam, so the ledger has all that the pockets gain as having entered.
+  claim inside.left == old inside.left and inside.at_first == old inside.at_first
+  claim inside.is_inside == old inside.is_inside
+  claim every cell: Cell {
+    if bag.is_room[cell] {
+      inside.weights[cell] == (old inside.weights)[cell]
+    } else {
+      loses_its_share(old inside.lightness(cell), inside.lightness(cell), loss_percent(bag, cell))
+    }
+  }
+
+  for cell in 0..cell_count {
+    if bag.is_room[cell] or inside.lightness(cell) <= 0 { continue }
+
+    // Rounding up lets it lose its very last milligram of lightness.
+    seepage = (inside.lightness(cell) * loss_percent(bag, cell)).ceil_div(100 * steps_a_second)
+    inside.pass(Passage { from: cell, to: none }, -seepage)
+  }
 }
 
 // The lightness that's lost in a step is a sixtieth of `percent`, rounded up to a milligram.

@@ -51,6 +51,65 @@ test "a sealed pocket stays exactly cold until its wall is opened" {
   expect inside.lightness_where(cell => column_of(cell) < 20) > 10_000_000
 }
 
+const burn_and_vent = Controls { ..burn, pulls_left: true, pulls_right: true }
+const in_pocket = grid.cells_where(cell => 14 <= column_of(cell) < 20 and 10 <= row_of(cell) < 39)
+
+fn pocket_with_vent() -> Pattern {
+  var drawn = box_with_pocket()
+  paint_box(edit drawn, :vent, 16, 12, 18, 14)
+  drawn
+}
+
+fn Interior.pocket_weights(self) -> List<Int> { in_pocket.map(cell => @air.weights[cell]) }
+
+fn with_warm_pocket() -> Interior {
+  var inside = Interior(box(), warmth: 0.3)
+  inside.resew(pocket_with_vent())
+  inside
+}
+
+test "a cold pocket doesn't change at all, even with a vent in it" {
+  set_time_limit(120s)
+  var inside = Interior(pocket_with_vent())
+  inside.run(burn_and_vent, 60 * 60)
+  expect inside.pocket_weights().all(weight => weight == 2_400_000)
+}
+
+test "neither the flame nor the cords change how a warm pocket cools" {
+  set_time_limit(120s)
+  var busy = with_warm_pocket(), resting = with_warm_pocket()
+  busy.run(burn_and_vent, 30 * 60)
+  resting.run(rest, 30 * 60)
+  expect busy.pocket_weights() == resting.pocket_weights()
+  expect busy.pocket_weights() != with_warm_pocket().pocket_weights()
+}
+
+// How much the ledger says that the air gains in one step of rest.
+fn gain_in_a_step(take inside: Interior) -> Int {
+  before = inside.air.entered - inside.air.left
+  inside.run(rest, 1)
+  inside.air.entered - inside.air.left - before
+}
+
+test "air cools as fast behind a closed wall as behind one with a gap" {
+  var drawn = box_with_pocket()
+  paint_box(edit drawn, :cloth(:red), 20, 38, 21, 39)
+  open = Interior(drawn, warmth: 0.3)
+  var sealed = copy open
+  sealed.resew(box_with_pocket())
+
+  // The pocket accounts for a third of this, and the cell in the gap for a thousandth.
+  gain = gain_in_a_step(open)
+  expect gain > 200_000 and (gain_in_a_step(sealed) - gain).abs() < gain / 500
+}
+
+test "a warm pocket ends exactly as cold as the night" {
+  set_time_limit(120s)
+  var inside = with_warm_pocket()
+  inside.run(rest, 240 * 60)
+  expect inside.pocket_weights().all(weight => weight == 2_400_000)
+}
+
 test "leaning the flame sends the heat that way" {
   var inside = Interior(box())
   inside.run(Controls { ..burn, lean: 1.0 }, 120)

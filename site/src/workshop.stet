@@ -6,7 +6,7 @@ import ./pattern { Brush, Dye, Patch, Pattern, Stroke }
 
 pub table Tool | label: Str | radius: F32 | hint: Str {
   cloth        | "Cloth"    | 1.9         | "Draw out from the balloon. Close a loop and it fills in."
-  wall         | "Wall"     | 0.62        | "Walls steer the hot air. A sealed pocket stays cold and limp."
+  wall         | "Wall"     | 0.62        | "Walls steer the hot air. A sealed pocket cools and goes limp."
   vent         | "Vent"     | 1.05        | "A vent spills hot air when the cord on its side is pulled."
   dye          | "Dye"      | 1.7         | "Dye colors the cloth, and changes nothing else."
   cut          | "Cut"      | 1.9         | "Cut cloth away. Whatever comes loose is left behind."

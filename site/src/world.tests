@@ -1,3 +1,4 @@
+import shading { vec2 }
 import ./grid { Cell }
 import ./helpers { paint_box }
 import ./shapes { Shape }
@@ -29,4 +30,21 @@ test "an ear that's walled off while it's warm loses its lift, a little at a tim
   expect 100 * festival.lift_in(left_ear) >= 99 * at_first
   festival.fly(none, 60)
   expect 5 * festival.lift_in(left_ear) < at_first
+  festival.fly(none, 60)
+  expect festival.cloth.place_of(vec2(14.5, 4.5)).y > 15
+  expect festival.cloth.place_of(vec2(41.5, 4.5)).y < 6
+}
+
+test "an ear that's opened again keeps the air that it has, and later burns warm it" {
+  set_time_limit(240s)
+  var festival = World(Shape.rabbit.pattern())
+  festival.fly(none, 10)
+  when_sealed = festival.lift_in(left_ear)
+  festival.resew(rabbit_with_walled_ear())
+  festival.fly(none, 30)
+  (weights, when_opened) = (festival.craft.inside.air.weights, festival.lift_in(left_ear))
+  festival.resew(Shape.rabbit.pattern())
+  expect left_ear.all(cell => festival.craft.inside.air.weights[cell] == weights[cell])
+  festival.fly(none, 20)
+  expect 5 * when_opened < 2 * when_sealed and 2 * festival.lift_in(left_ear) > when_sealed
 }
