@@ -48,3 +48,13 @@ test "an ear that's opened again keeps the air that it has, and later burns warm
   festival.fly(none, 20)
   expect 5 * when_opened < 2 * when_sealed and 2 * festival.lift_in(left_ear) > when_sealed
 }
+
+test "drawing a wall leaves limp cloth as it hangs" {
+  set_time_limit(120s)
+  var festival = World(Shape.rabbit.pattern())
+  festival.fly(Controls {}, 50)
+  before = festival.cloth
+  expect before.knots[grid.cell_at(14, 4)].firmness < 0.5
+  festival.resew(rabbit_with_walled_ear())
+  expect festival.cloth.knots[grid.cell_at(14, 4)] == before.knots[grid.cell_at(14, 4)]
+}
