@@ -11,7 +11,11 @@ import ./pattern
 pub data Knot { at: Vec2, velocity: Vec2 = Vec2.zero(), firmness: F32 = 1 }
 
 // A panel is the square between four knots, and is named by its top left one.
-pub type Cloth { pub readonly knots: List<Knot>, pub readonly panels: List<Cell>, tied: List<Cell> }
+pub type Cloth {
+  pub readonly knots: List<Knot>,
+  pub readonly panels: List<Cell>,
+  pub readonly tied: List<Cell>,
+} where knots.size == cell_count
 
 const weight = 15
 const weave_stiffness = 520

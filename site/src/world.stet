@@ -36,6 +36,9 @@ pub fn World.launch(edit self, take drawn: Pattern) {
 }
 
 pub fn World.resew(edit self, take drawn: Pattern) {
+  // No stroke moves or stiffens the cloth that was already there.
+  claim every cell in old @cloth.tied { identical(@cloth.knots[cell], (old @cloth.knots)[cell]) }
+
   if drawn == @craft.inside.bag.pattern { return }
   @craft.resew(drawn)
   @cloth = Cloth(@craft.inside.bag)
