@@ -40,6 +40,13 @@ pub fn Cloth.new(bag: Envelope) -> Cloth {
   Cloth { knots, panels, tied: grid.cells_where(cell => is_tied[cell]) }
 }
 
+// Follows a change of shape. New cloth starts out taut, and the rest hangs as it did.
+pub fn Cloth.resew(edit self, bag: Envelope) {
+  var sewn = Cloth(bag)
+  for cell in @tied { sewn.knots[cell] = @knots[cell] }
+  self = sewn
+}
+
 pub fn Cloth.step(edit self, inside: Interior, time: F32) {
   for panel in copy @panels {
     @inflate(panel, inside)

@@ -41,7 +41,7 @@ pub fn World.resew(edit self, take drawn: Pattern) {
 
   if drawn == @craft.inside.bag.pattern { return }
   @craft.resew(drawn)
-  @cloth = Cloth(@craft.inside.bag)
+  @cloth.resew(@craft.inside.bag)
 }
 
 // With no `player`, the festival's pilot flies.
