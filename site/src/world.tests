@@ -58,3 +58,21 @@ test "drawing a wall leaves limp cloth as it hangs" {
   festival.resew(rabbit_with_walled_ear())
   expect festival.cloth.knots[grid.cell_at(14, 4)] == before.knots[grid.cell_at(14, 4)]
 }
+
+// How far the lowest cloth is drawn below the lake's surface, in meters. Panels are flat between
+// their knots, so the lowest point is a knot.
+fn World.depth_of_cloth(self) -> F32 {
+  pose = @pose()
+  depths = @cloth.tied.map(cell => {
+    pose.to_world(@cloth.knots[cell].at.mix(grid.center_of(cell), @close_up)).y
+  })
+
+  depths.max() else panic("the collar is cloth")
+}
+
+test "a ready-made balloon that's left unlit stays out of the lake" {
+  set_time_limit(240s)
+  var festival = World(Shape.all[each(0..6)].pattern())
+  festival.fly(Controls {}, 120)
+  expect festival.depth_of_cloth() < 0.001
+}
