@@ -76,3 +76,29 @@ test "a ready-made balloon that's left unlit stays out of the lake" {
   festival.fly(Controls {}, 120)
   expect festival.depth_of_cloth() < 0.001
 }
+
+// One spell of a flight, which begins with a new lobe. Most make the balloon very lopsided.
+data Spell { lobe_tip: Cell, burns: Bool, is_drawing: Bool }
+
+test "however a balloon is drawn and flown, none of its cloth is ever under the water" (
+  spells: [Spell; 2],
+) {
+  set_time_limit(240s)
+  var drawn = Pattern()
+  var festival = World(drawn)
+  for spell in spells {
+    tip = grid.center_of(spell.lobe_tip)
+    drawn.paint(:cloth(:red), pattern.Stroke {
+      from: vec2(28, 38),
+      to: tip,
+      radius: 2,
+      end_radius: 5,
+    })
+
+    festival.resew(drawn)
+    for step in 0..8 * 60 {
+      expect festival.depth_of_cloth() < 0.001
+      festival.step(Controls { is_burning: spell.burns }, spell.is_drawing and step > 7 * 60)
+    }
+  }
+}
