@@ -127,6 +127,22 @@ test "the octopus's warm crown glows, its cold arms droop, and its vents open" {
   expect left_vent > right_vent + 60
 }
 
+test "a cold octopus lies on the lake, and its basket and flame stay in sight" {
+  set_time_limit(720s)
+  tab = open_festival()
+  tab.click("Autopilot")
+  tab.click("Balloons")
+  tab.click("Octopus")
+  wait(120s)
+
+  // A short burn lights the cloth before it can lift it. The waterline is at 381.
+  tab.key_down("space")
+  look_after(tab, 500ms)
+  expect red_at(tab, 330.0, 368.0) > 80 and red_at(tab, 330.0, 398.0) < 60
+  basket = tab.color_at(css("canvas"), 400.0, 366.0)
+  expect basket.r > 140 and basket.b < 90 and red_at(tab, 400.0, 318.0) > 230
+}
+
 test "a wall shows as a dark line where it's drawn" {
   set_time_limit(720s)
   tab = open_festival()

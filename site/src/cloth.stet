@@ -1,11 +1,13 @@
 // How the fabric hangs. It's a net with a knot in the middle of each cell. Warm air holds a knot
-// where it was drawn, and a cold one sags under its own weight. None of this moves the balloon.
+// where it was drawn, and a cold one sags under its own weight, as far as the water. None of this
+// moves the balloon.
 import shading { Vec2, mix, sin, smoothstep, vec2 }
 import ./controls { step_seconds }
 import ./envelope { Envelope }
 import ./grid { Cell, cell_count, center_of, columns }
 import ./interior { Interior }
 import ./pattern
+import ./pose { Pose }
 
 // `firmness` runs from 0 (limp) to 1 (taut).
 pub data Knot { at: Vec2, velocity: Vec2 = Vec2.zero(), firmness: F32 = 1 }
@@ -41,13 +43,14 @@ pub fn Cloth.new(bag: Envelope) -> Cloth {
 }
 
 // Follows a change of shape. New cloth starts out taut, and the rest hangs as it did.
-pub fn Cloth.resew(edit self, bag: Envelope) {
+pub fn Cloth.resew(edit self, bag: Envelope, pose: Pose) {
   var sewn = Cloth(bag)
+  for cell in sewn.tied { sewn.knots[cell].float(pose) }
   for cell in @tied { sewn.knots[cell] = @knots[cell] }
   self = sewn
 }
 
-pub fn Cloth.step(edit self, inside: Interior, time: F32) {
+pub fn Cloth.step(edit self, inside: Interior, pose: Pose, time: F32) {
   for panel in copy @panels {
     @inflate(panel, inside)
     @keep_square(panel)
@@ -65,7 +68,17 @@ pub fn Cloth.step(edit self, inside: Interior, time: F32) {
     } else {
       knot.at + knot.velocity * F32(step_seconds)
     }
+
+    knot.float(pose)
   }
+}
+
+// The lake stops a knot that reaches it, and holds it up.
+fn Knot.float(edit self, pose: Pose) {
+  place = pose.to_world(@at)
+  if place.y <= 0 { return }
+  @at = pose.to_paper(vec2(place.x, 0))
+  @velocity = Vec2.zero()
 }
 
 fn Cloth.inflate(edit self, panel: Cell, inside: Interior) {

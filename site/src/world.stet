@@ -41,7 +41,7 @@ pub fn World.resew(edit self, take drawn: Pattern) {
 
   if drawn == @craft.inside.bag.pattern { return }
   @craft.resew(drawn)
-  @cloth.resew(@craft.inside.bag)
+  @cloth.resew(@craft.inside.bag, @flying_pose())
 }
 
 // With no `player`, the festival's pilot flies.
@@ -49,7 +49,7 @@ pub fn World.step(edit self, player: Controls?, is_drawing: Bool) {
   @time += step_seconds
   @craft.step(player else pilot.steer(@craft, @game.mark_meters()))
   @judge(player is not none)
-  @cloth.step(@craft.inside, F32(@time))
+  @cloth.step(@craft.inside, @flying_pose(), F32(@time))
   @motes.step(@craft)
   @close_up = mix(@close_up, if is_drawing { 1 } else { 0 }, 0.12)
 }
@@ -60,6 +60,11 @@ fn World.judge(edit self, is_player: Bool) {
   @since_hover = if @game.round > round { 0 } else { @since_hover + F32(step_seconds) }
 }
 
+fn World.flying_pose(self) -> Pose {
+  Pose(F32(@craft.flight.meters()), F32(@craft.flight.radians()))
+}
+
+// The pose that's shown, which comes upright at the drawing table.
 pub fn World.pose(self) -> Pose {
   Pose(F32(@craft.flight.meters()), F32(@craft.flight.radians()) * (1 - @close_up))
 }

@@ -70,11 +70,19 @@ fn World.depth_of_cloth(self) -> F32 {
   depths.max() else panic("the collar is cloth")
 }
 
-test "a ready-made balloon that's left unlit stays out of the lake" {
+test "a ready-made balloon that's left unlit lies on the lake, and stands up when it's heated" {
   set_time_limit(240s)
   var festival = World(Shape.all[each(0..6)].pattern())
   festival.fly(Controls {}, 120)
-  expect festival.depth_of_cloth() < 0.001
+  expect festival.depth_of_cloth() < 0.001 and festival.depth_of_cloth() > -0.05
+  festival.fly(none, 40)
+  expect festival.craft.flight.meters() > 2.0
+
+  // Even in flight, the cloth low down and in a far lobe is limp.
+  hanging = festival.cloth
+  taut = hanging.tied.filter(cell => hanging.knots[cell].firmness > 0.9)
+  astray = taut.count(cell => (hanging.knots[cell].at - grid.center_of(cell)).length() > 1)
+  expect 3 * taut.size > hanging.tied.size and 50 * astray < taut.size
 }
 
 // One spell of a flight, which begins with a new lobe. Most make the balloon very lopsided.
