@@ -1,3 +1,4 @@
+import ./contest { Contest, Standing }
 import ./shapes { Shape }
 
 test "the pilot brings every ready-made balloon to the mark, and keeps it there" {
@@ -7,4 +8,48 @@ test "the pilot brings every ready-made balloon to the mark, and keeps it there"
     craft.step(steer(craft, 10.0))
     if step > 25 * 60 { expect (craft.flight.meters() - 10.0).abs() < 1.5 }
   }
+}
+
+data Logbook { hovers: Int, mean_degrees: F64 }
+
+// Flies the contest. `hands` is given what the pilot would do, and may do something else.
+fn compete(shape: Shape, warmth: F64, seconds: Int, hands: fn(Controls) -> Controls) -> Logbook {
+  var craft = Balloon(shape.pattern(), warmth: warmth), game = Contest(), degrees = 0.0
+  for _ in 0..seconds * 60 {
+    craft.step(hands(steer(craft, game.mark_meters())))
+    game.step(game.standing(craft.flight.meters(), craft.flight.degrees()), false)
+    degrees += craft.flight.degrees()
+  }
+
+  Logbook { hovers: game.round, mean_degrees: degrees / F64(seconds * 60) }
+}
+
+// A player who keeps the height as the pilot would, and about the tilt does just what the words
+// say.
+fn as_told(advice: Str, pilots: Controls) -> Controls {
+  is_too_high = pilots.pulls_left and pilots.pulls_right
+  Controls {
+    is_burning: pilots.is_burning,
+    lean: if advice.contains("heat right") {
+      0.8
+    } else if advice.contains("heat left") {
+      -0.8
+    } else {
+      0.0
+    },
+    pulls_left: is_too_high or advice.contains("Open the left vent"),
+    pulls_right: is_too_high or advice.contains("Open the right vent"),
+  }
+}
+
+test "the pilot makes steady hovers with the Whale" {
+  set_time_limit(120s)
+  expect compete(:whale, 0.24, 150, pilots => pilots).hovers >= 8
+}
+
+test "doing as the advice says brings the Whale's low side up" {
+  set_time_limit(120s)
+  unadvised = compete(:whale, 0.24, 150, pilots => as_told("", pilots))
+  advised = compete(:whale, 0.24, 150, pilots => as_told(Standing.tilted_right.advice, pilots))
+  expect unadvised.mean_degrees > 2.0 and advised.mean_degrees.abs() < unadvised.mean_degrees - 0.5
 }
