@@ -42,9 +42,9 @@ fn as_told(advice: Str, pilots: Controls) -> Controls {
   }
 }
 
-test "the pilot makes steady hovers with the Whale" {
-  set_time_limit(120s)
-  expect compete(:whale, 0.24, 150, pilots => pilots).hovers >= 8
+test "the pilot makes steady hovers with every ready-made balloon" {
+  set_time_limit(240s)
+  expect compete(Shape.all[each(0..6)], 0.24, 150, pilots => pilots).hovers >= 8
 }
 
 test "doing as the advice says brings the Whale's low side up" {
@@ -52,4 +52,19 @@ test "doing as the advice says brings the Whale's low side up" {
   unadvised = compete(:whale, 0.24, 150, pilots => as_told("", pilots))
   advised = compete(:whale, 0.24, 150, pilots => as_told(Standing.tilted_right.advice, pilots))
   expect unadvised.mean_degrees > 2.0 and advised.mean_degrees.abs() < unadvised.mean_degrees - 0.5
+}
+
+// The air swirls differently on every flight, so this is the mean of a warm start and a cold one.
+fn degrees_when_told(shape: Shape, advice: Str) -> F64 {
+  [0.24, 0.0].sum(
+    warmth => compete(shape, warmth, 90, pilots => as_told(advice, pilots)).mean_degrees
+  ) / 2.0
+}
+
+test "on every ready-made balloon, the advice for a low side raises that side" {
+  set_time_limit(600s)
+  shape = Shape.all[each(0..6)]
+  unadvised = degrees_when_told(shape, "")
+  expect degrees_when_told(shape, Standing.tilted_right.advice) < unadvised - 0.1
+  expect degrees_when_told(shape, Standing.tilted_left.advice) > unadvised + 0.1
 }
