@@ -2,7 +2,7 @@
 
 A tethered hot-air balloon at a night festival, drawn in the browser by WebGPU. Warm air glows, so you can watch each burn rise, pool under the crown and creep into the lobes, some seconds before the balloon answers. Ears and tails that stay cold droop.
 
-- **Fly.** Hold the sky, or Space, to burn. The flame leans toward the pointer, or with ← and →. A and D open the vents on each side, and ↓ opens them all. Keep the basket level between the two rows of lights for six seconds, and they move on, to a salute of fireworks. The festival's pilot flies until you take over.
+- **Fly.** Hold the sky, or Space, to burn. The flame leans toward the pointer, or with ← and →. A and D open the vents on each side, and ↓ opens them all. To raise a low side, open the vent on the other. Keep the basket level between the two rows of lights for six seconds, and they move on, to a salute of fireworks. The festival's pilot flies until you take over.
 - **Draw.** Press Draw, or E, to add cloth, inner walls, vents and dye, or to cut. A closed outline fills itself in. The air keeps moving while you work. Balloons has six to start from.
 
 ```
@@ -28,13 +28,15 @@ These are only tested:
 - Hot air rises, pools, pushes cold air out of the mouth, cools through the cloth, and leaves by a vent only when its cord is pulled. No air gets colder than the night or hotter than the flame.
 - Every cell that's open to the mouth is found. Air that the heat hasn't reached stays exactly cold, and a side with a cold pocket hangs low.
 - No cloth is ever under the water, and cloth that has lain on it stands up again when it's heated.
-- The droop, the drawing tools, the pilot, the contest, and all that the page shows.
+- The pilot makes at least eight hovers in 150 seconds with each ready-made balloon. On each of them, holding open the vent that the advice names raises the low side, on average over a flight.
+- The droop, the drawing tools, the contest, and all that the page shows.
 
 ## What the brief left open
 
 - Sewing counts as an opening: a new cell's cold air has entered, and the air of a cell that's cut away or walled over has left. Choosing another balloon, or Clear, begins a new ledger.
 - A sealed pocket cools through its cloth as other air does, but has no currents, so each cell cools by itself. Night air seeps in at its seams, which are an opening for that alone. Its glow, lift and firmness fade with its warmth. A vent in a sealed pocket does nothing.
 - Cloth adds to the load, but only air tilts the balloon. Drooping is for the eye, and doesn't move a cell's arm. Cloth that reaches the lake rests on it, behind the basket and the flame, and takes no weight off the balloon. Redrawing leaves the old cloth hanging as it was.
+- The pilot and the advice level a balloon by its vents, so one with no vents gets no help from them. Leaning the flame warms that side at first, but in a round balloon the heat can roll over the crown and lift the other.
 - The collar round the flame can't be cut or walled. Cloth that isn't joined to it doesn't fly.
 - The balloons on the far shore are scenery, with no air of their own. The reflection is foreshortened so that it stays in the picture.
 - A drawing isn't kept after a reload.

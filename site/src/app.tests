@@ -1,4 +1,4 @@
-import test_tabs { BrowserTab, css, open_blank_tab, open_tab, wait }
+import test_tabs { BrowserTab, becomes_true, css, open_blank_tab, open_tab, wait }
 
 with test_tabs
 
@@ -155,6 +155,15 @@ test "a wall shows as a dark line where it's drawn" {
   tab.pointer_up()
   look_after(tab, 100ms)
   expect red_at(tab, 370.0, 179.0) < red_at(tab, 430.0, 179.0) - 40
+}
+
+test "the advice for the Whale's low tail names the vent on its other side" {
+  set_time_limit(720s)
+  tab = open_festival()
+  tab.click("Balloons")
+  tab.click("Whale")
+  expect becomes_true(60s, () => tab.is_visible("The right side is low. Open the left vent."))
+  expect tab.texts(css(".flight dd"))[2].ends_with("° right")
 }
 
 test "a browser with no GPU is told so" {

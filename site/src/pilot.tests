@@ -30,13 +30,6 @@ fn as_told(advice: Str, pilots: Controls) -> Controls {
   is_too_high = pilots.pulls_left and pilots.pulls_right
   Controls {
     is_burning: pilots.is_burning,
-    lean: if advice.contains("heat right") {
-      0.8
-    } else if advice.contains("heat left") {
-      -0.8
-    } else {
-      0.0
-    },
     pulls_left: is_too_high or advice.contains("Open the left vent"),
     pulls_right: is_too_high or advice.contains("Open the right vent"),
   }
