@@ -157,6 +157,30 @@ test "a wall shows as a dark line where it's drawn" {
   expect red_at(tab, 370.0, 179.0) < red_at(tab, 430.0, 179.0) - 40
 }
 
+test "an ear that's walled off goes dark and droops, while the other glows and stands" {
+  set_time_limit(720s)
+  tab = open_festival()
+  wait(10s)
+  tab.click("Draw")
+  tab.click("Wall")
+  expect tab.is_visible("Walls steer the hot air. A sealed pocket cools and goes limp.")
+  wait(1s)
+  tab.point_at(css("canvas"), 300.0, 128.0)
+  tab.pointer_down()
+  tab.point_at(css("canvas"), 385.0, 128.0)
+  tab.pointer_up()
+  tab.click("Fly it")
+  look_after(tab, 1s)
+  expect red_at(tab, 340.0, 60.0) > 130 and red_at(tab, 460.0, 60.0) > 130
+  look_after(tab, 118s)
+  expect red_at(tab, 340.0, 60.0) < 60 and red_at(tab, 460.0, 60.0) > 130
+
+  // The drawing table shows the fallen ear flat again, where its color can be read.
+  tab.click("Draw")
+  look_after(tab, 1s)
+  expect red_at(tab, 330.0, 80.0) < red_at(tab, 470.0, 80.0) - 60
+}
+
 test "the advice for the Whale's low tail names the vent on its other side" {
   set_time_limit(720s)
   tab = open_festival()
