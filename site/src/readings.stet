@@ -1,11 +1,26 @@
 // What the instruments say, in words and rounded figures.
 import ./balloon { Balloon }
 import ./contest { Contest }
+import ./controls { Controls }
+import ./envelope { Envelope }
+import ./grid { Cell }
+import ./pattern
 
 pub data Reading { key label: Text, value: Text }
 pub data Readings { advice: Text, progress: F64, flight: List<Reading>, air: List<Reading> }
 
 pub fn Readings.of(craft: Balloon, game: Contest) -> Readings {
+  // The advice never tells the player to open a vent that can't work.
+  spec left_works = has_working_vent(craft.inside.bag, Controls { pulls_left: true })
+  spec right_works = has_working_vent(craft.inside.bag, Controls { pulls_right: true })
+  claim if result.advice.contains("Open the left") { left_works }
+  claim if result.advice.contains("Open the right") { right_works }
+  claim if result.advice.contains("open a vent") { left_works or right_works }
+
+  // Nor does it ask for a vent on a side that has one.
+  claim if result.advice.contains("vent high on the left") { not left_works }
+  claim if result.advice.contains("vent high on the right") { not right_works }
+
   (meters, degrees) = (craft.flight.meters(), craft.flight.degrees())
   air = craft.inside.air
   Readings {
@@ -26,6 +41,16 @@ pub fn Readings.of(craft: Balloon, game: Contest) -> Readings {
       Reading { label: "− left", value: "{kilograms(air.left)} kg" },
       Reading { label: "= inside", value: "{kilograms(air.weights.sum())} kg" },
     ],
+  }
+}
+
+// A vent works if it's open to the mouth, and higher than it.
+spec fn has_working_vent(bag: Envelope, cord: Controls) -> Bool {
+  any cell: Cell {
+    bag.is_room[cell]
+      and bag.pattern.part(cell) == :vent
+      and grid.row_of(cell) < pattern.mouth_row
+      and cord.opens_vent_at(cell)
   }
 }
 

@@ -1,5 +1,6 @@
-import ./controls { Controls }
+import random
 import ./helpers { box, paint_box }
+import ./interior { Interior }
 import ./pattern { Pattern }
 import ./shapes { Shape }
 import ./world { World }
@@ -62,4 +63,61 @@ test "only a balloon with a vent is told to open one when it's too high" {
 
   expect advice_in(plain) == "Too high. Let it cool."
   expect advice_in(rabbit) == "Too high. Let it cool, or open a vent."
+}
+
+// Finds out by trying it: the cord is pulled on the balloon full of warm air.
+fn lets_air_out(drawn: Pattern, cord: Controls) -> Bool {
+  var pulled = Interior(drawn, warmth: 0.3), slack = copy pulled
+  pulled.step(cord, 0.0)
+  slack.step(Controls {}, 0.0)
+  pulled.air.weights != slack.air.weights
+}
+
+// A box that comes down to the level of the mouth, with a few vents on it. Some are walled in, and
+// some are on a scrap that has been cut loose.
+fn box_with_odd_vents(edit chance: random.Rng) -> Pattern {
+  var drawn = Pattern()
+  paint_box(edit drawn, :cloth(:red), 14, 10, 42, 46)
+  for _ in 0..chance.below(4) {
+    (x, y) = (F32([15, 27, 28, 40][chance.below(4)]), F32([10, 24, 44, 45][chance.below(4)]))
+    paint_box(
+      edit drawn,
+      [pattern.Brush.dye(:blue), :wall, :cut][chance.below(3)],
+      x - 1,
+      y - 1,
+      x + 2,
+      y + 2,
+    )
+    paint_box(edit drawn, :cloth(:red), x, y, x + 1, y + 1)
+    paint_box(edit drawn, :vent, x, y, x + 1, y + 1)
+  }
+
+  drawn
+}
+
+test "however a balloon is drawn, the advice names a vent just when its cord lets air out" {
+  set_time_limit(240s)
+  var mirrored = box()
+  paint_box(edit mirrored, :cloth(:red), 5, 10, 14, 26)
+  var low_left = flown_until(lopsided_box(), "The left side is low.")
+  var low_right = flown_until(mirrored, "The right side is low.")
+  var high = World(box()), chance = random.new(8)
+  for _ in 0..10 * 60 { high.step(Controls { is_burning: true }, false) }
+  for _ in 0..150 {
+    drawn = box_with_odd_vents(edit chance)
+    low_left.resew(drawn)
+    low_right.resew(drawn)
+    high.resew(drawn)
+    left_works = lets_air_out(drawn, Controls { pulls_left: true })
+    right_works = lets_air_out(drawn, Controls { pulls_right: true })
+    expect advice_in(low_left)
+      == "The left side is low. "
+        + (if right_works { "Open the right vent." } else { "Draw a vent high on the right." })
+    expect advice_in(low_right)
+      == "The right side is low. "
+        + (if left_works { "Open the left vent." } else { "Draw a vent high on the left." })
+    expect advice_in(high)
+      == "Too high. Let it cool"
+        + (if left_works or right_works { ", or open a vent." } else { "." })
+  }
 }
