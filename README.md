@@ -22,6 +22,7 @@ These are proved:
 - At each step, whatever the controls and the tilt, each warm cell of a sealed pocket loses its share of its own warmth, rounded up to a milligram. So it gets heavier at every step until it's exactly as cold as the night, and then never changes. What it gains has entered, and nothing has left it. Sealing or opening a pocket changes none of the air in its cells (interior.stet). The share is from 3% to 83% a second. That it's the same as for open air is only tested.
 - Lift is the sum, over the cells, of the night air that each displaces less its own air, and the turning moments are those terms times each cell's arm. So a cold cell adds nothing to either (lift.stet).
 - Whatever the controls, a balloon doesn't start upward unless that lift is more than its load (balloon.stet). A hundredth more or less than the load does move it. It stays between the raft and the end of its tether, and from level, the side with more lift never dips first (flight.stet).
+- The advice only says to open a vent where there's one that's open to the mouth and higher than it, and only says to draw one on a side that has none (readings.stet). That those are just the vents that let air out, and that the advice names the high side, are only tested.
 
 These are only tested:
 
@@ -36,7 +37,7 @@ These are only tested:
 - Sewing counts as an opening: a new cell's cold air has entered, and the air of a cell that's cut away or walled over has left. Choosing another balloon, or Clear, begins a new ledger.
 - A sealed pocket cools through its cloth as other air does, but has no currents, so each cell cools by itself. Night air seeps in at its seams, which are an opening for that alone. Its glow, lift and firmness fade with its warmth. A vent in a sealed pocket does nothing.
 - Cloth adds to the load, but only air tilts the balloon. Drooping is for the eye, and doesn't move a cell's arm. Cloth that reaches the lake rests on it, behind the basket and the flame, and takes no weight off the balloon. Redrawing leaves the old cloth hanging as it was.
-- The pilot and the advice level a balloon by its vents, so one with no vents gets no help from them. Leaning the flame warms that side at first, but in a round balloon the heat can roll over the crown and lift the other.
+- The pilot and the advice level a balloon by its vents, so the pilot can't level one that has none, and the advice asks for one to be drawn. A vent that's level with the mouth has no height to draw by, so it counts as none. Leaning the flame warms that side at first, but in a round balloon the heat can roll over the crown and lift the other.
 - The collar round the flame can't be cut or walled. Cloth that isn't joined to it doesn't fly.
 - The balloons on the far shore are scenery, with no air of their own. The reflection is foreshortened so that it stays in the picture.
 - A drawing isn't kept after a reload.

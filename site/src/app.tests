@@ -190,6 +190,29 @@ test "the advice for the Whale's low tail names the vent on its other side" {
   expect tab.texts(css(".flight dd"))[2].ends_with("° right")
 }
 
+test "a first drawing that hangs low on one side is told to draw a vent on the other" {
+  set_time_limit(720s)
+  tab = open_festival()
+  tab.click("Draw")
+  tab.click("Clear")
+  wait(1s)
+  tab.point_at(css("canvas"), 400.0, 330.0)
+  tab.pointer_down()
+  for (x, y) in [
+    (300.0, 310.0), (300.0, 110.0), (570.0, 110.0), (570.0, 220.0), (500.0, 220.0), (500.0, 310.0),
+    (400.0, 330.0),
+  ] {
+    tab.point_at(css("canvas"), x, y)
+  }
+
+  tab.pointer_up()
+  tab.click("Fly it")
+  expect becomes_true(
+    60s,
+    () => tab.is_visible("The left side is low. Draw a vent high on the right."),
+  )
+}
+
 test "a browser with no GPU is told so" {
   expect open_tab("/").is_visible("This page needs WebGPU.")
 }

@@ -6,15 +6,7 @@ pub const level_degrees = 2.5
 
 const marks = [5.0, 9.0, 3.0, 12.0, 7.0, 2.0, 14.0, 4.0]
 
-// A vent on the high side is the sure way to level. In a round balloon, the heat of a flame that's
-// kept leaning can roll over the crown, and lift the other side.
-pub table Standing | advice: Str {
-  low              | "Burn, and wait: the lift comes late."
-  high             | "Too high. Let it cool, or open a vent."
-  tilted_left      | "The left side is low. Open the right vent."
-  tilted_right     | "The right side is low. Open the left vent."
-  hovering         | "Hovering level. Hold it there."
-}
+pub type Standing = low | high | tilted_left | tilted_right | hovering
 
 // `round` counts every hover, and `score` only those that the player flew from start to finish.
 pub type Contest {

@@ -145,6 +145,17 @@ pub fn Interior.venting(self, cell: Cell, hands: Controls) -> F64 {
   vent_rate * max(@air.warmth(cell) * F64(pattern.mouth_row - row_of(cell)) / 10.0, 0.0).sqrt()
 }
 
+// Whether these hands open a vent that can let air out. One in a sealed pocket or a loose scrap
+// can't, and one that's level with the mouth has no height to draw by.
+pub fn Interior.can_vent(self, hands: Controls) -> Bool {
+  for cell in 0..cell_count {
+    if not @bag.is_room[cell] or @bag.pattern.part(cell) != :vent { continue }
+    if row_of(cell) < pattern.mouth_row and hands.opens_vent_at(cell) { return true }
+  }
+
+  false
+}
+
 // The jet drags along the air in the flame and just above it.
 fn Interior.blow(edit self, lean: F64) {
   for row in 35..=41 {

@@ -1,4 +1,5 @@
-import ./contest { Contest, Standing }
+import ./contest { Contest }
+import ./readings { advice_for }
 import ./shapes { Shape }
 
 test "the pilot brings every ready-made balloon to the mark, and keeps it there" {
@@ -43,7 +44,8 @@ test "the pilot makes steady hovers with every ready-made balloon" {
 test "doing as the advice says brings the Whale's low side up" {
   set_time_limit(120s)
   unadvised = compete(:whale, 0.24, 150, pilots => as_told("", pilots))
-  advised = compete(:whale, 0.24, 150, pilots => as_told(Standing.tilted_right.advice, pilots))
+  advised =
+    compete(:whale, 0.24, 150, pilots => as_told(advice_for(:tilted_right, true, true), pilots))
   expect unadvised.mean_degrees > 2.0 and advised.mean_degrees.abs() < unadvised.mean_degrees - 0.5
 }
 
@@ -58,6 +60,6 @@ test "on every ready-made balloon, the advice for a low side raises that side" {
   set_time_limit(600s)
   shape = Shape.all[each(0..6)]
   unadvised = degrees_when_told(shape, "")
-  expect degrees_when_told(shape, Standing.tilted_right.advice) < unadvised - 0.1
-  expect degrees_when_told(shape, Standing.tilted_left.advice) > unadvised + 0.1
+  expect degrees_when_told(shape, advice_for(:tilted_right, true, true)) < unadvised - 0.1
+  expect degrees_when_told(shape, advice_for(:tilted_left, true, true)) > unadvised + 0.1
 }

@@ -1,6 +1,6 @@
 // What the instruments say, in words and rounded figures.
 import ./balloon { Balloon }
-import ./contest { Contest }
+import ./contest { Contest, Standing }
 import ./controls { Controls }
 import ./envelope { Envelope }
 import ./grid { Cell }
@@ -23,8 +23,10 @@ pub fn Readings.of(craft: Balloon, game: Contest) -> Readings {
 
   (meters, degrees) = (craft.flight.meters(), craft.flight.degrees())
   air = craft.inside.air
+  has_left_vent = craft.inside.can_vent(Controls { pulls_left: true })
+  has_right_vent = craft.inside.can_vent(Controls { pulls_right: true })
   Readings {
-    advice: game.standing(meters, degrees).advice,
+    advice: advice_for(game.standing(meters, degrees), has_left_vent, has_right_vent),
     progress: game.progress(),
     flight: [
       Reading {
@@ -42,6 +44,19 @@ pub fn Readings.of(craft: Balloon, game: Contest) -> Readings {
       Reading { label: "= inside", value: "{kilograms(air.weights.sum())} kg" },
     ],
   }
+}
+
+// A vent on the high side is the sure way to level. In a round balloon, the heat of a flame that's
+// kept leaning can roll over the crown, and lift the other side.
+pub table advice_for(standing: Standing, has_left_vent: Bool, has_right_vent: Bool) -> Str {
+  :low          | _     | _     => "Burn, and wait: the lift comes late."
+  :high         | false | false => "Too high. Let it cool."
+  :high         | _     | _     => "Too high. Let it cool, or open a vent."
+  :tilted_left  | _     | true  => "The left side is low. Open the right vent."
+  :tilted_left  | _     | false => "The left side is low. Draw a vent high on the right."
+  :tilted_right | true  | _     => "The right side is low. Open the left vent."
+  :tilted_right | false | _     => "The right side is low. Draw a vent high on the left."
+  :hovering     | _     | _     => "Hovering level. Hold it there."
 }
 
 // A vent works if it's open to the mouth, and higher than it.
