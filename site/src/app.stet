@@ -35,6 +35,7 @@ view Page() {
   <main
     class="dark"
     class.drawing={session.is_drawing}
+    data-hands={cockpit.hands?.summary()}
     on.keydown={press_key(event)}
     on.keyup={cockpit.follow_key(event, false)}
   >

@@ -1,4 +1,6 @@
 import test_tabs { BrowserTab, becomes_true, css, open_blank_tab, open_tab, wait }
+import ./controls { Controls }
+import ./helpers { hands_in }
 
 with test_tabs
 
@@ -77,6 +79,43 @@ test "holding Space takes over from the pilot, pushes air out, and lifts the bal
   expect figures(tab, ".flight dd")[0] < 2.0
   wait(5s)
   expect figures(tab, ".flight dd")[0] > 4.0
+}
+
+test "a vent button works beside the flame, and letting it go leaves the flame burning" {
+  set_time_limit(720s)
+  by_touch = each(false, true)
+  tab = open_festival()
+  if by_touch {
+    tab.finger_down(css("canvas"), 400.0, 100.0, finger: 1)
+    tab.finger_down("Left vent", 20.0, 20.0, finger: 2)
+  } else {
+    tab.key_down("space")
+    tab.hover("Left vent")
+    tab.pointer_down()
+  }
+
+  look_after(tab, 4800ms)
+  expect figures(tab, ".flight dd")[1] > 350.0
+  expect hands_in(tab) == Controls { is_burning: true, pulls_left: true }.summary()
+
+  // An open vent shows the bare heat, which is nearly white.
+  expect tab.color_at(css("canvas"), 343.0, 146.0).b > 200
+  if by_touch { tab.finger_up(finger: 2) } else { tab.pointer_up() }
+  wait(200ms)
+  expect hands_in(tab) == Controls { is_burning: true }.summary()
+  expect tab.color_at(css("canvas"), 343.0, 144.0).b < 160 and red_at(tab, 400.0, 286.0) > 230
+}
+
+test "a mouse that only crosses a vent button lets go of nothing" {
+  set_time_limit(720s)
+  tab = open_festival()
+  tab.hover("Left vent")
+  tab.key_down("space")
+  tab.key_down("left")
+  tab.point_at(css("canvas"), 500.0, 300.0)
+  wait(5s)
+  expect figures(tab, ".flight dd")[1] > 350.0
+  expect hands_in(tab) == Controls { is_burning: true, lean: -0.8 }.summary()
 }
 
 test "left alone it sits on the raft, and touching the sky lights it" {

@@ -16,3 +16,8 @@ pub data Controls {
 pub fn Controls.opens_vent_at(self, cell: Cell) -> Bool {
   if grid.center_of(cell).x < pattern.mouth.x { @pulls_left } else { @pulls_right }
 }
+
+// The page has this in an attribute, where a test can read it without drawing a picture.
+pub fn Controls.summary(self) -> Text {
+  "burner {@is_burning}, lean {@lean.to_fixed(1)}, cords {@pulls_left} {@pulls_right}"
+}

@@ -1,4 +1,5 @@
-// Plain balloons that several modules' tests use.
+// Plain balloons and a question that several modules' tests use.
+import test_tabs { BrowserTab, css }
 import ./pattern { Brush, Pattern }
 
 // Paints the cells from `left` up to `right`, and from `top` down to `bottom`.
@@ -18,4 +19,9 @@ pub fn box_with_pocket() -> Pattern {
   var drawn = box()
   paint_box(edit drawn, :wall, 20, 10, 21, 39)
   drawn
+}
+
+// The summary of the controls that the player is holding.
+pub fn hands_in(tab: BrowserTab) -> Text {
+  tab.attribute(css("main"), "data-hands") else panic("the autopilot is flying")
 }
