@@ -2,7 +2,7 @@
 
 A tethered hot-air balloon at a night festival, drawn in the browser by WebGPU. Warm air glows, so you can watch each burn rise, pool under the crown and creep into the lobes, some seconds before the balloon answers. Ears and tails that stay cold droop.
 
-- **Fly.** Hold the sky, or Space, to burn. The flame leans toward the pointer, or with ← and →. A and D open the vents on each side, and ↓ opens them all. To raise a low side, open the vent on the other. Keep the basket level between the two rows of lights for six seconds, and they move on, to a salute of fireworks. The festival's pilot flies until you take over.
+- **Fly.** Hold the sky, or Space, to burn. The flame leans toward the pointer, or with ← and →. A and D open the vents on each side, and ↓ opens them all. Keys, buttons and fingers can all be held at once. To raise a low side, open the vent on the other. Keep the basket level between the two rows of lights for six seconds, and they move on, to a salute of fireworks. The festival's pilot flies until you take over.
 - **Draw.** Press Draw, or E, to add cloth, inner walls, vents and dye, or to cut. A closed outline fills itself in. The air keeps moving while you work. Balloons has six to start from.
 
 ```
@@ -23,6 +23,7 @@ These are proved:
 - Lift is the sum, over the cells, of the night air that each displaces less its own air, and the turning moments are those terms times each cell's arm. So a cold cell adds nothing to either (lift.stet).
 - Whatever the controls, a balloon doesn't start upward unless that lift is more than its load (balloon.stet). A hundredth more or less than the load does move it. It stays between the raft and the end of its tether, and from level, the side with more lift never dips first (flight.stet).
 - The advice only says to open a vent where there's one that's open to the mouth and higher than it, and only says to draw one on a side that has none (readings.stet). That those are just the vents that let air out, and that the advice names the high side, are only tested.
+- Taking hold or letting go with one key or pointer changes what no other is holding. The burner is lit just while something holds it, and so for each cord. Taking the buttons away lets go of those that held a button, and no others (grips.stet). That the page reports each press and release, and where the flame leans, are only tested.
 
 These are only tested:
 
@@ -38,6 +39,7 @@ These are only tested:
 - A sealed pocket cools through its cloth as other air does, but has no currents, so each cell cools by itself. Night air seeps in at its seams, which are an opening for that alone. Its glow, lift and firmness fade with its warmth. A vent in a sealed pocket does nothing.
 - Cloth adds to the load, but only air tilts the balloon. Drooping is for the eye, and doesn't move a cell's arm. Cloth that reaches the lake rests on it, behind the basket and the flame, and takes no weight off the balloon. Redrawing leaves the old cloth hanging as it was.
 - The pilot and the advice level a balloon by its vents, so the pilot can't level one that has none, and the advice asks for one to be drawn. A vent that's level with the mouth has no height to draw by, so it counts as none. Leaning the flame warms that side at first, but in a round balloon the heat can roll over the crown and lift the other.
+- With both arrows held, or two fingers on the sky, the flame leans by the latest. Keys and a finger on the sky stay held at the drawing table, until they're let go. Only the mouse's main button holds anything, and a stroke follows only the pointer that began it.
 - The collar round the flame can't be cut or walled. Cloth that isn't joined to it doesn't fly.
 - The balloons on the far shore are scenery, with no air of their own. The reflection is foreshortened so that it stays in the picture.
 - A drawing isn't kept after a reload.

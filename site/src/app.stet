@@ -22,13 +22,13 @@ fn press_key(event: KeyEvent) {
   match @listener.press(event, commands) {
     some(:switch_mode) => session.switch_mode()
     some(:undo) => drawing.go_back()
-    none => cockpit.follow_key(event, true)
+    none => cockpit.press_key(event)
   }
 }
 
-fn release_pointer() {
-  drawing.release()
-  if not session.is_drawing { cockpit.let_go() }
+fn release_pointer(event: PointerEvent) {
+  drawing.lift(event)
+  cockpit.release_pointer(event)
 }
 
 view Page() {
@@ -37,7 +37,10 @@ view Page() {
     class.drawing={session.is_drawing}
     data-hands={cockpit.hands?.summary()}
     on.keydown={press_key(event)}
-    on.keyup={cockpit.follow_key(event, false)}
+    on.keyup={cockpit.release_key(event)}
+    on.pointerup={release_pointer(event)}
+    on.pointercancel={release_pointer(event)}
+    on.lostpointercapture={release_pointer(event)}
   >
     <canvas
       role="img"
@@ -47,9 +50,10 @@ view Page() {
         if event.button != 0 { return }
         if session.is_drawing { drawing.press(event) } else { cockpit.press(event) }
       }
-      on.pointermove={if session.is_drawing { drawing.drag(event) } else { cockpit.aim(event) }}
-      on.pointerup={release_pointer()}
-      on.pointercancel={release_pointer()}
+      on.pointermove={
+        if session.is_drawing { drawing.drag(event) }
+        cockpit.aim(event)
+      }
     ></canvas>
     <Heading/>
     <Instruments/>

@@ -1,54 +1,72 @@
 // The player's hands, and the buttons for them.
 import icons { Icon }
 import ./controls { Controls }
+import ./grips { Grip, Grips, Holder, Place }
 
 pub var has_autopilot = true
-var held = Controls {}
+var held = Grips()
 
 // This is none while the festival's pilot is flying.
-pub live hands = if @has_autopilot { none } else { some(@held) }
+pub live hands = if @has_autopilot { none } else { some(@held.sum()) }
 
 // A key that's let go in another window is never reported.
 task let_go_on_blur {
   loop {
     await Window.wait_for(["blur"])
-    let_go()
+    @held = Grips()
   }
 }
 
-pub fn let_go() { @held = Controls {} }
-
-fn hold(wanted: Controls) {
-  @held = wanted
+fn hold(holder: Holder, place: Place, pulls: Controls) {
+  @held.hold(holder, Grip { place, pulls })
   @has_autopilot = false
 }
 
+pub fn release_pointer(event: PointerEvent) { @held.let_go(:pointer(event.id)) }
+pub fn release_buttons() { @held.let_go_of_buttons() }
+
 // Holding the pointer on the picture burns, with the flame leaning toward it.
-pub fn press(event: PointerEvent) {
-  hold(Controls { ..@held, is_burning: true })
-  aim(event)
-}
+pub fn press(event: PointerEvent) { hold(:pointer(event.id), :sky, flame_toward(event)) }
 
 pub fn aim(event: PointerEvent) {
-  if @held.is_burning and event.pressure > 0.0 {
-    @held.lean = ((event.x / max(event.width, 1.0) - 0.5) * 3.0).clamp(-1.0, 1.0)
+  if @held.is_on_sky(:pointer(event.id)) {
+    @held.hold(:pointer(event.id), Grip { place: :sky, pulls: flame_toward(event) })
   }
 }
 
-pub fn follow_key(event: KeyEvent, is_down: Bool) {
-  if is_down and (event.ctrl or event.meta or event.alt) { return }
-  match event.key {
-    " " | "ArrowUp" => @held.is_burning = is_down
-    "ArrowLeft" => @held.lean = if is_down { -0.8 } else { max(@held.lean, 0.0) }
-    "ArrowRight" => @held.lean = if is_down { 0.8 } else { min(@held.lean, 0.0) }
-    "ArrowDown" => (@held.pulls_left, @held.pulls_right) = (is_down, is_down)
-    "a" | "A" => @held.pulls_left = is_down
-    "d" | "D" => @held.pulls_right = is_down
-    else => return
+fn flame_toward(event: PointerEvent) -> Controls {
+  Controls {
+    is_burning: true,
+    lean: ((event.x / max(event.width, 1.0) - 0.5) * 3.0).clamp(-1.0, 1.0),
   }
+}
 
+table pulled_by(key: Str) -> Controls? {
+  " " or "ArrowUp" => Controls { is_burning: true }
+  "ArrowLeft"      => Controls { lean: -0.8 }
+  "ArrowRight"     => Controls { lean: 0.8 }
+  "ArrowDown"      => Controls { pulls_left: true, pulls_right: true }
+  "a" or "A"       => Controls { pulls_left: true }
+  "d" or "D"       => Controls { pulls_right: true }
+  else             => none
+}
+
+// Shift or Alt can change a key's name while it's down, but not its code. A key on a screen may
+// have no code.
+fn holder_of(event: KeyEvent) -> Holder {
+  :key(if event.code.is_empty() { event.key.lower_ascii() } else { event.code })
+}
+
+pub fn press_key(event: KeyEvent) {
+  if event.ctrl or event.meta or event.alt { return }
+  pulls = pulled_by(event.key) else return
   event.prevent_default()
-  if is_down { @has_autopilot = false }
+  hold(holder_of(event), :keyboard, pulls)
+}
+
+pub fn release_key(event: KeyEvent) {
+  @held.let_go(holder_of(event))
+  if pulled_by(event.key) is not none { event.prevent_default() }
 }
 
 pub view Levers() {
@@ -72,16 +90,20 @@ pub view Levers() {
   </div>
 }
 
-// A button that works for as long as it's held down.
+// A button that works for as long as it's held down. It's the page that hears a key or a pointer
+// being let go, since the focus may have moved by then.
 view Lever(pulls: Controls, children: view(), ...button) {
   <button
     ...
-    on.pointerdown={hold(pulls)}
-    on.pointerup={let_go()}
-    on.pointerleave={let_go()}
-    on.keydown.enter={hold(pulls)}
-    on.keyup={if event.key == "Enter" { let_go() }}
+    on.pointerdown={if event.button == 0 { hold(:pointer(event.id), :button, pulls) }}
+    on.pointermove={if is_outside(event) { release_pointer(event) }}
+    on.keydown.enter={if not event.repeat { hold(holder_of(event), :button, pulls) }}
   >
     children()
   </button>
+}
+
+// A button hears the moves beyond its edges only of a pointer that was pressed on it.
+fn is_outside(event: PointerEvent) -> Bool {
+  not (0.0 <= event.x <= event.width and 0.0 <= event.y <= event.height)
 }

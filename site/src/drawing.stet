@@ -8,15 +8,18 @@ import ./workshop { Pen, Tool }
 var tool = Tool.cloth
 var dye = Dye.gold
 var pen: Pen? = none
+var pen_pointer = 0
 var history = undo.History<Pattern>.new(max_steps: 60)
 
 pub fn press(event: PointerEvent) {
   release()
   @pen = Pen(@tool, @dye, session.paper_under(event), session.current_pattern())
+  @pen_pointer = event.id
   drag(event)
 }
 
 pub fn drag(event: PointerEvent) {
+  if event.id != @pen_pointer { return }
   if edit @pen is some(held) {
     var drawn = session.current_pattern()
     held.move(edit drawn, session.paper_under(event))
@@ -24,7 +27,11 @@ pub fn drag(event: PointerEvent) {
   }
 }
 
-pub fn release() {
+pub fn lift(event: PointerEvent) {
+  if event.id == @pen_pointer { release() }
+}
+
+fn release() {
   held = @pen.take() else return
   var drawn = session.current_pattern()
   held.lift(edit drawn)

@@ -19,10 +19,14 @@ var festival = World(Shape.rabbit.pattern())
 pub live readings = Readings.of(@festival.craft, @festival.game)
 
 pub fn show_on(canvas: HTMLCanvasElement) { @screen = canvas }
-pub fn switch_mode() { @is_drawing = not @is_drawing }
 pub fn current_pattern() -> Pattern { @festival.craft.inside.bag.pattern }
 pub fn resew(drawn: Pattern) { @festival.resew(drawn) }
 pub fn launch(drawn: Pattern) { @festival.launch(drawn) }
+
+pub fn switch_mode() {
+  @is_drawing = not @is_drawing
+  cockpit.release_buttons()
+}
 
 pub fn paper_under(event: PointerEvent) -> Vec2 {
   size = vec2(F32(max(event.width, 1.0)), F32(max(event.height, 1.0)))
