@@ -182,6 +182,43 @@ test "a cold octopus lies on the lake, and its basket and flame stay in sight" {
   expect basket.r > 140 and basket.b < 90 and red_at(tab, 400.0, 318.0) > 230
 }
 
+// Whether there's cloth at each of these points, which shows by how a short burn lights it.
+fn find_cloth(tab: BrowserTab, points: [(F64, F64)]) -> List<Bool> {
+  look_after(tab, 100ms)
+  unlit = points.map(((x, y)) => red_at(tab, x, y))
+  tab.key_down("space")
+  look_after(tab, 100ms)
+  tab.key_up("space")
+  List.filled_by(points.size, i => red_at(tab, points[i].0, points[i].1) > unlit[i] + 12)
+}
+
+test "left unlit, ears and tails lie on the lake, and the pilot stands them up again" {
+  set_time_limit(720s)
+  (name, tip_on_lake, top_in_flight) = each(
+    ("Rabbit", (275.0, 375.0), (335.0, 55.0)),
+    ("Fox", (545.0, 373.0), (350.0, 60.0)),
+    ("Whale", (560.0, 373.0), (400.0, 110.0)),
+  )
+  tab = open_festival()
+  tab.click("Autopilot")
+  tab.click("Balloons")
+  tab.click(name)
+  wait(180s)
+
+  // The top of the collar is at 277, and the waterline at 381. The flame's glow is left out.
+  over_the_collar = List
+    .filled_by(25, i => (280.0 + 10.0 * F64(i), 262.0))
+    .filter(point => (point.0 - 400.0).abs() > 45.0)
+  found = find_cloth(tab, over_the_collar + [tip_on_lake])
+  expect found.count(is_cloth => is_cloth) == 1 and found.last() == true
+  basket = tab.color_at(css("canvas"), 400.0, 366.0)
+  expect basket.r > 140 and basket.b < 90 and red_at(tab, 400.0, 330.0) > 230
+  tab.click("Autopilot")
+  look_after(tab, 30s)
+  top = tab.color_at(css("canvas"), top_in_flight.0, top_in_flight.1)
+  expect max(top.r, top.b) > 140
+}
+
 test "a wall shows as a dark line where it's drawn" {
   set_time_limit(720s)
   tab = open_festival()
@@ -213,6 +250,11 @@ test "an ear that's walled off goes dark and droops, while the other glows and s
   expect red_at(tab, 340.0, 60.0) > 130 and red_at(tab, 460.0, 60.0) > 130
   look_after(tab, 118s)
   expect red_at(tab, 340.0, 60.0) < 60 and red_at(tab, 460.0, 60.0) > 130
+
+  // The ear is about 90 pixels long, and hangs in front of a cheek that's as bright as the other.
+  for (x, y) in [(347.0, 140.0), (341.0, 160.0), (338.0, 180.0), (332.0, 190.0)] {
+    expect red_at(tab, x, y) < 170 and red_at(tab, 794.0 - x, y) > 200
+  }
 
   // The drawing table shows the fallen ear flat again, where its color can be read.
   tab.click("Draw")

@@ -1,6 +1,9 @@
-// Plain balloons and a question that several modules' tests use.
+// Plain balloons and questions that several modules' tests use.
 import test_tabs { BrowserTab, css }
+import ./cloth { Cloth }
+import ./grid
 import ./pattern { Brush, Pattern }
+import ./pose { Pose }
 
 // Paints the cells from `left` up to `right`, and from `top` down to `bottom`.
 pub fn paint_box(edit drawn: Pattern, brush: Brush, left: F32, top: F32, right: F32, bottom: F32) {
@@ -24,4 +27,13 @@ pub fn box_with_pocket() -> Pattern {
 // The summary of the controls that the player is holding.
 pub fn hands_in(tab: BrowserTab) -> Text {
   tab.attribute(css("main"), "data-hands") else panic("the autopilot is flying")
+}
+
+// How far the highest cloth is above the highest knot of the collar.
+pub fn meters_above_collar(hanging: Cloth, pose: Pose) -> F32 {
+  top_of(hanging.tied, hanging, pose) - top_of(grid.cells_where(pattern.is_collar), hanging, pose)
+}
+
+fn top_of(cells: [grid.Cell], hanging: Cloth, pose: Pose) -> F32 {
+  cells.map(cell => -pose.to_world(hanging.knots[cell].at).y).max() else panic("there's cloth")
 }

@@ -1,6 +1,6 @@
 import shading { vec2 }
 import ./grid { Cell }
-import ./helpers { paint_box }
+import ./helpers { meters_above_collar, paint_box }
 import ./shapes { Shape }
 
 fn World.fly(edit self, player: Controls?, seconds: Int) {
@@ -71,10 +71,20 @@ fn World.depth_of_cloth(self) -> F32 {
 }
 
 test "a ready-made balloon that's left unlit lies on the lake, and stands up when it's heated" {
-  set_time_limit(240s)
+  set_time_limit(480s)
   var festival = World(Shape.all[each(0..6)].pattern())
-  festival.fly(Controls {}, 120)
+  festival.fly(Controls {}, 180)
   expect festival.depth_of_cloth() < 0.001 and festival.depth_of_cloth() > -0.05
+  expect meters_above_collar(festival.cloth, festival.pose()) < 1
+
+  // Beyond the cloth that hangs from the collar, the heap is low, and lower toward its edges.
+  for cell in festival.cloth.tied {
+    place = festival.pose().to_world(festival.cloth.knots[cell].at)
+    if place.x.abs() > 6 {
+      expect -place.y < (if place.x.abs() > 12 { 2 } else { 3.5 })
+    }
+  }
+
   festival.fly(none, 40)
   expect festival.craft.flight.meters() > 2.0
 
