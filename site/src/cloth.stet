@@ -113,3 +113,17 @@ pub fn Cloth.place_of(self, point: Vec2) -> Vec2 {
   cell = grid.cell_nearest(point)
   point + @knots[cell].at - center_of(cell)
 }
+
+// Warm air holds up a panel that's any firmer.
+fn Cloth.is_limp(self, panel: Cell) -> Bool { @knots[panel].firmness < 0.5 }
+
+// The order to draw the panels in.
+pub fn Cloth.back_to_front(self) -> List<Cell> {
+  // Every panel is drawn, and taut cloth never hides limp cloth, wherever that has fallen.
+  claim every panel in @panels { result.has(panel) }
+  claim every front in 0..result.size {
+    every back in 0..front { @is_limp(result[front]) or not @is_limp(result[back]) }
+  }
+
+  @panels
+}

@@ -17,7 +17,7 @@ pub fn draw(edit pass: RenderPass, festival: World, fabric: Fabric, time: F32) {
   hanging = festival.cloth
   (pose, flatness) = (festival.pose(), festival.close_up)
   knots = gpu.Buffer.of(hanging.knots)
-  panels = gpu.Buffer.of(hanging.panels.map(center_of))
+  panels = gpu.Buffer.of(hanging.back_to_front().map(center_of))
   warmths = gpu.Buffer.of(List.filled_by(cell_count, cell => F32(craft.inside.air.warmth(cell))))
   cords =
     vec2(if craft.hands.pulls_left { 1 } else { 0 }, if craft.hands.pulls_right { 1 } else { 0 })
