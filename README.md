@@ -29,7 +29,7 @@ These are only tested:
 
 - Hot air rises, pools, pushes cold air out of the mouth, cools through the cloth, and leaves by a vent only when its cord is pulled. No air gets colder than the night or hotter than the flame.
 - Every cell that's open to the mouth is found. Air that the heat hasn't reached stays exactly cold, and a side with a cold pocket hangs low.
-- No cloth is ever under the water, and cloth that has lain on it stands up again when it's heated.
+- No cloth is ever under the water. Cold cloth settles no more than a meter above the collar, in a low heap with its ears and tails lying down, and stands up again when it's heated.
 - The pilot makes at least eight hovers in 150 seconds with each ready-made balloon. On each of them, holding open the vent that the advice names raises the low side, on average over a flight.
 - The droop, the drawing tools, the contest, and all that the page shows.
 
@@ -37,7 +37,7 @@ These are only tested:
 
 - Sewing counts as an opening: a new cell's cold air has entered, and the air of a cell that's cut away or walled over has left. Choosing another balloon, or Clear, begins a new ledger.
 - A sealed pocket cools through its cloth as other air does, but has no currents, so each cell cools by itself. Night air seeps in at its seams, which are an opening for that alone. Its glow, lift and firmness fade with its warmth. A vent in a sealed pocket does nothing.
-- Cloth adds to the load, but only air tilts the balloon. Drooping is for the eye, and doesn't move a cell's arm. Cloth that reaches the lake rests on it, behind the basket and the flame, and takes no weight off the balloon. Redrawing leaves the old cloth hanging as it was.
+- Cloth adds to the load, but only air tilts the balloon. Drooping is for the eye, and doesn't move a cell's arm. Limp cloth resists only stretching, and a cold lobe hangs from where it's sewn on. The collar always stands, so an unlit balloon drapes from it. Cloth that reaches the lake spreads to each side in a heap about 3 m deep at most, behind the basket and the flame, and takes no weight off the balloon. Redrawing leaves the old cloth hanging as it was.
 - The pilot and the advice level a balloon by its vents, so the pilot can't level one that has none, and the advice asks for one to be drawn. A vent that's level with the mouth has no height to draw by, so it counts as none. Leaning the flame warms that side at first, but in a round balloon the heat can roll over the crown and lift the other.
 - With both arrows held, or two fingers on the sky, the flame leans by the latest. Keys and a finger on the sky stay held at the drawing table, until they're let go. Only the mouse's main button holds anything, and a stroke follows only the pointer that began it.
 - The collar round the flame can't be cut or walled. Cloth that isn't joined to it doesn't fly.

@@ -18,8 +18,11 @@ pub fn Pose.to_world(self, point: Vec2) -> Vec2 {
   @basket + ((point - basket_on_paper) * cell_meters).rotate(@turn)
 }
 
+// The direction of the horizon, on the paper.
+pub fn Pose.level(self) -> Vec2 { vec2(@turn.x, -@turn.y) }
+
 pub fn Pose.to_paper(self, at: Vec2) -> Vec2 {
-  basket_on_paper + (at - @basket).rotate(vec2(@turn.x, -@turn.y)) / cell_meters
+  basket_on_paper + (at - @basket).rotate(@level()) / cell_meters
 }
 
 test "a tilt to the right carries the crown to the right, and the way back undoes it" {
