@@ -24,6 +24,7 @@ These are proved:
 - Whatever the controls, a balloon doesn't start upward unless that lift is more than its load (balloon.stet). A hundredth more or less than the load does move it. It stays between the raft and the end of its tether, and from level, the side with more lift never dips first (flight.stet).
 - The advice only says to open a vent where there's one that's open to the mouth and higher than it, and only says to draw one on a side that has none (readings.stet). That those are just the vents that let air out, and that the advice names the high side, are only tested.
 - Taking hold or letting go with one key or pointer changes what no other is holding. The burner is lit just while something holds it, and so for each cord. Taking the buttons away lets go of those that held a button, and no others (grips.stet). That the page reports each press and release, and where the flame leans, are only tested.
+- In the order that cloth is drawn in, no panel is left out, and every limp one comes in front of every taut one (cloth.stet). That cold cloth goes limp, where it falls, and the picture itself are only tested.
 
 These are only tested:
 

@@ -129,7 +129,7 @@ pub fn Cloth.place_of(self, point: Vec2) -> Vec2 {
 // Warm air holds up a panel that's any firmer.
 fn Cloth.is_limp(self, panel: Cell) -> Bool { @knots[panel].firmness < 0.5 }
 
-// The order to draw the panels in.
+// The order to draw the panels in. Limp cloth comes in front of what it was drawn above.
 pub fn Cloth.back_to_front(self) -> List<Cell> {
   // Every panel is drawn, and taut cloth never hides limp cloth, wherever that has fallen.
   claim every panel in @panels { result.has(panel) }
@@ -137,5 +137,6 @@ pub fn Cloth.back_to_front(self) -> List<Cell> {
     every back in 0..front { @is_limp(result[front]) or not @is_limp(result[back]) }
   }
 
-  @panels
+  upward = @panels.reversed()
+  upward.filter(panel => not @is_limp(panel)) + upward.filter(panel => @is_limp(panel))
 }

@@ -28,7 +28,10 @@ pub fn beds_of(bag: Envelope) -> List<Vec2> {
 fn cells_to_hem(bag: Envelope) -> List<F32> {
   cells = grid.cells_where(cell => bag.is_attached[cell])
   var to_hem = List.filled(cell_count, F32(0))
-  for cell in cells { to_hem[cell] = min(to_hem[cell - 1], to_hem[cell - columns]) + 1 }
+  for cell in cells {
+    to_hem[cell] = min(to_hem[cell - 1], to_hem[cell - columns]) + 1
+  }
+
   for cell in reverse cells {
     to_hem[cell] = min(to_hem[cell], min(to_hem[cell + 1], to_hem[cell + columns]) + 1)
   }
