@@ -166,6 +166,11 @@ test "the octopus's warm crown glows, its cold arms droop, and its vents open" {
   expect left_vent > right_vent + 60
 }
 
+fn is_violet(tab: BrowserTab, x: F64, y: F64) -> Bool {
+  color = tab.color_at(css("canvas"), x, y)
+  color.r > color.g + 20 and color.b > color.g + 45
+}
+
 test "a cold octopus lies on the lake, and its basket and flame stay in sight" {
   set_time_limit(720s)
   tab = open_festival()
@@ -177,7 +182,8 @@ test "a cold octopus lies on the lake, and its basket and flame stay in sight" {
   // A short burn lights the cloth before it can lift it. The waterline is at 381.
   tab.key_down("space")
   look_after(tab, 500ms)
-  expect red_at(tab, 330.0, 368.0) > 80 and red_at(tab, 330.0, 398.0) < 60
+  expect is_violet(tab, 330.0, 368.0) and not is_violet(tab, 150.0, 420.0)
+  expect red_at(tab, 330.0, 398.0) < 60
   basket = tab.color_at(css("canvas"), 400.0, 366.0)
   expect basket.r > 140 and basket.b < 90 and red_at(tab, 400.0, 318.0) > 230
 }
