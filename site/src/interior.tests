@@ -1,7 +1,9 @@
+import random
 import shading { vec2 }
 import ./grid { cell_at }
 import ./helpers { box, box_with_pocket, paint_box }
-import ./pattern { Brush, Stroke }
+import ./pattern { Brush, Patch, Stroke }
+import ./shapes { Shape }
 
 const burn = Controls { is_burning: true }
 const rest = Controls {}
@@ -130,7 +132,30 @@ test "a vent spills hot air, but only when its own cord is pulled" {
   expect right_cord.lightness_where(_ => true) < shut.lightness_where(_ => true) - 10_000_000
 }
 
-data Scribble { brush: Brush, from: Cell, to: Cell, leans_left: Bool, pulls: Bool }
+// Checks every cell after every step, and returns the least that any of them weighed. Air as hot as
+// the flame weighs three tenths of what the night's does.
+fn Interior.run_within_bounds(edit self, hands: Controls, tilt: F64, steps: Int) -> Int {
+  cells = grid.cells_where(cell => @bag.holds_air(cell))
+  var lightest = cold_weight
+  for _ in 0..steps {
+    @step(hands, tilt)
+    for cell in cells {
+      expect 720_000 <= @air.weights[cell] <= 2_400_000
+      lightest = min(lightest, @air.weights[cell])
+    }
+  }
+
+  lightest
+}
+
+data Scribble {
+  brush: Brush,
+  from: Cell,
+  to: Cell,
+  leans_left: Bool,
+  pulls_left: Bool,
+  pulls_right: Bool,
+}
 
 test "however it's redrawn, no air is colder than the night or hotter than the flame" (
   scribbles: [Scribble; 3],
@@ -144,7 +169,90 @@ test "however it's redrawn, no air is colder than the night or hotter than the f
     drawn.paint(scribble.brush, Stroke { from, to, radius: 1, end_radius: 1 })
     inside.resew(drawn)
     lean = if scribble.leans_left { -1.0 } else { 0.5 }
-    inside.run(Controls { ..burn, lean, pulls_left: scribble.pulls }, 15)
-    expect inside.bag.rooms.all(cell => 0.0 <= inside.air.warmth(cell) <= flame_warmth)
+    hands = Controls {
+      ..burn,
+      lean,
+      pulls_left: scribble.pulls_left,
+      pulls_right: scribble.pulls_right,
+    }
+
+    _ = inside.run_within_bounds(hands, 0.0, 15)
   }
+}
+
+// The bare collar gets hottest, the chimney has the fastest jet, and the sieve is all vents.
+type Extreme = collar | largest | chimney | sieve | rabbit | whale
+
+fn Extreme.pattern(self) -> Pattern {
+  var drawn = Pattern()
+  match self {
+    :collar => {}
+    :largest => paint_box(edit drawn, :cloth(:red), 0, 0, 56, 48)
+    :chimney => {
+      paint_box(edit drawn, :cloth(:red), 28, 10, 29, 39)
+      paint_box(edit drawn, :cloth(:red), 16, 2, 40, 10)
+      paint_box(edit drawn, :vent, 16, 2, 40, 4)
+    }
+    :sieve => {
+      drawn = box()
+      paint_box(edit drawn, :vent, 0, 0, 56, 48)
+    }
+    :rabbit => drawn = Shape.rabbit.pattern()
+    :whale => drawn = Shape.whale.pattern()
+  }
+
+  drawn
+}
+
+// This is as far as a balloon can tilt, in radians.
+const steepest = 0.55
+
+test "in a minute's burn and after it, no air is colder than the night or hotter than the flame" {
+  set_time_limit(480s)
+  var inside = Interior(Extreme.all[each(0..6)].pattern())
+
+  // This is a real trial, since the flame takes some air more than halfway to its own heat.
+  expect inside.run_within_bounds(burn, 0.0, 60 * 60) < 1_560_000
+  for (hands, tilt) in [
+    (Controls { ..burn, lean: 1.0, pulls_right: true }, -steepest),
+    (Controls { ..burn, lean: -1.0, pulls_left: true }, steepest),
+    (burn_and_vent, 0.0),
+    (Controls { pulls_left: true, pulls_right: true }, steepest),
+    (rest, -steepest),
+  ] {
+    _ = inside.run_within_bounds(hands, tilt, 5 * 60)
+  }
+}
+
+test "in a maze of walls, holes and vents, no air is colder than the night or hotter than the flame" {
+  set_time_limit(480s)
+  var chance = random.new(u64(each(0..8))), drawn = Pattern()
+  paint_box(edit drawn, :cloth(:red), 16, 22, 40, 46)
+  var inside = Interior(drawn)
+  for _ in 0..10 {
+    for cell in grid.cells_where(cell => drawn.is_hollow(cell)) {
+      if chance.below(16) > 0 { continue }
+      drawn.set(cell, Patch { part: [pattern.Part.wall, :empty, :vent][chance.below(3)] })
+    }
+
+    inside.resew(drawn)
+    hands = Controls {
+      is_burning: chance.below(3) > 0,
+      lean: chance.float() * 2.0 - 1.0,
+      pulls_left: chance.below(2) == 0,
+      pulls_right: chance.below(2) == 0,
+    }
+
+    _ = inside.run_within_bounds(hands, (chance.float() * 2.0 - 1.0) * steepest, 3 * 60)
+  }
+}
+
+test "open air ends exactly as cold as the night, and no colder" {
+  set_time_limit(240s)
+  var drawn = Pattern()
+  paint_box(edit drawn, :cloth(:red), 24, 33, 32, 39)
+  var inside = Interior(drawn)
+  inside.run(burn, 10 * 60)
+  _ = inside.run_within_bounds(rest, 0.0, 240 * 60)
+  expect inside.air.weights == inside.bag.first_air().weights
 }
