@@ -83,6 +83,10 @@ pub fn Air.refit(edit self, cell: Cell, is_inside: Bool) {
   spec is_new = is_inside and not old @is_inside[cell]
 
   claim @is_inside[cell] == is_inside and @at_first == old @at_first
+  claim if is_inside {
+    @weights[cell] == (if is_new { cold_weight } else { old @weights[cell] })
+  }
+
   claim @entered == old @entered + (if is_new { cold_weight } else { 0 })
   claim @left == old @left + (if is_inside { 0 } else { old @weights[cell] })
   claim every other in 0..cell_count {

@@ -1,7 +1,7 @@
 // A whole balloon: the air in it, and the flight that comes of that.
 import ./controls { Controls }
 import ./flight { Flight, Load }
-import ./interior { Interior }
+import ./interior { Interior, is_resewn }
 import ./lift { lift_of }
 import ./pattern { Pattern }
 
@@ -21,6 +21,9 @@ pub type Balloon {
 
 // With some `warmth`, the ground crew have already stood it up.
 pub fn Balloon.new(take drawn: Pattern, warmth: F64 = 0.0) -> Balloon {
+  claim result.inside.bag.pattern == drawn
+  claim result.inside.air.entered == 0 and result.inside.air.left == 0
+
   inside = Interior(drawn, warmth: warmth)
   Balloon { load: load_of(inside), inside, flight: Flight() }
 }
@@ -30,6 +33,8 @@ fn load_of(inside: Interior) -> Load {
 }
 
 pub fn Balloon.resew(edit self, take drawn: Pattern) {
+  claim @inside.bag.pattern == drawn and is_resewn(old @inside.air, @inside)
+
   @inside.resew(drawn)
   @load = load_of(@inside)
 }

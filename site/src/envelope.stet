@@ -1,6 +1,6 @@
 // What a pattern means for the air: which cells belong to the balloon, and where air can pass.
 import ./air { Air, Passage }
-import ./flood { Step, flood, is_sealed, keeps_out_of_pockets }
+import ./flood { Step, flood, is_all_within_reach, is_sealed }
 import ./grid { Cell, Side, cell_count }
 import ./pattern { Pattern, is_mouth }
 
@@ -20,7 +20,12 @@ pub type Envelope {
   claim every cell in 0..cell_count {
     if @is_room[cell] { @pattern.part(cell) is :cloth | :vent }
   }
-  claim keeps_out_of_pockets(@is_room, doorstep, @pattern.hollows())
+  claim is_all_within_reach(@is_room, doorstep, @pattern.hollows())
+  claim is_all_within_reach(@is_attached, doorstep, @pattern.fabric())
+  claim every cell: Cell { @rooms.has(cell) == @is_room[cell] }
+  claim every cell: Cell {
+    if @is_room[cell] { @is_attached[cell] }
+  }
   claim every passage in @passages { is_allowed(passage, @pattern, @is_room) }
 
 // Air passes between rooms that are side by side, and the only openings are the mouth and vents.
@@ -35,7 +40,7 @@ spec fn is_allowed(passage: Passage, drawn: Pattern, is_room: [Bool]) -> Bool {
 pub fn Envelope.new(take drawn: Pattern) -> Envelope {
   claim result.pattern == drawn
 
-  attached = flood(doorstep, drawn.patches.map(patch => patch.part != :empty))
+  attached = flood(doorstep, drawn.fabric())
   open = flood(doorstep, drawn.hollows())
   passages = passages_between(open.is_reached, drawn)
   Envelope {

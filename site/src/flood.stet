@@ -15,14 +15,17 @@ pub spec fn is_sealed(pocket: Set<Int>, is_open: [Bool]) -> Bool {
   }
 }
 
+// Whether these are just the cells that an open way leads to from `start`, with none left out.
+pub spec fn is_all_within_reach(is_reached: [Bool], start: Cell, is_open: [Bool]) -> Bool {
+  is_reached[start] and keeps_out_of_pockets(is_reached, start, is_open) and every cell: Cell {
+    if is_reached[cell] { is_open[cell] and has_spread(cell, is_reached, is_open) }
+  }
+}
+
 pub fn flood(start: Cell, is_open: [Bool]) -> Flood {
   require is_open.size == cell_count and is_open[start]
   claim result.is_reached.size == cell_count
-  claim every cell in 0..cell_count {
-    if result.is_reached[cell] { is_open[cell] }
-  }
-
-  claim keeps_out_of_pockets(result.is_reached, start, is_open)
+  claim is_all_within_reach(result.is_reached, start, is_open)
 
   var is_reached = List.filled(cell_count, false), steps = List<Step>()
   is_reached[start] = true
@@ -30,10 +33,17 @@ pub fn flood(start: Cell, is_open: [Bool]) -> Flood {
   loop {
     invariant is_reached[from] and every step in steps { is_reached[step.to] }
     invariant keeps_out_of_pockets(is_reached, start, is_open)
+    invariant is_reached[start] and 0 <= visited <= steps.size
+    invariant has_spread_but_for(from, steps, visited, is_reached, is_open)
 
-    for side in Side.all {
+    for done, side in Side.all {
       invariant is_reached[from] and every step in steps { is_reached[step.to] }
       invariant keeps_out_of_pockets(is_reached, start, is_open)
+      invariant is_reached[start] and 0 <= visited <= steps.size
+      invariant has_spread_but_for(from, steps, visited, is_reached, is_open)
+      invariant every earlier in 0..done {
+        if grid.beside(from, Side.all[earlier]) is some(to) and is_open[to] { is_reached[to] }
+      }
 
       to = grid.beside(from, side) else continue
       if is_open[to] and not is_reached[to] {
@@ -48,7 +58,30 @@ pub fn flood(start: Cell, is_open: [Bool]) -> Flood {
   }
 }
 
-pub spec fn keeps_out_of_pockets(is_reached: [Bool], start: Cell, is_open: [Bool]) -> Bool {
+// The flood has spread from each cell that it has reached, but for `from` and those that still
+// wait.
+spec fn has_spread_but_for(
+  from: Cell,
+  steps: [Step],
+  visited: Int,
+  is_reached: [Bool],
+  is_open: [Bool],
+) -> Bool {
+  every cell: Cell {
+    is_waiting = any at in 0..steps.size { at >= visited and steps[at].to == cell }
+    if is_reached[cell] {
+      is_open[cell] and (cell == from or is_waiting or has_spread(cell, is_reached, is_open))
+    }
+  }
+}
+
+spec fn has_spread(cell: Cell, is_reached: [Bool], is_open: [Bool]) -> Bool {
+  every other: Cell {
+    if are_neighbors(cell, other) and is_open[other] { is_reached[other] }
+  }
+}
+
+spec fn keeps_out_of_pockets(is_reached: [Bool], start: Cell, is_open: [Bool]) -> Bool {
   every pocket: Set<Int> {
     every cell in 0..cell_count {
       if is_reached[cell] and pocket.has(cell) and is_sealed(pocket, is_open) { pocket.has(start) }

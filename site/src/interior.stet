@@ -26,14 +26,21 @@ const loss_through_side = 20
 const vent_rate = 5.0
 
 pub type Interior { pub readonly bag: Envelope, pub readonly air: Air, pub readonly flow: Currents }
+  // The cells that hold air are just the hollow ones that are sewn to the collar.
+  claim every cell: Cell {
+    @air.is_inside[cell] == (@bag.is_attached[cell] and @bag.pattern.part(cell) is :cloth | :vent)
+  }
 
 pub fn Interior.new(take drawn: Pattern, warmth: F64 = 0.0) -> Interior {
+  claim result.bag.pattern == drawn and result.air.entered == 0 and result.air.left == 0
+
   bag = Envelope(drawn)
   Interior { air: bag.first_air(warmth: warmth), flow: Currents(bag), bag }
 }
 
 // Changes the balloon's shape in flight. The cells that it keeps keep their air.
 pub fn Interior.resew(edit self, take drawn: Pattern) {
+  claim @bag.pattern == drawn and is_resewn(old @air, self)
   claim @air.at_first == old @air.at_first
 
   // So sealing a pocket, or opening it again, changes none of its air.
@@ -45,7 +52,50 @@ pub fn Interior.resew(edit self, take drawn: Pattern) {
 
   @bag = Envelope(drawn)
   @flow = Currents(@bag)
-  for cell in 0..cell_count { @air.refit(cell, @bag.holds_air(cell)) }
+  for cell in 0..cell_count {
+    invariant @air.entered == old @air.entered + sewn_in(old @air, @bag, cell)
+    invariant @air.left == old @air.left + cut_away(old @air, @bag, cell)
+    invariant every other: Cell {
+      if other < cell {
+        @air.is_inside[other] == @bag.holds_air(other) and keeps_or_is_cold(old @air, @air, other)
+      } else {
+        @air.is_inside[other] == (old @air.is_inside)[other]
+          and @air.weights[other] == (old @air.weights)[other]
+      }
+    }
+
+    @air.refit(cell, @bag.holds_air(cell))
+  }
+}
+
+// After a change of shape, all that has entered is the cold air of the new cells, and all that has
+// left is the air of those that were lost.
+pub spec fn is_resewn(before: Air, after: Interior) -> Bool {
+  after.air.entered == before.entered + sewn_in(before, after.bag, cell_count)
+    and after.air.left == before.left + cut_away(before, after.bag, cell_count)
+    and every cell: Cell { keeps_or_is_cold(before, after.air, cell) }
+}
+
+spec fn keeps_or_is_cold(before: Air, after: Air, cell: Cell) -> Bool {
+  if after.is_inside[cell] {
+    after.weights[cell] == (if before.is_inside[cell] { before.weights[cell] } else { cold_weight })
+  }
+}
+
+spec fn sewn_in(before: Air, bag: Envelope, end: Int) -> Int {
+  range_list(0, end).sum(cell => {
+    if 0 <= cell < cell_count and bag.holds_air(cell) and not before.is_inside[cell] {
+      cold_weight
+    } else {
+      0
+    }
+  })
+}
+
+spec fn cut_away(before: Air, bag: Envelope, end: Int) -> Int {
+  range_list(0, end).sum(cell => {
+    if 0 <= cell < cell_count and not bag.holds_air(cell) { before.weights[cell] } else { 0 }
+  })
 }
 
 // `tilt` is in radians, clockwise.

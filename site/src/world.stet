@@ -4,6 +4,7 @@ import ./balloon { Balloon }
 import ./cloth { Cloth }
 import ./contest { Contest }
 import ./controls { Controls, step_seconds }
+import ./interior { is_resewn }
 import ./motes { Motes }
 import ./pattern { Pattern }
 import ./pilot
@@ -26,16 +27,23 @@ pub type World {
 }
 
 pub fn World.new(take drawn: Pattern) -> World {
+  claim result.craft.inside.bag.pattern == drawn
+
   craft = Balloon(drawn, warmth: first_warmth)
   World { cloth: Cloth(craft.inside.bag), craft }
 }
 
 pub fn World.launch(edit self, take drawn: Pattern) {
+  claim @craft.inside.bag.pattern == drawn
+  claim @craft.inside.air.entered == 0 and @craft.inside.air.left == 0
+
   @craft = Balloon(drawn, warmth: first_warmth)
   @cloth = Cloth(@craft.inside.bag)
 }
 
 pub fn World.resew(edit self, take drawn: Pattern) {
+  claim @craft.inside.bag.pattern == drawn and is_resewn(old @craft.inside.air, @craft.inside)
+
   // No stroke moves or stiffens the cloth that was already there.
   claim every cell in old @cloth.tied { identical(@cloth.knots[cell], (old @cloth.knots)[cell]) }
 
