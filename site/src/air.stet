@@ -23,6 +23,11 @@ pub type Air {
   // No cell owes air, and none of the air that's counted is outside the envelope.
   claim every cell in 0..cell_count { @weights[cell] >= 0 }
   claim every cell in 0..cell_count { @is_inside[cell] or @weights[cell] == 0 }
+  // While the shape stays the same, only `pass` moves air, so a claim about its calls covers it
+  // all.
+  claim every method except [pass] {
+    if @is_inside == old @is_inside { self == old self }
+  }
 
 // `cells` has the weight of each cell that's inside the envelope.
 pub fn Air.new(cells: [Size?]) -> Air {

@@ -25,6 +25,16 @@ pub fn amounts(
   warmth: [F64],
   seconds: F64,
 ) -> List<Int> {
+  require sources.venting.size == cell_count
+  claim result.size == bag.passages.size
+
+  // Whatever the currents, nothing goes through a vent that isn't venting.
+  claim every index, passage in bag.passages {
+    if passage.to is none and not is_mouth(passage.from) and result[index] != 0 {
+      sources.venting[passage.from] > 0.0
+    }
+  }
+
   volumes =
     balanced_volumes(bag, flow, sources, min(seconds, longest_safe_step(bag, flow, sources)))
   bag.passages.map(passage => volumes.weight_along(passage, bag, warmth))
@@ -45,11 +55,17 @@ fn longest_safe_step(bag: Envelope, flow: Currents, sources: Sources) -> F64 {
 // Rounding leaves each room a milligram or two out, which would look like heat from nowhere. So
 // each hands its error on toward the mouth, the farthest first, and cold air stays exactly cold.
 fn balanced_volumes(bag: Envelope, flow: Currents, sources: Sources, seconds: F64) -> Volumes {
+  require sources.venting.size == cell_count
+  claim result.vented.size == cell_count
+  claim every cell: Cell { result.vented[cell] == 0 or sources.venting[cell] > 0.0 }
+
   var volumes = Volumes { across: no_volumes(), down: no_volumes(), vented: no_volumes() }
   for cell in bag.rooms {
     volumes.across[cell] = whole(flow.across[cell] * seconds)
     volumes.down[cell] = whole(flow.down[cell] * seconds)
-    volumes.vented[cell] = whole(sources.venting[cell] * seconds)
+    if sources.venting[cell] > 0.0 {
+      volumes.vented[cell] = whole(sources.venting[cell] * seconds)
+    }
   }
 
   for route in reverse bag.routes {

@@ -100,7 +100,12 @@ spec fn cut_away(before: Air, bag: Envelope, end: Int) -> Int {
 
 // `tilt` is in radians, clockwise.
 pub fn Interior.step(edit self, hands: Controls, tilt: F64) {
-  claim @air.at_first == old @air.at_first
+  claim @air.at_first == old @air.at_first and @bag == old @bag
+
+  // Air enters and leaves only through the openings, since it's only ever moved along a passage.
+  claim before Air.pass(_, passage, amount) { may_pass(passage, amount, old @bag, hands) }
+  claim never uses Air.refit
+  claim never uses Air.new
 
   // Whatever the flame, the cords and the tilt, a sealed cell loses its share of its own warmth.
   claim every pocket: Set<Int> {
@@ -139,6 +144,23 @@ pub fn Interior.step(edit self, hands: Controls, tilt: F64) {
   cool_pockets(@bag, edit @air)
 }
 
+// Air may go next door, through the mouth or an open vent, or in at the seam of a sealed pocket.
+spec fn may_pass(passage: Passage, amount: Int, bag: Envelope, hands: Controls) -> Bool {
+  from = passage.from
+  if passage.to is some(to) {
+    bag.is_room[from] and bag.is_room[to] and grid.are_neighbors(from, to)
+  } else if bag.is_room[from] {
+    amount == 0 or pattern.is_mouth(from) or is_open_vent(from, bag, hands)
+  } else {
+    amount <= 0
+  }
+}
+
+spec fn is_open_vent(cell: Cell, bag: Envelope, hands: Controls) -> Bool {
+  bag.pattern.part(cell) == :vent
+    and (if column_of(cell) < columns / 2 { hands.pulls_left } else { hands.pulls_right })
+}
+
 // A sealed pocket has no currents, so each of its cells cools by itself. As its air shrinks, the
 // night seeps in at the seams.
 fn cool_pockets(bag: Envelope, edit inside: Air) {
@@ -168,6 +190,11 @@ spec fn loses_its_share(before: Int, after: Int, percent: Int) -> Bool {
 }
 
 fn Interior.sources(self, hands: Controls, warmth: [F64]) -> Sources {
+  claim result.venting.size == cell_count
+  claim every cell: Cell {
+    if result.venting[cell] > 0.0 { is_open_vent(cell, @bag, hands) }
+  }
+
   var swelling = zeros(), venting = zeros()
   for cell in @bag.rooms {
     swelling[cell] = -warmth[cell] * (F64(loss_percent(@bag, cell)) / 100.0)
@@ -191,6 +218,8 @@ fn loss_percent(bag: Envelope, cell: Cell) -> Int {
 
 // A vent draws like a chimney, so it's stronger the warmer its air and the higher it is.
 pub fn Interior.venting(self, cell: Cell, hands: Controls) -> F64 {
+  claim if result > 0.0 { is_open_vent(cell, @bag, hands) }
+
   if @bag.pattern.part(cell) != :vent or not hands.opens_vent_at(cell) { return 0.0 }
   vent_rate * max(@air.warmth(cell) * F64(pattern.mouth_row - row_of(cell)) / 10.0, 0.0).sqrt()
 }
