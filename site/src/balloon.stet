@@ -1,7 +1,7 @@
 // A whole balloon: the air in it, and the flight that comes of that.
 import ./controls { Controls }
 import ./flight { Flight, Load }
-import ./interior { Interior, is_resewn }
+import ./interior { Interior, cools_its_pockets, is_resewn, pockets_tend_to_cold }
 import ./lift { lift_of }
 import ./pattern { Pattern }
 
@@ -40,6 +40,9 @@ pub fn Balloon.resew(edit self, take drawn: Pattern) {
 }
 
 pub fn Balloon.step(edit self, hands: Controls) {
+  claim @inside.bag == old @inside.bag
+  claim cools_its_pockets(old @inside.air, @inside)
+  claim pockets_tend_to_cold(old @inside.air, @inside)
   claim @lift == lift_of(@inside.air).total
 
   // The flame is no rocket. Whatever the pilot does, it's the air that has to lift the load.

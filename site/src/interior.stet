@@ -107,27 +107,9 @@ pub fn Interior.step(edit self, hands: Controls, tilt: F64) {
   claim never uses Air.refit
   claim never uses Air.new
 
-  // Whatever the flame, the cords and the tilt, a sealed cell loses its share of its own warmth.
-  claim every pocket: Set<Int> {
-    every cell: Cell {
-      if @bag.is_sealed_in(cell, pocket) {
-        loses_its_share(old @air.lightness(cell), @air.lightness(cell), loss_percent(@bag, cell))
-      }
-    }
-  }
-
-  // So it never gets lighter or passes the night's cold, and it never stops short of it.
-  claim every pocket: Set<Int> {
-    every cell: Cell {
-      if @bag.is_sealed_in(cell, pocket) {
-        if old @air.lightness(cell) > 0 {
-          (old @air.weights)[cell] < @air.weights[cell] <= cold_weight
-        } else {
-          @air.weights[cell] == (old @air.weights)[cell]
-        }
-      }
-    }
-  }
+  // These hold whatever the flame, the cords and the tilt.
+  claim cools_its_pockets(old @air, self)
+  claim pockets_tend_to_cold(old @air, self)
 
   var warmth = zeros(), surplus = zeros()
   for cell in @bag.rooms { warmth[cell] = @air.warmth(cell) }
@@ -161,6 +143,36 @@ spec fn is_open_vent(cell: Cell, bag: Envelope, hands: Controls) -> Bool {
     and (if column_of(cell) < columns / 2 { hands.pulls_left } else { hands.pulls_right })
 }
 
+// In a step, each sealed cell loses its share of its own warmth.
+pub spec fn cools_its_pockets(before: Air, after: Interior) -> Bool {
+  every pocket: Set<Int> {
+    every cell: Cell {
+      if after.bag.is_sealed_in(cell, pocket) {
+        loses_its_share(
+          before.lightness(cell),
+          after.air.lightness(cell),
+          share_of(after.bag, cell),
+        )
+      }
+    }
+  }
+}
+
+// So it never gets lighter or passes the night's cold, and it never stops short of it.
+pub spec fn pockets_tend_to_cold(before: Air, after: Interior) -> Bool {
+  every pocket: Set<Int> {
+    every cell: Cell {
+      if after.bag.is_sealed_in(cell, pocket) {
+        if before.lightness(cell) > 0 {
+          before.weights[cell] < after.air.weights[cell] <= cold_weight
+        } else {
+          after.air.weights[cell] == before.weights[cell]
+        }
+      }
+    }
+  }
+}
+
 // A sealed pocket has no currents, so each of its cells cools by itself. As its air shrinks, the
 // night seeps in at the seams.
 fn cool_pockets(bag: Envelope, edit inside: Air) {
@@ -171,7 +183,7 @@ fn cool_pockets(bag: Envelope, edit inside: Air) {
     if bag.is_room[cell] {
       inside.weights[cell] == (old inside.weights)[cell]
     } else {
-      loses_its_share(old inside.lightness(cell), inside.lightness(cell), loss_percent(bag, cell))
+      loses_its_share(old inside.lightness(cell), inside.lightness(cell), share_of(bag, cell))
     }
   }
 
@@ -187,6 +199,14 @@ fn cool_pockets(bag: Envelope, edit inside: Air) {
 // The lightness that's lost in a step is a sixtieth of `percent`, rounded up to a milligram.
 spec fn loses_its_share(before: Int, after: Int, percent: Int) -> Bool {
   0 <= (before - after) * 6000 - max(before, 0) * percent < 6000
+}
+
+// A cell's share is 3% a second, and 20% more for each side that faces the night.
+spec fn share_of(bag: Envelope, cell: Cell) -> Int {
+  3
+    + 20 * [cell - 1, cell + 1, cell - columns, cell + columns].count(
+      other => bag.is_attached.get(other) != true
+    )
 }
 
 fn Interior.sources(self, hands: Controls, warmth: [F64]) -> Sources {
@@ -209,6 +229,8 @@ fn Interior.sources(self, hands: Controls, warmth: [F64]) -> Sources {
 }
 
 fn loss_percent(bag: Envelope, cell: Cell) -> Int {
+  claim result == share_of(bag, cell)
+
   // All air cools, and none of it suddenly.
   claim 3 <= result <= 83
 

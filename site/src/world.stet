@@ -4,7 +4,7 @@ import ./balloon { Balloon }
 import ./cloth { Cloth }
 import ./contest { Contest }
 import ./controls { Controls, step_seconds }
-import ./interior { is_resewn }
+import ./interior { cools_its_pockets, is_resewn, pockets_tend_to_cold }
 import ./motes { Motes }
 import ./pattern { Pattern }
 import ./pilot
@@ -25,6 +25,10 @@ pub type World {
   pub readonly since_hover: F32 = 100,
   time: F64 = 0.0,
 }
+  // Only a launch begins a new ledger.
+  claim every method except [launch] {
+    @craft.inside.air.at_first == old @craft.inside.air.at_first
+  }
 
 pub fn World.new(take drawn: Pattern) -> World {
   claim result.craft.inside.bag.pattern == drawn
@@ -54,6 +58,10 @@ pub fn World.resew(edit self, take drawn: Pattern) {
 
 // With no `player`, the festival's pilot flies.
 pub fn World.step(edit self, player: Controls?, is_drawing: Bool) {
+  claim @craft.inside.bag == old @craft.inside.bag
+  claim cools_its_pockets(old @craft.inside.air, @craft.inside)
+  claim pockets_tend_to_cold(old @craft.inside.air, @craft.inside)
+
   @time += step_seconds
   @craft.step(player else pilot.steer(@craft, @game.mark_meters()))
   @judge(player is not none)
