@@ -1,8 +1,8 @@
 // A whole balloon: the air in it, and the flight that comes of that.
 import ./controls { Controls }
-import ./flight { Flight, Load }
+import ./flight { Flight, Load, turns_with_the_lift }
 import ./interior { Interior, cools_its_pockets, is_resewn, pockets_tend_to_cold }
-import ./lift { lift_of }
+import ./lift { Lift, lift_of }
 import ./pattern { Pattern }
 
 // These are in milligrams. All cloth has to be carried, whether or not the heat reaches it.
@@ -18,6 +18,9 @@ pub type Balloon {
   pub readonly hands: Controls = Controls {},
   pub readonly flame: F64 = 0.0,
 }
+  claim @load == basket_weight + patch_weight * @inside.bag.is_attached.count(is_cloth => is_cloth)
+  // So redrawing a balloon never moves or turns it.
+  claim every method except [step] { @flight == old @flight }
 
 // With some `warmth`, the ground crew have already stood it up.
 pub fn Balloon.new(take drawn: Pattern, warmth: F64 = 0.0) -> Balloon {
@@ -48,6 +51,10 @@ pub fn Balloon.step(edit self, hands: Controls) {
   // The flame is no rocket. Whatever the pilot does, it's the air that has to lift the load.
   claim if @lift <= @load and old @flight.climb <= 0 { @flight.height <= old @flight.height }
 
+  // Nor does the flame or a cord turn it. Its flight depends on nothing but its air and its load.
+  claim @flight == flown(old @flight, lift_of(@inside.air), @load)
+  claim turns_with_the_lift(old @flight, @flight, lift_of(@inside.air), @load)
+
   @hands = hands
   @flame += ((if hands.is_burning { 1.0 } else { 0.0 }) - @flame) * 0.16
   @inside.step(hands, @flight.radians())
@@ -55,6 +62,13 @@ pub fn Balloon.step(edit self, hands: Controls) {
   @lift = lifting.total
   @flight.rise(lifting, @load)
   @flight.turn(lifting, @load)
+}
+
+spec fn flown(before: Flight, lifting: Lift, load: Load) -> Flight {
+  var after = before
+  after.rise(lifting, load)
+  after.turn(lifting, load)
+  after
 }
 
 // Lift that's left over, as a share of the load.

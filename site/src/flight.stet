@@ -27,7 +27,11 @@ pub type Flight {
   // It never sinks into the lake, breaks its tether or turns over.
   claim 0 <= @height <= tether and -steepest <= @tilt <= steepest
 
-pub fn Flight.new() -> Flight { Flight {} }
+pub fn Flight.new() -> Flight {
+  claim (result.height, result.climb, result.tilt, result.spin) == (0, 0, 0, 0)
+
+  Flight {}
+}
 
 pub fn Flight.meters(self) -> F64 { F64(@height) / F64(unit) }
 pub fn Flight.meters_a_second(self) -> F64 { F64(@climb) / F64(unit) }
@@ -65,10 +69,33 @@ pub fn Flight.turn(edit self, lift: Lift, load: Load) {
   claim if was_level and lift.moment_across <= 0 { @tilt >= 0 and @spin >= 0 }
   claim if lift == Lift {} and old @spin == 0 { @tilt == old @tilt and @spin == 0 }
   claim (@height, @climb) == (old @height, old @climb)
+  claim turns_with_the_lift(old self, self, lift, load)
 
   torque = lift.moment_across * unit + lift.moment_up * @tilt
   @spin = @spin * 984 / 1000 - torque / load / turning_inertia
   wanted = @tilt + @spin / steps_a_second
   @tilt = wanted.clamp(-steepest, steepest)
   if @tilt != wanted { @spin = 0 }
+}
+
+// From any tilt, a balloon turns so as to bring its lift over the basket, and never the other way.
+pub spec fn turns_with_the_lift(before: Flight, after: Flight, lift: Lift, load: Load) -> Bool {
+  // This is the lift times how far it is to the right of the basket, in millionths of a half cell.
+  overhang = lift.moment_across * unit + lift.moment_up * before.tilt
+  turns_away(overhang, load, before.tilt, before.spin, after.tilt, after.spin)
+    and turns_away(-overhang, load, -before.tilt, -before.spin, -after.tilt, -after.spin)
+}
+
+// While its lift overhangs one side, it gathers no spin that way, and doesn't start to tilt that
+// way. A load's worth of lift that overhangs by an eighth of a meter does turn it the other way.
+spec fn turns_away(
+  overhang: Int,
+  load: Int,
+  tilt: Int,
+  spin: Int,
+  new_tilt: Int,
+  new_spin: Int,
+) -> Bool {
+  (if overhang >= 0 { new_spin <= max(spin, 0) and (spin > 0 or new_tilt <= tilt) })
+    and (if 2 * overhang >= load * unit and spin <= 0 { new_tilt < tilt or new_tilt == -steepest })
 }

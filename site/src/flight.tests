@@ -16,3 +16,19 @@ test "it settles with its center of lift over the basket" {
   for _ in 0..1200 { flying.turn(lopsided, load) }
   expect (flying.degrees() + 5.71).abs() < 0.02
 }
+
+test "from the steepest tilt, even lift brings it back to level" {
+  side = each(-1, 1)
+  var flying = Flight()
+  for _ in 0..600 {
+    flying.turn(Lift { total: load, moment_across: side * 60 * load, moment_up: 50 * load }, load)
+  }
+
+  expect (flying.tilt, flying.spin) == (-side * 600_000, 0)
+  expect (flying.degrees() + F64(side) * 30.96).abs() < 0.01
+  for _ in 0..1200 {
+    flying.turn(Lift { total: load, moment_up: 50 * load }, load)
+  }
+
+  expect flying.degrees().abs() < 0.02
+}
