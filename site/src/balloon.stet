@@ -43,7 +43,8 @@ pub fn Balloon.resew(edit self, take drawn: Pattern) {
 }
 
 pub fn Balloon.step(edit self, hands: Controls) {
-  claim @inside.bag == old @inside.bag
+  claim @inside.bag == old @inside.bag and identical(@hands, hands)
+  claim identical(@inside, aired(old @inside, hands, old @flight.radians()))
   claim cools_its_pockets(old @inside.air, @inside)
   claim pockets_tend_to_cold(old @inside.air, @inside)
   claim @lift == lift_of(@inside.air).total
@@ -62,6 +63,12 @@ pub fn Balloon.step(edit self, hands: Controls) {
   @lift = lifting.total
   @flight.rise(lifting, @load)
   @flight.turn(lifting, @load)
+}
+
+spec fn aired(before: Interior, hands: Controls, tilt: F64) -> Interior {
+  var after = before
+  after.step(hands, tilt)
+  after
 }
 
 spec fn flown(before: Flight, lifting: Lift, load: Load) -> Flight {

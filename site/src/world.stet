@@ -4,6 +4,7 @@ import ./balloon { Balloon }
 import ./cloth { Cloth }
 import ./contest { Contest }
 import ./controls { Controls, step_seconds }
+import ./flight { Flight }
 import ./interior { cools_its_pockets, is_resewn, pockets_tend_to_cold }
 import ./motes { Motes }
 import ./pattern { Pattern }
@@ -29,6 +30,9 @@ pub type World {
   claim every method except [launch] {
     @craft.inside.air.at_first == old @craft.inside.air.at_first
   }
+  // Drawing never moves the balloon, and neither that nor a launch changes the contest.
+  claim every method except [step, launch] { @craft.flight == old @craft.flight }
+  claim every pub method except [step] { @game == old @game }
 
 pub fn World.new(take drawn: Pattern) -> World {
   claim result.craft.inside.bag.pattern == drawn
@@ -58,6 +62,10 @@ pub fn World.resew(edit self, take drawn: Pattern) {
 
 // With no `player`, the festival's pilot flies.
 pub fn World.step(edit self, player: Controls?, is_drawing: Bool) {
+  // It flies and scores the same whatever the cloth, the motes, the clock and the drawing table do.
+  claim identical(@craft, flown(old @craft, old @game, player))
+  claim @game == judged(old @game, @craft.flight, player is not none)
+
   claim @craft.inside.bag == old @craft.inside.bag
   claim cools_its_pockets(old @craft.inside.air, @craft.inside)
   claim pockets_tend_to_cold(old @craft.inside.air, @craft.inside)
@@ -68,6 +76,20 @@ pub fn World.step(edit self, player: Controls?, is_drawing: Bool) {
   @cloth.step(@craft.inside, @flying_pose(), F32(@time))
   @motes.step(@craft)
   @close_up = mix(@close_up, if is_drawing { 1 } else { 0 }, 0.12)
+}
+
+spec fn flown(before: Balloon, game: Contest, player: Controls?) -> Balloon {
+  hands = player else pilot.steer(before, game.mark_meters())
+  var after = before
+  after.step(hands)
+  after
+}
+
+spec fn judged(before: Contest, flying: Flight, is_player: Bool) -> Contest {
+  standing = before.standing(flying.meters(), flying.degrees())
+  var after = before
+  after.step(standing, is_player)
+  after
 }
 
 fn World.judge(edit self, is_player: Bool) {
