@@ -25,6 +25,14 @@ pub fn Contest.progress(self) -> F64 { F64(@held) / F64(steps_to_hold) }
 pub fn Contest.leeway_meters(self) -> F64 { max(1.5 - F64(@score) * 0.15, 0.6) }
 
 pub fn Contest.standing(self, meters: F64, degrees: F64) -> Standing {
+  // Nobody hovers by sitting on the raft, hanging on the tether, or flying far from level.
+  claim if meters <= 0.0 { result == :low }
+  claim if meters >= 36.0 { result == :high }
+  claim if degrees.abs() > 2.5 { result != :hovering }
+
+  // However good the player gets, there's a band to hover in.
+  claim if (meters - @mark_meters()).abs() <= 0.59 and degrees.abs() <= 2.5 { result == :hovering }
+
   if meters < @mark_meters() - @leeway_meters() { return :low }
   if meters > @mark_meters() + @leeway_meters() { return :high }
   if degrees < -level_degrees { return :tilted_left }
@@ -34,6 +42,20 @@ pub fn Contest.standing(self, meters: F64, degrees: F64) -> Standing {
 // Time off the mark is taken away again, so a brief slip doesn't cost the whole hover.
 pub fn Contest.step(edit self, standing: Standing, is_player: Bool) {
   claim if standing != :hovering or not is_player { @score == old @score }
+
+  // A hover takes six seconds on the mark, and a step off it takes back just one step.
+  spec is_done = standing == :hovering and old @held == 359
+  claim @round == old @round + (if is_done { 1 } else { 0 })
+  claim @held
+    == (if is_done {
+      0
+    } else if standing == :hovering {
+      old @held + 1
+    } else {
+      max(old @held - 1, 0)
+    })
+
+  claim @score == old @score or (is_done and @score == old @score + 1)
 
   @was_helped = not is_player or (@was_helped and @held > 0)
   @held = if standing == :hovering { @held + 1 } else { max(@held - 1, 0) }
