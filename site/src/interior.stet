@@ -50,8 +50,10 @@ pub fn Interior.resew(edit self, take drawn: Pattern) {
     }
   }
 
-  @bag = Envelope(drawn)
-  @flow = Currents(@bag)
+  // The currents are only stilled by a stroke that changes where the air can go.
+  sewn = Envelope(drawn)
+  if sewn.is_room != @bag.is_room { @flow = Currents(sewn) }
+  @bag = sewn
   for cell in 0..cell_count {
     invariant @air.entered == old @air.entered + sewn_in(old @air, @bag, cell)
     invariant @air.left == old @air.left + cut_away(old @air, @bag, cell)

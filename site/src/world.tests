@@ -59,6 +59,19 @@ test "drawing a wall leaves limp cloth as it hangs" {
   expect festival.cloth.knots[grid.cell_at(14, 4)] == before.knots[grid.cell_at(14, 4)]
 }
 
+test "dyeing a balloon in flight changes nothing but its color" {
+  set_time_limit(120s)
+  var plain = World(Shape.rabbit.pattern()), drawn = Shape.rabbit.pattern()
+  plain.fly(none, 2)
+  var dyed = copy plain
+  paint_box(edit drawn, :dye(:blue), 0, 0, 28, 48)
+  dyed.resew(drawn)
+  plain.fly(none, 2)
+  dyed.fly(none, 2)
+  expect dyed.craft.flight == plain.craft.flight
+  expect dyed.craft.inside.air == plain.craft.inside.air and dyed.cloth.knots == plain.cloth.knots
+}
+
 // How far the lowest cloth is drawn below the lake's surface, in meters. Panels are flat between
 // their knots, so the lowest point is a knot.
 fn World.depth_of_cloth(self) -> F32 {
