@@ -300,6 +300,134 @@ test "a first drawing that hangs low on one side is told to draw a vent on the o
   )
 }
 
+fn stroke_through(tab: BrowserTab, points: [(F64, F64)]) {
+  for index, (x, y) in points {
+    tab.point_at(css("canvas"), x, y)
+    if index == 0 { tab.pointer_down() }
+  }
+
+  tab.pointer_up()
+}
+
+// Where the top of the gold cloth is, in this column of the picture.
+fn top_of_gold(tab: BrowserTab, x: F64) -> F64 {
+  for y in 0..120 {
+    color = tab.color_at(css("canvas"), x, F64(y))
+    if color.r > color.b + 70 { return F64(y) }
+  }
+
+  panic("there's no gold cloth at {x}")
+}
+
+// The column of the picture that's brightest in this row, within 25 pixels of the middle.
+fn brightest_at(tab: BrowserTab, y: F64) -> F64 {
+  columns = List.filled_by(51, x => 375.0 + F64(x))
+  columns.max_by(x => {
+    color = tab.color_at(css("canvas"), x, y)
+    color.r + color.g + color.b
+  }) else panic("there are columns")
+}
+
+test "a lopsided balloon is drawn at the tilt that's read out, and level at the drawing table" {
+  set_time_limit(720s)
+  (side, low_side) = each((1.0, "° left"), (-1.0, "° right"))
+  tab = open_festival()
+  tab.click("Draw")
+  tab.click("Clear")
+  wait(1s)
+
+  // Its crown is flat, and all of its lift is to one side.
+  outline = [(-15.0, 330.0), (-15.0, 70.0), (180.0, 70.0), (180.0, 230.0), (10.0, 330.0)]
+  stroke_through(tab, outline.map(((x, y)) => (400.0 + side * x, y)))
+  tab.click("Fly it")
+  look_after(tab, 20s)
+  tilt = tab.texts(css(".flight dd"))[2]
+  degrees = tilt.strip_suffix(low_side)?.to_float() else panic("the tilt is {tilt}")
+  rise = top_of_gold(tab, 400.0 - side * 55.0) - top_of_gold(tab, 400.0 + side * 25.0)
+  expect degrees > 12.0 and ((rise / 80.0).atan().to_degrees() - degrees).abs() < 2.0
+
+  // The burner leans with the basket.
+  tab.key_down("space")
+  look_after(tab, 200ms)
+  expect 6.0 < side * (400.0 - brightest_at(tab, 262.0)) < 14.0
+  tab.click("Draw")
+  look_after(tab, 1s)
+  expect (top_of_gold(tab, 400.0 + side * 40.0) - top_of_gold(tab, 400.0 + side * 140.0)).abs()
+    <= 1.0
+}
+
+test "the flame is drawn leaning the way that it's pointed" {
+  set_time_limit(720s)
+  tab = open_festival()
+  tab.click("Draw")
+  tab.click("Clear")
+  tab.click("Fly it")
+
+  // On a bare collar, the flame's tip shows against the sky.
+  tab.key_down("space")
+  look_after(tab, 1s)
+  expect (brightest_at(tab, 266.0) - 400.0).abs() <= 4.0
+  tab.key_down("left")
+  look_after(tab, 100ms)
+  expect brightest_at(tab, 266.0) < 392.0
+  tab.key_up("left")
+  tab.point_at(css("canvas"), 700.0, 300.0)
+  tab.pointer_down()
+  look_after(tab, 100ms)
+  expect brightest_at(tab, 266.0) > 408.0
+}
+
+fn load_in(tab: BrowserTab) -> Text { tab.texts(css(".flight dd"))[1].cut_text(" of ").1 else "" }
+
+// How many kilograms of air the page says have entered and left in these steps.
+fn ledger_change(tab: BrowserTab, steps: fn()) -> (F64, F64) {
+  before = figures(tab, ".ledger dd")
+  steps()
+  after = figures(tab, ".ledger dd")
+  (after[1] - before[1], after[2] - before[2])
+}
+
+test "Cut leaves an ear behind with its air and its weight, and Undo sews on a cold one" {
+  set_time_limit(720s)
+  tab = open_festival()
+  tab.click("Autopilot")
+  tab.click("Draw")
+  tab.click("Cut")
+  wait(1s)
+  expect load_in(tab) == "224 kg"
+
+  // About 95 cells go. Each has 0.23 kg of cloth, and 2 kg of warm air, or 2.4 kg of cold.
+  (entered, left) = ledger_change(tab, () => stroke_through(tab, [(290.0, 120.0), (385.0, 120.0)]))
+  expect load_in(tab) == "202 kg" and entered == 0.0 and (left - 190.0).abs() < 10.0
+
+  // The scrap stays on the drawing table, and doesn't fly.
+  look_after(tab, 100ms)
+  expect red_at(tab, 295.0, 45.0) > 100 and red_at(tab, 340.0, 120.0) < 70
+  tab.click("Fly it")
+  look_after(tab, 1s)
+  expect red_at(tab, 330.0, 65.0) < 50 and red_at(tab, 465.0, 65.0) > 100
+  tab.click("Draw")
+  (sewn_in, lost) = ledger_change(tab, () => tab.click("Undo"))
+  expect load_in(tab) == "224 kg" and (sewn_in - 228.0).abs() < 10.0 and lost == 0.0
+}
+
+test "Dye colors the cloth that it crosses, and adds none beyond it" {
+  set_time_limit(720s)
+  tab = open_festival()
+  tab.click("Draw")
+  tab.click("Dye")
+  tab.click("Blue")
+  wait(1s)
+  before = tab.texts(css("dd"))
+  stroke_through(tab, [(200.0, 165.0), (380.0, 165.0)])
+  expect tab.texts(css("dd")) == before
+  look_after(tab, 100ms)
+  (dyed, plain) =
+    (tab.color_at(css("canvas"), 360.0, 165.0), tab.color_at(css("canvas"), 440.0, 165.0))
+  expect dyed.b > dyed.r and plain.r > plain.b + 40
+  expect tab.color_at(css("canvas"), 240.0, 165.0).b < 80
+}
+
 test "a browser with no GPU is told so" {
   expect open_tab("/").is_visible("This page needs WebGPU.")
 }

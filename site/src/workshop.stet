@@ -30,7 +30,9 @@ pub fn Pen.new(tool: Tool, dye: Dye, at: Vec2, take before: Pattern) -> Pen {
 }
 
 pub fn Pen.move(edit self, edit drawn: Pattern, to: Vec2) {
-  claim if @tool == :dye { every cell: grid.Cell { drawn.part(cell) == old drawn.part(cell) } }
+  claim if @tool == :dye {
+    every cell: grid.Cell { drawn.part(cell) == old drawn.part(cell) }
+  }
 
   drawn.paint(@tool.brush(@dye), Stroke {
     from: @at,
