@@ -1,7 +1,7 @@
 // A whole balloon: the air in it, and the flight that comes of that.
 import ./controls { Controls }
 import ./flight { Flight, Load, turns_with_the_lift }
-import ./interior { Interior, cools_its_pockets, is_resewn, pockets_tend_to_cold }
+import ./interior { Interior, cools_its_pockets, is_fresh, is_resewn, pockets_tend_to_cold }
 import ./lift { Lift, lift_of }
 import ./pattern { Pattern }
 
@@ -24,8 +24,7 @@ pub type Balloon {
 
 // With some `warmth`, the ground crew have already stood it up.
 pub fn Balloon.new(take drawn: Pattern, warmth: F64 = 0.0) -> Balloon {
-  claim result.inside.bag.pattern == drawn
-  claim result.inside.air.entered == 0 and result.inside.air.left == 0
+  claim is_fresh(result.inside, drawn)
 
   inside = Interior(drawn, warmth: warmth)
   Balloon { load: load_of(inside), inside, flight: Flight() }

@@ -84,7 +84,8 @@ pub spec fn Envelope.is_sealed_in(self, cell: Int, pocket: Set<Int>) -> Bool {
 pub fn Envelope.first_air(self, warmth: F64 = 0.0) -> Air {
   Air(List.filled_by(cell_count, cell => {
     if not @holds_air(cell) { return none }
-    share = if @is_room[cell] { 1.0 - F64(grid.row_of(cell)) / F64(pattern.mouth_row) } else { 0.0 }
+    if not @is_room[cell] { return Size(air.cold_weight) }
+    share = 1.0 - F64(grid.row_of(cell)) / F64(pattern.mouth_row)
     Size.of((F64(air.cold_weight) * (1.0 - warmth * share)).to_int_clamped(0, air.cold_weight))
   }))
 }

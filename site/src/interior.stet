@@ -32,10 +32,22 @@ pub type Interior { pub readonly bag: Envelope, pub readonly air: Air, pub reado
   }
 
 pub fn Interior.new(take drawn: Pattern, warmth: F64 = 0.0) -> Interior {
-  claim result.bag.pattern == drawn and result.air.entered == 0 and result.air.left == 0
+  claim is_fresh(result, drawn)
 
   bag = Envelope(drawn)
   Interior { air: bag.first_air(warmth: warmth), flow: Currents(bag), bag }
+}
+
+// A new balloon has the shape that was drawn, a new ledger, and no warmth in any sealed pocket.
+pub spec fn is_fresh(inside: Interior, drawn: Pattern) -> Bool {
+  has_cold_pockets = every cell: Cell {
+    inside.bag.is_room[cell] or inside.air.lightness(cell) == 0
+  }
+
+  inside.bag.pattern == drawn
+    and inside.air.entered == 0
+    and inside.air.left == 0
+    and has_cold_pockets
 }
 
 // Changes the balloon's shape in flight. The cells that it keeps keep their air.

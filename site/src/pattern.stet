@@ -30,6 +30,11 @@ pub fn is_collar(cell: Cell) -> Bool {
 
 pub fn is_mouth(cell: Cell) -> Bool { is_collar(cell) and row_of(cell) == mouth_row }
 
+// The claims about openings go by this, so it has to be just the six cells over the burner.
+claim every cell: Cell {
+  is_mouth(cell) == (grid.cell_at(25, 45) <= cell <= grid.cell_at(30, 45))
+}
+
 pub fn is_margin(cell: Cell) -> Bool {
   not (2 <= column_of(cell) < grid.columns - 2 and 2 <= row_of(cell) <= mouth_row)
 }

@@ -5,7 +5,7 @@ import ./cloth { Cloth }
 import ./contest { Contest }
 import ./controls { Controls, step_seconds }
 import ./flight { Flight }
-import ./interior { cools_its_pockets, is_resewn, pockets_tend_to_cold }
+import ./interior { cools_its_pockets, is_fresh, is_resewn, pockets_tend_to_cold }
 import ./motes { Motes }
 import ./pattern { Pattern }
 import ./pilot
@@ -35,15 +35,14 @@ pub type World {
   claim every pub method except [step] { @game == old @game }
 
 pub fn World.new(take drawn: Pattern) -> World {
-  claim result.craft.inside.bag.pattern == drawn
+  claim is_fresh(result.craft.inside, drawn)
 
   craft = Balloon(drawn, warmth: first_warmth)
   World { cloth: Cloth(craft.inside.bag), craft }
 }
 
 pub fn World.launch(edit self, take drawn: Pattern) {
-  claim @craft.inside.bag.pattern == drawn
-  claim @craft.inside.air.entered == 0 and @craft.inside.air.left == 0
+  claim is_fresh(@craft.inside, drawn)
 
   @craft = Balloon(drawn, warmth: first_warmth)
   @cloth = Cloth(@craft.inside.bag)
