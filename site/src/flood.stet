@@ -32,19 +32,13 @@ pub fn flood(start: Cell, is_open: [Bool]) -> Flood {
   var from = start, visited = 0
   loop {
     invariant is_reached[from] and every step in steps { is_reached[step.to] }
-    invariant keeps_out_of_pockets(is_reached, start, is_open)
     invariant is_reached[start] and 0 <= visited <= steps.size
+
+    // The flood never gets into a pocket, and it leaves no open neighbor behind.
+    invariant keeps_out_of_pockets(is_reached, start, is_open)
     invariant has_spread_but_for(from, steps, visited, is_reached, is_open)
 
-    for done, side in Side.all {
-      invariant is_reached[from] and every step in steps { is_reached[step.to] }
-      invariant keeps_out_of_pockets(is_reached, start, is_open)
-      invariant is_reached[start] and 0 <= visited <= steps.size
-      invariant has_spread_but_for(from, steps, visited, is_reached, is_open)
-      invariant every earlier in 0..done {
-        if grid.beside(from, Side.all[earlier]) is some(to) and is_open[to] { is_reached[to] }
-      }
-
+    for side in Side.all {
       to = grid.beside(from, side) else continue
       if is_open[to] and not is_reached[to] {
         is_reached[to] = true
