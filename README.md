@@ -18,25 +18,32 @@ The envelope is a grid of cells of equal volume, and each holds a whole number o
 These are proved:
 
 - The air inside equals what was there, plus what entered, minus what left, and no cell holds less than nothing. A move between two cells changes neither count (air.stet).
-- An envelope's passages only join hollow cells that are side by side, or lead out at the mouth or a vent. No flow along them changes the air in a pocket that's sealed off from the mouth (envelope.stet).
-- At each step, whatever the controls and the tilt, each warm cell of a sealed pocket loses its share of its own warmth, rounded up to a milligram. So it gets heavier at every step until it's exactly as cold as the night, and then never changes. What it gains has entered, and nothing has left it. Sealing or opening a pocket changes none of the air in its cells (interior.stet). The share is from 3% to 83% a second. That it's the same as for open air is only tested.
+- After a launch and after any redrawing, the cells that hold air are just the hollow ones that are sewn to the collar, and all those that are open to the mouth are found. A launch begins a new ledger, and nothing else does. A redrawing enters just the cold air of its new cells, lets out just the air of those that it loses, and changes no other cell's (flood.stet, envelope.stet, interior.stet).
+- In a step, whatever the controls and the currents, air only moves between cells that are side by side and open to the mouth, through the mouth, through a vent whose own cord is pulled, or in at the seams of a sealed pocket (interior.stet). How much goes, and which way through the mouth or a vent, are only tested.
+- A sealed pocket is cold at a launch. At each step, each of its warm cells loses its share of its own warmth, rounded up to a milligram. So it gets heavier at every step until it's exactly as cold as the night, and then never changes (interior.stet, and up to world.stet). The share is 3% a second, and 20% more for each side that faces the night. That it's the same as for open air is only tested.
 - Lift is the sum, over the cells, of the night air that each displaces less its own air, and the turning moments are those terms times each cell's arm. So a cold cell adds nothing to either (lift.stet).
-- Whatever the controls, a balloon doesn't start upward unless that lift is more than its load (balloon.stet). A hundredth more or less than the load does move it. It stays between the raft and the end of its tether, and from level, the side with more lift never dips first (flight.stet).
+- A balloon's next height and tilt depend on nothing but its motion, that lift, those moments and its load, which is the basket and the cloth that's sewn on. So the flame and the cords move it only by way of the air, and redrawing doesn't move it at all (balloon.stet).
+- It doesn't start upward unless its lift is more than its load, and a hundredth more or less than the load does move it. It stays between the raft and the end of its tether. From any tilt, it gathers no spin toward the side that its lift overhangs. A load's worth of lift that overhangs by an eighth of a meter does turn it the other way, once any swing has stopped, and up to about 31° (flight.stet). How fast it climbs and turns, and where it settles, are only tested.
+- The air, the flight and the score are the same whatever the cloth, the motes and the shaders' clock do, and whether or not the drawing table is open (world.stet).
+- A hover takes six seconds on the mark, and each step off it takes one step back. Nobody hovers on the raft, at the end of the tether or more than 2.5° from level, and the band is always over a meter deep. The score only rises by one, as the player finishes a hover (contest.stet). The band's exact edges, its narrowing, and that a hover scores just when the pilot had no part in it, are only tested.
+- The Dye tool changes no cell's part (workshop.stet). That the balloon then flies exactly as it would have is only tested.
 - The advice only says to open a vent where there's one that's open to the mouth and higher than it, and only says to draw one on a side that has none (readings.stet). That those are just the vents that let air out, and that the advice names the high side, are only tested.
 - Taking hold or letting go with one key or pointer changes what no other is holding. The burner is lit just while something holds it, and so for each cord. Taking the buttons away lets go of those that held a button, and no others (grips.stet). That the page reports each press and release, and where the flame leans, are only tested.
 - In the order that cloth is drawn in, no panel is left out, and every limp one comes in front of every taut one (cloth.stet). That cold cloth goes limp, where it falls, and the picture itself are only tested.
 
+The proofs about the balloon stop at World's methods. That the page steps it 60 times a second with the player's controls, and draws and reads out what it holds, is only tested. Nor do they cover a call that panics: an index, a sum or a `require` that the compiler can't prove safe is checked as the page runs.
+
 These are only tested:
 
-- Hot air rises, pools, pushes cold air out of the mouth, cools through the cloth, and leaves by a vent only when its cord is pulled. No air gets colder than the night or hotter than the flame.
-- Every cell that's open to the mouth is found. Air that the heat hasn't reached stays exactly cold, and a side with a cold pocket hangs low.
+- Hot air rises, pools, pushes cold air out of the mouth, cools through the cloth, and leaves by an open vent. Open air that the heat hasn't reached stays exactly cold, and a side with a cold pocket hangs low.
+- No air gets colder than the night or hotter than the flame. That's tried at every step of a minute's burn and of hard leaning, venting and tilting after it, on balloons from the bare collar to the largest, and on random mazes that are redrawn in flight.
 - No cloth is ever under the water. Cold cloth settles no more than a meter above the collar, in a low heap with its ears and tails lying down, and stands up again when it's heated.
 - The pilot makes at least eight hovers in 150 seconds with each ready-made balloon. On each of them, holding open the vent that the advice names raises the low side, on average over a flight.
-- The droop, the drawing tools, the contest, and all that the page shows.
+- The droop, the drawing tools, and all that the page shows, including the balloon's tilt, the flame's lean, and the lights at the edges of the band.
 
 ## What the brief left open
 
-- Sewing counts as an opening: a new cell's cold air has entered, and the air of a cell that's cut away or walled over has left. Choosing another balloon, or Clear, begins a new ledger.
+- Sewing counts as an opening: a new cell's cold air has entered, and the air of a cell that's cut away or walled over has left. Choosing another balloon, or Clear, begins a new ledger. A stroke that changes where the air can go stills its currents, which then pick up again, and any other stroke leaves them be.
 - A sealed pocket cools through its cloth as other air does, but has no currents, so each cell cools by itself. Night air seeps in at its seams, which are an opening for that alone. Its glow, lift and firmness fade with its warmth. A vent in a sealed pocket does nothing.
 - Cloth adds to the load, but only air tilts the balloon. Drooping is for the eye, and doesn't move a cell's arm. Limp cloth resists only stretching, and a cold lobe hangs from where it's sewn on. The collar always stands, so an unlit balloon drapes from it. Cloth that reaches the lake spreads to each side in a heap about 3 m deep at most, behind the basket and the flame, and takes no weight off the balloon. Redrawing leaves the old cloth hanging as it was.
 - The pilot and the advice level a balloon by its vents, so the pilot can't level one that has none, and the advice asks for one to be drawn. A vent that's level with the mouth has no height to draw by, so it counts as none. Leaning the flame warms that side at first, but in a round balloon the heat can roll over the crown and lift the other.
