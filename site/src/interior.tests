@@ -132,6 +132,24 @@ test "a vent spills hot air, but only when its own cord is pulled" {
   expect right_cord.lightness_where(_ => true) < shut.lightness_where(_ => true) - 10_000_000
 }
 
+// Walls the balloon off just above the collar, but for a gap that's `width` cells wide.
+fn pinch_neck(edit drawn: Pattern, width: Int) {
+  paint_box(edit drawn, :wall, 0, 37, 56, 38)
+  paint_box(edit drawn, :cloth(:red), 28, 37, F32(28 + width), 38)
+}
+
+test "behind a narrow neck, open vents still cool a balloon faster than shut ones" {
+  set_time_limit(120s)
+  var drawn = Pattern()
+  paint_box(edit drawn, :cloth(:red), 8, 4, 48, 39)
+  paint_box(edit drawn, :vent, 14, 5, 42, 7)
+  pinch_neck(edit drawn, 1)
+  var shut = Interior(drawn, warmth: 0.4), open = copy shut
+  shut.run(rest, 180)
+  open.run(Controls { pulls_left: true, pulls_right: true }, 180)
+  expect open.lightness_where(_ => true) < shut.lightness_where(_ => true) - 10_000_000
+}
+
 // Checks every cell after every step, and returns the least that any of them weighed. Air as hot as
 // the flame weighs three tenths of what the night's does.
 fn Interior.run_within_bounds(edit self, hands: Controls, tilt: F64, steps: Int) -> Int {
