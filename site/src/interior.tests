@@ -150,6 +150,48 @@ test "behind a narrow neck, open vents still cool a balloon faster than shut one
   expect open.lightness_where(_ => true) < shut.lightness_where(_ => true) - 10_000_000
 }
 
+// The milligrams of lightness that the cloth should take in one step.
+fn Interior.owed_to_the_night(self) -> Int {
+  @bag.rooms.sum(cell => {
+    bare_sides = grid.Side.all.count(side => {
+      @bag.pattern.part(grid.beside(cell, side) else panic("the margin is empty")) == :empty
+    })
+
+    @air.lightness(cell) * (3 + 20 * bare_sides)
+  }) / 6000
+}
+
+type Gap = Int where 1 <= it <= 6
+type Few = Int where 0 <= it <= 10
+
+// Slits make a comb, which cools very fast.
+data Build { neck: Gap, half_width: Few, slits: Few, vent_rows: Few }
+
+test "whatever its neck, its vents and the cords, open air loses its full share through the cloth" (
+  build: Build,
+  pulls_left: Bool,
+  pulls_right: Bool,
+) {
+  set_time_limit(240s)
+  var drawn = Pattern()
+  reach = F32(6 + 2 * build.half_width)
+  paint_box(edit drawn, :cloth(:red), 28 - reach, 4, 28 + reach, 39)
+  paint_box(edit drawn, :vent, 0, 4, 56, F32(4 + build.vent_rows))
+  for slit in 0..build.slits {
+    paint_box(edit drawn, :cut, F32(9 + 4 * slit), 0, F32(10 + 4 * slit), 34)
+  }
+
+  pinch_neck(edit drawn, build.neck)
+  var inside = Interior(drawn, warmth: 0.6)
+  is_venting = build.vent_rows > 0 and (pulls_left or pulls_right)
+  for _ in 0..4 {
+    (before, owed) = (inside.lightness_where(_ => true), inside.owed_to_the_night())
+    inside.step(Controls { pulls_left, pulls_right }, 0.0)
+    lost = before - inside.lightness_where(_ => true)
+    expect 100 * lost > 99 * owed and (is_venting or 100 * lost < 101 * owed)
+  }
+}
+
 // Checks every cell after every step, and returns the least that any of them weighed. Air as hot as
 // the flame weighs three tenths of what the night's does.
 fn Interior.run_within_bounds(edit self, hands: Controls, tilt: F64, steps: Int) -> Int {
