@@ -20,7 +20,7 @@ These are proved:
 - The air inside equals what was there, plus what entered, minus what left, and no cell holds less than nothing. A move between two cells changes neither count (air.stet).
 - After a launch and after any redrawing, the cells that hold air are just the hollow ones that are sewn to the collar, and all those that are open to the mouth are found. A launch begins a new ledger, and nothing else does. A redrawing enters just the cold air of its new cells, lets out just the air of those that it loses, and changes no other cell's (flood.stet, envelope.stet, interior.stet).
 - In a step, whatever the controls and the currents, air only moves between cells that are side by side and open to the mouth, through the mouth, through a vent whose own cord is pulled, or in at the seams of a sealed pocket (interior.stet). How much goes, and which way through the mouth or a vent, are only tested.
-- A sealed pocket is cold at a launch. At each step, each of its warm cells loses its share of its own warmth, rounded up to a milligram. So it gets heavier at every step until it's exactly as cold as the night, and then never changes (interior.stet, and up to world.stet). The share is 3% a second, and 20% more for each side that faces the night. That it's the same as for open air is only tested.
+- A sealed pocket is cold at a launch. At each step, each of its warm cells loses its share of its own warmth, rounded up to a milligram. So it gets heavier at every step until it's exactly as cold as the night, and then never changes (interior.stet, and up to world.stet). The share is 3% a second, and 20% more for each side that faces the night. That open air loses the same share, whatever its neck and its vents, is only tested.
 - Lift is the sum, over the cells, of the night air that each displaces less its own air, and the turning moments are those terms times each cell's arm. So a cold cell adds nothing to either (lift.stet).
 - A balloon's next height and tilt depend on nothing but its motion, that lift, those moments and its load, which is the basket and the cloth that's sewn on. So the flame and the cords move it only by way of the air, and redrawing doesn't move it at all (balloon.stet).
 - It doesn't start upward unless its lift is more than its load, and a hundredth more or less than the load does move it. It stays between the raft and the end of its tether. From any tilt, it gathers no spin toward the side that its lift overhangs. A load's worth of lift that overhangs by an eighth of a meter does turn it the other way, once any swing has stopped, and up to about 31° (flight.stet). How fast it climbs and turns, and where it settles, are only tested.

@@ -17,7 +17,8 @@ type Volumes { across: List<i32>, down: List<i32>, vented: List<i32> }
 
 fn no_volumes() -> List<i32> { List.filled(cell_count, i32(0)) }
 
-// The weight of air that goes along each of the envelope's passages.
+// The weight of air that goes along each of the envelope's passages, in a step that's no longer
+// than is safe.
 pub fn amounts(
   bag: Envelope,
   flow: Currents,
@@ -35,13 +36,13 @@ pub fn amounts(
     }
   }
 
-  volumes =
-    balanced_volumes(bag, flow, sources, min(seconds, longest_safe_step(bag, flow, sources)))
+  volumes = balanced_volumes(bag, flow, sources, seconds)
   bag.passages.map(passage => volumes.weight_along(passage, bag, warmth))
 }
 
-// A jet through a narrow gap can be too quick for one step, and then the air has a shorter one.
-fn longest_safe_step(bag: Envelope, flow: Currents, sources: Sources) -> F64 {
+// A jet through a narrow gap can be too quick for one step, and then the currents get a shorter
+// one.
+pub fn longest_safe_step(bag: Envelope, flow: Currents, sources: Sources) -> F64 {
   var fastest = 1.0
   for cell in bag.rooms {
     sideways = max(flow.across[cell], 0.0) + max(-flow.across[cell - 1], 0.0)

@@ -1,6 +1,6 @@
 // What a pattern means for the air: which cells belong to the balloon, and where air can pass.
 import ./air { Air, Passage }
-import ./flood { Step, flood, is_all_within_reach, is_sealed }
+import ./flood { Step, flood, is_all_within_reach, is_sealed, stay_within }
 import ./grid { Cell, Side, cell_count }
 import ./pattern { Pattern, is_mouth }
 
@@ -27,6 +27,7 @@ pub type Envelope {
     if @is_room[cell] { @is_attached[cell] }
   }
   claim every passage in @passages { is_allowed(passage, @pattern, @is_room) }
+  claim stay_within(@routes, @is_room)
 
 // Air passes between rooms that are side by side, and the only openings are the mouth and vents.
 spec fn is_allowed(passage: Passage, drawn: Pattern, is_room: [Bool]) -> Bool {

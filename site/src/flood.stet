@@ -22,16 +22,24 @@ pub spec fn is_all_within_reach(is_reached: [Bool], start: Cell, is_open: [Bool]
   }
 }
 
+// Whether each step goes next door, from one of these cells to another.
+pub spec fn stay_within(steps: [Step], is_reached: [Bool]) -> Bool {
+  every step in steps {
+    is_reached[step.from] and is_reached[step.to] and are_neighbors(step.from, step.to)
+  }
+}
+
 pub fn flood(start: Cell, is_open: [Bool]) -> Flood {
   require is_open.size == cell_count and is_open[start]
   claim result.is_reached.size == cell_count
   claim is_all_within_reach(result.is_reached, start, is_open)
+  claim stay_within(result.steps, result.is_reached)
 
   var is_reached = List.filled(cell_count, false), steps = List<Step>()
   is_reached[start] = true
   var from = start, visited = 0
   loop {
-    invariant is_reached[from] and every step in steps { is_reached[step.to] }
+    invariant is_reached[from] and stay_within(steps, is_reached)
     invariant is_reached[start] and 0 <= visited <= steps.size
 
     // The flood never gets into a pocket, and it leaves no open neighbor behind.

@@ -4,7 +4,7 @@ import ./air { Air, Passage, cold_weight }
 import ./controls { Controls, step_seconds, steps_a_second }
 import ./currents { Currents, zeros }
 import ./drafts { Sources }
-import ./envelope { Envelope }
+import ./envelope { Envelope, doorstep }
 import ./grid { Cell, cell_count, column_of, columns, row_of }
 import ./pattern { Pattern }
 
@@ -136,7 +136,9 @@ pub fn Interior.step(edit self, hands: Controls, tilt: F64) {
   @flow.buoy(@bag, warmth, tilt)
   if hands.is_burning { @blow(hands.lean) }
   @flow.settle(@bag, surplus)
-  @bag.move_air(edit @air, drafts.amounts(@bag, @flow, sources, warmth, step_seconds))
+  seconds = min(step_seconds, drafts.longest_safe_step(@bag, @flow, sources))
+  @bag.move_air(edit @air, drafts.amounts(@bag, @flow, sources, warmth, seconds))
+  if seconds < step_seconds { cool_rooms(@bag, edit @air, step_seconds - seconds) }
   cool_pockets(@bag, edit @air)
 }
 
@@ -184,6 +186,27 @@ pub spec fn pockets_tend_to_cold(before: Air, after: Interior) -> Bool {
         }
       }
     }
+  }
+}
+
+// The cloth goes on cooling for the part of a step that the currents didn't get. Each room draws
+// its due from the mouth, and those on the way pass on all that isn't theirs, so no heat moves.
+fn cool_rooms(bag: Envelope, edit inside: Air, seconds: F64) {
+  claim inside.at_first == old inside.at_first and inside.is_inside == old inside.is_inside
+  claim every cell: Cell {
+    bag.is_room[cell] or inside.weights[cell] == (old inside.weights)[cell]
+  }
+
+  var wanted = List.filled(cell_count, 0)
+  for cell in bag.rooms {
+    lost = F64(inside.lightness(cell) * loss_percent(bag, cell)) / 100.0 * seconds
+    wanted[cell] = lost.to_int_clamped(0, cold_weight)
+  }
+
+  for route in reverse bag.routes { wanted[route.from] += wanted[route.to] }
+  inside.pass(Passage { from: doorstep, to: none }, -wanted[doorstep])
+  for route in bag.routes {
+    inside.pass(Passage { from: route.from, to: route.to }, wanted[route.to])
   }
 }
 
