@@ -121,3 +121,17 @@ test "however a balloon is drawn, the advice names a vent just when its cord let
         + (if left_works or right_works { ", or open a vent." } else { "." })
   }
 }
+
+test "the ledger's rows add up as they're shown, at every step of a flight" {
+  set_time_limit(120s)
+  var festival = World(Shape.rabbit.pattern())
+  for _ in 0..10 * 60 {
+    festival.step(none, false)
+    rows = Readings.of(festival.craft, festival.game).air
+    [at_first, entered, left, inside] = rows.filter_map(
+      row => row.value.strip_suffix(" kg")?.to_int()
+    ) else panic("the ledger has four rows")
+    expect at_first + entered - left == inside
+    expect (inside * 1_000_000 - festival.craft.inside.air.weights.sum()).abs() <= 1_500_000
+  }
+}
