@@ -1,4 +1,5 @@
 // What the instruments say, in words and rounded figures.
+import ./air { Air }
 import ./balloon { Balloon }
 import ./contest { Contest, Standing }
 import ./controls { Controls }
@@ -22,7 +23,7 @@ pub fn Readings.of(craft: Balloon, game: Contest) -> Readings {
   claim if result.advice.contains("vent high on the right") { not right_works }
 
   (meters, degrees) = (craft.flight.meters(), craft.flight.degrees())
-  air = craft.inside.air
+  ledger = ledger_of(craft.inside.air)
   has_left_vent = craft.inside.can_vent(Controls { pulls_left: true })
   has_right_vent = craft.inside.can_vent(Controls { pulls_right: true })
   Readings {
@@ -38,10 +39,10 @@ pub fn Readings.of(craft: Balloon, game: Contest) -> Readings {
       Reading { label: "Your hovers", value: "{game.score}" },
     ],
     air: [
-      Reading { label: "Air at first", value: "{kilograms(air.at_first)} kg" },
-      Reading { label: "+ entered", value: "{kilograms(air.entered)} kg" },
-      Reading { label: "− left", value: "{kilograms(air.left)} kg" },
-      Reading { label: "= inside", value: "{kilograms(air.weights.sum())} kg" },
+      Reading { label: "Air at first", value: "{ledger.at_first} kg" },
+      Reading { label: "+ entered", value: "{ledger.entered} kg" },
+      Reading { label: "− left", value: "{ledger.left} kg" },
+      Reading { label: "= inside", value: "{ledger.inside} kg" },
     ],
   }
 }
@@ -69,7 +70,30 @@ spec fn has_working_vent(bag: Envelope, cord: Controls) -> Bool {
   }
 }
 
-fn kilograms(milligrams: Int) -> Int { (milligrams + 500_000) / 1_000_000 }
+// The ledger in whole kilograms.
+data Ledger { at_first: Int, entered: Int, left: Int, inside: Int }
+
+fn ledger_of(held: Air) -> Ledger {
+  // The rows add up, and each is close to the truth.
+  claim result.inside == result.at_first + result.entered - result.left
+  claim is_within(500_000, result.at_first, held.at_first)
+  claim is_within(500_000, result.entered, held.entered)
+  claim is_within(500_000, result.left, held.left)
+  claim is_within(1_500_000, result.inside, held.weights.sum())
+
+  Ledger {
+    at_first: kilograms(held.at_first),
+    entered: kilograms(held.entered),
+    left: kilograms(held.left),
+    inside: kilograms(held.weights.sum()),
+  }
+}
+
+spec fn is_within(leeway: Int, shown: Int, milligrams: Int) -> Bool {
+  (shown * 1_000_000 - milligrams).abs() <= leeway
+}
+
+fn kilograms(milligrams: Int) -> Int { (milligrams + 500_000).floor_div(1_000_000) }
 
 fn tilt_text(degrees: F64) -> Text {
   if degrees.abs() < 0.3 { return "level" }
