@@ -18,6 +18,7 @@ The envelope is a grid of cells of equal volume, and each holds a whole number o
 These are proved:
 
 - The air inside equals what was there, plus what entered, minus what left, and no cell holds less than nothing. A move between two cells changes neither count (air.stet).
+- The ledger's four figures, in whole kilograms, add up exactly. The air inside is within 1.5 kg of what the cells hold, and the others within half a kilogram (readings.stet). That each is shown in its own row is only tested.
 - After a launch and after any redrawing, the cells that hold air are just the hollow ones that are sewn to the collar, and all those that are open to the mouth are found. A launch begins a new ledger, and nothing else does. A redrawing enters just the cold air of its new cells, lets out just the air of those that it loses, and changes no other cell's (flood.stet, envelope.stet, interior.stet).
 - In a step, whatever the controls and the currents, air only moves between cells that are side by side and open to the mouth, through the mouth, through a vent whose own cord is pulled, or in at the seams of a sealed pocket (interior.stet). How much goes, and which way through the mouth or a vent, are only tested.
 - A sealed pocket is cold at a launch. At each step, each of its warm cells loses its share of its own warmth, rounded up to a milligram. So it gets heavier at every step until it's exactly as cold as the night, and then never changes (interior.stet, and up to world.stet). The share is 3% a second, and 20% more for each side that faces the night. That open air loses the same share, whatever its neck and its vents, is only tested.

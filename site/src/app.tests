@@ -75,7 +75,7 @@ test "holding Space takes over from the pilot, pushes air out, and lifts the bal
   expect tab.attribute("Autopilot", "aria-pressed") == "false"
   [at_first, entered, left, inside] =
     figures(tab, ".ledger dd") else panic("the ledger has four rows")
-  expect left > entered + 60.0 and (at_first + entered - left - inside).abs() <= 2.0
+  expect left > entered + 60.0 and at_first + entered - left == inside
   expect figures(tab, ".flight dd")[0] < 2.0
   wait(5s)
   expect figures(tab, ".flight dd")[0] > 4.0

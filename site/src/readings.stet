@@ -81,12 +81,10 @@ fn ledger_of(held: Air) -> Ledger {
   claim is_within(500_000, result.left, held.left)
   claim is_within(1_500_000, result.inside, held.weights.sum())
 
-  Ledger {
-    at_first: kilograms(held.at_first),
-    entered: kilograms(held.entered),
-    left: kilograms(held.left),
-    inside: kilograms(held.weights.sum()),
-  }
+  // If the last row were rounded by itself, a kilogram would often seem to have gone missing.
+  (at_first, entered, left) =
+    (kilograms(held.at_first), kilograms(held.entered), kilograms(held.left))
+  Ledger { at_first, entered, left, inside: at_first + entered - left }
 }
 
 spec fn is_within(leeway: Int, shown: Int, milligrams: Int) -> Bool {
