@@ -1,6 +1,6 @@
 import shading { vec2 }
 import ./grid { Cell }
-import ./helpers { meters_above_collar, paint_box }
+import ./helpers { box, meters_above_collar, paint_box }
 import ./shapes { Shape }
 
 fn World.fly(edit self, player: Controls?, seconds: Int) {
@@ -70,6 +70,22 @@ test "dyeing a balloon in flight changes nothing but its color" {
   dyed.fly(none, 2)
   expect dyed.craft.flight == plain.craft.flight
   expect dyed.craft.inside.air == plain.craft.inside.air and dyed.cloth.knots == plain.cloth.knots
+}
+
+test "the heat goes on rising while a stroke is being drawn" {
+  set_time_limit(120s)
+  var drawn = box()
+  var watched = World(drawn), busy = copy watched
+  for step in 0..90 {
+    // The stroke runs up the outside, far from the flame, and gains a cell at every third step.
+    paint_box(edit drawn, :cloth(:blue), 13, F32(39 - step / 3), 14, 39)
+    busy.resew(drawn)
+    watched.step(Controls { is_burning: true }, true)
+    busy.step(Controls { is_burning: true }, true)
+  }
+
+  upper = grid.cells_where(cell => grid.row_of(cell) < 32)
+  expect (busy.lift_in(upper) - watched.lift_in(upper)).abs() < watched.lift_in(upper) / 50
 }
 
 // How far the lowest cloth is drawn below the lake's surface, in meters. Panels are flat between
