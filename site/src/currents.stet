@@ -19,6 +19,18 @@ pub fn Currents.new(bag: Envelope) -> Currents {
   Currents { across: zeros(), down: zeros(), solver: Solver(bag) }
 }
 
+// After a change of shape, the air between any two rooms is moving just as it was.
+pub spec fn flows_on(before: Currents, after: Currents, bag: Envelope) -> Bool {
+  every cell: Cell {
+    if bag.is_room[cell] {
+      (bag.is_room.get(cell + 1) != true
+          or identical(after.across.get(cell), before.across.get(cell)))
+        and (bag.is_room.get(cell + columns) != true
+          or identical(after.down.get(cell), before.down.get(cell)))
+    }
+  }
+}
+
 pub fn zeros() -> List<F64> { List.filled(cell_count, 0.0) }
 
 pub fn Currents.velocity_at(self, point: Vec2) -> Vec2 {

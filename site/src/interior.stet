@@ -2,7 +2,7 @@
 // of the mouth. Air that loses heat through the cloth shrinks, and draws the night back in.
 import ./air { Air, Passage, cold_weight }
 import ./controls { Controls, step_seconds, steps_a_second }
-import ./currents { Currents, zeros }
+import ./currents { Currents, flows_on, zeros }
 import ./drafts { Sources }
 import ./envelope { Envelope, doorstep }
 import ./grid { Cell, cell_count, column_of, columns, row_of }
@@ -54,6 +54,7 @@ pub spec fn is_fresh(inside: Interior, drawn: Pattern) -> Bool {
 pub fn Interior.resew(edit self, take drawn: Pattern) {
   claim @bag.pattern == drawn and is_resewn(old @air, self)
   claim @air.at_first == old @air.at_first
+  claim flows_on(old @flow, @flow, @bag)
 
   // So sealing a pocket, or opening it again, changes none of its air.
   claim every cell in 0..cell_count {
