@@ -19,6 +19,20 @@ pub fn Currents.new(bag: Envelope) -> Currents {
   Currents { across: zeros(), down: zeros(), solver: Solver(bag) }
 }
 
+// Follows a change of shape, by stopping the currents that now have fabric in their way.
+pub fn Currents.resew(edit self, bag: Envelope) {
+  claim flows_on(old self, self, bag)
+
+  for cell in 0..cell_count {
+    if not (bag.is_room[cell] and bag.is_room[cell + 1]) { @across[cell] = 0.0 }
+    if not (bag.is_room[cell] and (bag.is_room[cell + columns] or is_mouth(cell))) {
+      @down[cell] = 0.0
+    }
+  }
+
+  @solver = Solver(bag)
+}
+
 // After a change of shape, the air between any two rooms is moving just as it was.
 pub spec fn flows_on(before: Currents, after: Currents, bag: Envelope) -> Bool {
   every cell: Cell {

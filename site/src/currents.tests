@@ -1,5 +1,5 @@
 import ./grid { cell_at }
-import ./helpers { box }
+import ./helpers { box, box_with_pocket }
 import ./pose
 
 test "a warm patch rises, and the air beside it sinks" {
@@ -31,4 +31,14 @@ test "in a tilted balloon, a warm patch rises toward the high side" {
   // Turned as the picture turns it, the patch's path is straight up.
   rising = flow.velocity_at(vec2(28.5, 25.5)).rotate(pose.Pose(0, F32(tilt)).turn)
   expect rising.y < 0 and rising.x.abs() < -0.02 * rising.y
+}
+
+test "a new wall stops the currents in its way, and those in the pocket behind it" {
+  var flow = Currents(Envelope(box())), surplus = zeros()
+  surplus[cell_at(15, 10)] = 3.0
+  flow.settle(Envelope(box()), surplus)
+  behind = grid.cells_where(cell => 14 <= column_of(cell) <= 20 and 10 <= row_of(cell) < 38)
+  expect behind.all(cell => flow.across[cell] != 0.0 and flow.down[cell] != 0.0)
+  flow.resew(Envelope(box_with_pocket()))
+  expect behind.all(cell => flow.across[cell] == 0.0 and flow.down[cell] == 0.0)
 }

@@ -63,9 +63,8 @@ pub fn Interior.resew(edit self, take drawn: Pattern) {
     }
   }
 
-  // The currents are only stilled by a stroke that changes where the air can go.
   sewn = Envelope(drawn)
-  if sewn.is_room != @bag.is_room { @flow = Currents(sewn) }
+  if sewn.is_room != @bag.is_room { @flow.resew(sewn) }
   @bag = sewn
   for cell in 0..cell_count {
     invariant @air.entered == old @air.entered + sewn_in(old @air, @bag, cell)
