@@ -20,6 +20,12 @@ test "an outline fills once it's closed, and a hole that's cut in it stays" {
   expect drawn.part(middle) == :empty
 }
 
+test "an outline that strays off the top of the paper still fills" {
+  var drawn = Pattern()
+  trace_through(edit drawn, :cloth, [vec2(26, 39), vec2(10, 0), vec2(46, 0), vec2(30, 39)])
+  expect drawn.part(middle) == :cloth
+}
+
 test "on cloth, each tool leaves its own mark, and only Cloth and Dye change the color" {
   (tool, patch) = each(
     (Tool.cloth, Patch { part: :cloth, dye: :blue }),
