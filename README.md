@@ -3,7 +3,7 @@
 A tethered hot-air balloon at a night festival, drawn in the browser by WebGPU. Warm air glows, so you can watch each burn rise, pool under the crown and creep into the lobes, some seconds before the balloon answers. Ears and tails that stay cold droop.
 
 - **Fly.** Hold the sky, or Space, to burn. The flame leans toward the pointer, or with ← and →. A and D open the vents on each side, and ↓ opens them all. Keys, buttons and fingers can all be held at once. To raise a low side, open the vent on the other. Keep the basket level between the two rows of lights for six seconds, and they move on, to a salute of fireworks. The festival's pilot flies until you take over.
-- **Draw.** Press Draw, or E, to add cloth, inner walls, vents and dye, or to cut. A closed outline fills itself in. The air keeps moving while you work. Balloons has six to start from.
+- **Draw.** Press Draw, or E, to add cloth, inner walls, vents and dye, or to cut. A closed outline fills itself in, even if it strays off the paper. The air keeps moving while you work. Balloons has six to start from.
 
 ```
 stet run     # serves it at http://127.0.0.1:8080
@@ -27,7 +27,7 @@ These are proved:
 - It doesn't start upward unless its lift is more than its load, and a hundredth more or less than the load does move it. It stays between the raft and the end of its tether. From any tilt, it gathers no spin toward the side that its lift overhangs. A load's worth of lift that overhangs by an eighth of a meter does turn it the other way, once any swing has stopped, and up to about 31° (flight.stet). How fast it climbs and turns, and where it settles, are only tested.
 - The air, the flight and the score are the same whatever the cloth, the motes and the shaders' clock do, and whether or not the drawing table is open (world.stet).
 - A hover takes six seconds on the mark, and each step off it takes one step back. Nobody hovers on the raft, at the end of the tether or more than 2.5° from level, and the band is always over a meter deep. The score only rises by one, as the player finishes a hover (contest.stet). The band's exact edges, its narrowing, and that a hover scores just when the pilot had no part in it, are only tested.
-- The Dye tool changes no cell's part (workshop.stet). That the balloon then flies exactly as it would have is only tested.
+- The Dye tool changes no cell's part, and no tool but Cloth changes anything as it's lifted (workshop.stet). That a dyed balloon flies exactly as it would have is only tested.
 - The advice only says to open a vent where there's one that's open to the mouth and higher than it, and only says to draw one on a side that has none (readings.stet). That those are just the vents that let air out, and that the advice names the high side, are only tested.
 - Taking hold or letting go with one key or pointer changes what no other is holding. The burner is lit just while something holds it, and so for each cord. Taking the buttons away lets go of those that held a button, and no others (grips.stet). That the page reports each press and release, and where the flame leans, are only tested.
 - In the order that cloth is drawn in, no panel is left out, and every limp one comes in front of every taut one (cloth.stet). That cold cloth goes limp, where it falls, and the picture itself are only tested.
