@@ -5,8 +5,8 @@ import ./world { World }
 with test_tabs
 
 // With no GPU the world stands still, so the instruments change only as the balloon is redrawn.
-fn open_table() -> BrowserTab {
-  tab = open_tab("/")
+fn open_table(browser: Str = "laptop") -> BrowserTab {
+  tab = open_tab("/", browser: browser)
   tab.click("Draw")
   tab
 }
@@ -54,4 +54,46 @@ test "a finger that crosses the balloon in flight doesn't cut it on coming back 
   tab.press("e")
   slide_to(tab, 53, 30)
   expect figures_in(tab) == whole
+}
+
+type Interruption = undo | clear | another_balloon | fly_key | fly_button
+
+fn Interruption.happen(self, tab: BrowserTab) {
+  match self {
+    :undo => tab.press("ctrl+z")
+    :clear => tab.press_in("Clear", "enter")
+    :another_balloon => choose(tab, "Heart")
+    :fly_key => tab.press("e")
+    :fly_button => tab.press_in("Fly it", "enter")
+  }
+}
+
+// What the instruments say after an interrupted stroke, and then after each Undo.
+fn story_of(tool_name: Str, interruption: Interruption, lifts_first: Bool) -> List<List<Text>> {
+  tab = open_table(browser: if lifts_first { "tidy" } else { "hasty" })
+  tab.click(tool_name)
+  touch(tab, 20, 36)
+  for (column, row) in [(F32(4), F32(36)), (4, 20), (20, 24)] { slide_to(tab, column, row) }
+  if lifts_first { tab.finger_up() }
+  interruption.happen(tab)
+  if not tab.is_visible("Fly it") { tab.press("e") }
+  if not lifts_first {
+    slide_to(tab, 52, 30)
+    tab.finger_up()
+  }
+
+  var story: List<List<Text>> = [figures_in(tab)]
+  while tab.is_enabled("Undo") {
+    tab.click("Undo")
+    story.push(figures_in(tab))
+  }
+
+  tab.close()
+  story
+}
+
+test "whatever interrupts a stroke, it's as if the pen had been lifted first" {
+  set_time_limit(720s)
+  (tool_name, interruption) = (each("Cloth", "Cut"), Interruption.all[each(0..5)])
+  expect story_of(tool_name, interruption, false) == story_of(tool_name, interruption, true)
 }
