@@ -12,7 +12,7 @@ var pen_pointer = 0
 var history = undo.History<Pattern>.new(max_steps: 60)
 
 pub fn press(event: PointerEvent) {
-  release()
+  end_stroke()
   @pen = Pen(@tool, @dye, session.paper_under(event), session.current_pattern())
   @pen_pointer = event.id
   drag(event)
@@ -28,10 +28,11 @@ pub fn drag(event: PointerEvent) {
 }
 
 pub fn lift(event: PointerEvent) {
-  if event.id == @pen_pointer { release() }
+  if event.id == @pen_pointer { end_stroke() }
 }
 
-fn release() {
+// Whatever takes the balloon or the table from under the pen has to do this first.
+pub fn end_stroke() {
   held = @pen.take() else return
   var drawn = session.current_pattern()
   held.lift(edit drawn)
@@ -41,12 +42,13 @@ fn release() {
 
 // Puts another balloon on the raft, as a step that can be undone.
 pub fn start_from(drawn: Pattern) {
+  end_stroke()
   @history.record(session.current_pattern())
   session.launch(drawn)
 }
 
 pub fn go_back() {
-  release()
+  end_stroke()
   var drawn = session.current_pattern()
   if @history.undo(edit drawn) { session.resew(drawn) }
 }

@@ -5,6 +5,7 @@ import graphics
 import shading { Vec2, vec2 }
 import ./cockpit
 import ./controls { step_seconds }
+import ./drawing
 import ./painter { Painter }
 import ./pattern { Pattern }
 import ./readings { Readings }
@@ -24,6 +25,7 @@ pub fn resew(drawn: Pattern) { @festival.resew(drawn) }
 pub fn launch(drawn: Pattern) { @festival.launch(drawn) }
 
 pub fn switch_mode() {
+  drawing.end_stroke()
   @is_drawing = not @is_drawing
   cockpit.release_buttons()
 }
