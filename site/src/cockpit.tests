@@ -197,3 +197,27 @@ test "at the drawing table, lifting the finger that held the sky doesn't end ano
   tab.finger_up(finger: 2)
   expect tab.is_enabled("Undo")
 }
+
+test "after a balloon is chosen, the down arrow opens the vents and not the menu" {
+  tab = open_tab("/")
+  tab.click("Balloons")
+  tab.click("Fox")
+  tab.key_down("down")
+  expect not tab.is_visible("Fox")
+  expect hands_in(tab) == Controls { pulls_left: true, pulls_right: true }.summary()
+}
+
+test "Space chooses a balloon from the menu, and leaves the pilot flying" {
+  tab = open_tab("/")
+  tab.click("Balloons")
+  tab.press_in("Heart", "space")
+  expect tab.attribute("Autopilot", "aria-pressed") == "true"
+  expect tab.texts(css(".flight dd"))[1].ends_with(" of 318 kg")
+}
+
+test "holding E goes to the drawing table, and stays there" {
+  tab = open_tab("/")
+  tab.key_down("e")
+  tab.key_repeat("e")
+  expect tab.is_visible("Fly it")
+}
