@@ -221,3 +221,29 @@ test "holding E goes to the drawing table, and stays there" {
   tab.key_repeat("e")
   expect tab.is_visible("Fly it")
 }
+
+const flying_keys = ["space", "up", "down", "left", "right", "a", "d"]
+
+test "whichever button was clicked last, each flying key holds its control and opens nothing" {
+  set_time_limit(240s)
+  tab = open_tab("/")
+  for label in [
+    "Autopilot", "Burn", "Fox", "Draw", "Wall", "Blue", "Clear", "Undo", "Heart", "Fly it",
+  ] {
+    if label is "Fox" | "Heart" { tab.click("Balloons") }
+    tab.click(label)
+    for name in flying_keys {
+      tab.key_down(name)
+      expect hands_in(tab) == sum_of([:key(name)]) and not tab.is_visible("Whale")
+      tab.key_up(name)
+    }
+  }
+}
+
+test "while the menu is open, no key takes over from the pilot" {
+  tab = open_tab("/")
+  if each(false, true) { tab.click("Balloons") } else { tab.press_in("Balloons", "enter") }
+  expect tab.is_visible("Whale")
+  tab.press(flying_keys[each(0..7)])
+  expect tab.attribute("Autopilot", "aria-pressed") == "true"
+}
