@@ -5,7 +5,7 @@ html, body { margin: 0; height: 100%; overflow: hidden; background: #060818; }
 canvas { position: fixed; inset: 0; width: 100%; height: 100%; touch-action: none; }
 .no-gpu { position: fixed; top: 45%; left: 50%; translate: -50%; }
 .drawing canvas { cursor: crosshair; }
-main { color: #f4ead9; user-select: none; -webkit-user-select: none; }
+main { color: #f4ead9; user-select: none; -webkit-user-select: none; outline: none; }
 
 main > header { position: fixed; top: 1rem; left: 1.25rem; }
 h1 { margin: 0 0 0.6rem; font: italic 400 1.45rem Georgia, serif; color: #ffdca8; }

@@ -5,6 +5,7 @@ import widgets/menus
 import widgets/shortcuts { Command, Listener }
 import ./cockpit
 import ./drawing
+import ./pattern { Pattern }
 import ./readings { Reading }
 import ./session
 import ./shapes { Shape }
@@ -20,7 +21,7 @@ var listener = Listener()
 
 fn press_key(event: KeyEvent) {
   match @listener.press(event, commands) {
-    some(:switch_mode) => session.switch_mode()
+    some(:switch_mode) => if not event.repeat { session.switch_mode() }
     some(:undo) => drawing.go_back()
     none => cockpit.press_key(event)
   }
@@ -33,6 +34,8 @@ fn release_pointer(event: PointerEvent) {
 
 view Page() {
   <main
+    id="festival"
+    tabindex="-1"
     class="dark"
     class.drawing={session.is_drawing}
     data-hands={cockpit.hands?.summary()}
@@ -75,16 +78,27 @@ view Heading() {
           <Icon name={icons.pencil}/>"Draw"
         }
       </button>
-      <menus.Menu>
-        view label() { "Balloons" }
-        for shape in Shape.all {
-          <menus.MenuItem on.click={drawing.start_from(shape.pattern())}>
-            {shape.label}
-          </menus.MenuItem>
-        }
-      </menus.Menu>
+      <Balloons/>
     </div>
   </header>
+}
+
+// The menu keeps its arrows to itself, and Space has to be kept from the burner too.
+view Balloons() {
+  <div on.keydown={if event.key == " " { event.stop_propagation() }}>
+    <menus.Menu>
+      view label() { "Balloons" }
+      for shape in Shape.all {
+        <menus.MenuItem on.click={choose(shape.pattern())}>{shape.label}</menus.MenuItem>
+      }
+    </menus.Menu>
+  </div>
+}
+
+// If the focus stayed on the menu's button, the flying keys would open it again.
+fn choose(drawn: Pattern) {
+  drawing.start_from(drawn)
+  Window.focus("festival")
 }
 
 view Instruments() {

@@ -64,9 +64,10 @@ pub fn press_key(event: KeyEvent) {
   hold(holder_of(event), :keyboard, pulls)
 }
 
+// Letting go of a Space that was burning mustn't also press the button that has the focus.
 pub fn release_key(event: KeyEvent) {
+  if @held.has(holder_of(event)) { event.prevent_default() }
   @held.let_go(holder_of(event))
-  if pulled_by(event.key) is not none { event.prevent_default() }
 }
 
 pub view Levers() {

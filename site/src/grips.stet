@@ -38,6 +38,7 @@ pub fn Grips.let_go_of_buttons(edit self) {
   @held.retain((_, grip) => grip.place != :button)
 }
 
+pub fn Grips.has(self, holder: Holder) -> Bool { @held.has(holder) }
 pub fn Grips.is_on_sky(self, holder: Holder) -> Bool { @held.get(holder)?.place == some(:sky) }
 
 // The flame leans toward the latest pointer on the sky, or else by the latest arrow key.
