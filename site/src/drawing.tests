@@ -56,6 +56,33 @@ test "a finger that crosses the balloon in flight doesn't cut it on coming back 
   expect figures_in(tab) == whole
 }
 
+fn load_in(tab: BrowserTab) -> Text { figures_in(tab)[1] }
+
+// Draws a spur of cloth from the collar.
+fn draw_to(tab: BrowserTab, column: F32, row: F32) {
+  touch(tab, 28, 42)
+  slide_to(tab, column, row)
+  tab.finger_up()
+}
+
+test "a drawing is still there after a reload" {
+  tab = open_table()
+  draw_to(tab, 4, 42)
+  drawn = load_in(tab)
+  tab.reload()
+  expect drawn != "0 of 224 kg" and load_in(tab) == drawn
+}
+
+test "a stroke that's undone by mistake can be had back" {
+  tab = open_table()
+  draw_to(tab, 4, 42)
+  drawn = load_in(tab)
+  tab.press("ctrl+z")
+  expect load_in(tab) == "0 of 224 kg"
+  tab.press("ctrl+shift+z")
+  expect load_in(tab) == drawn
+}
+
 type Interruption = undo | clear | another_balloon | fly_key | fly_button
 
 fn Interruption.happen(self, tab: BrowserTab) {
