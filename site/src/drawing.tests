@@ -1,5 +1,7 @@
+import random
 import shading { vec2 }
 import test_tabs { BrowserTab, css, open_tab }
+import ./shapes { Shape }
 import ./world { World }
 
 with test_tabs
@@ -81,6 +83,48 @@ test "a stroke that's undone by mistake can be had back" {
   expect load_in(tab) == "0 of 224 kg"
   tab.press("ctrl+shift+z")
   expect load_in(tab) == drawn
+}
+
+// A drawing is known here by its load. `is_own` is false for a ready-made balloon or a bare collar.
+data Version { load: Text, is_own: Bool }
+
+test "through any drawing, undoing, browsing and reloading, the player's latest drawing is to hand" {
+  set_time_limit(720s)
+  var chance = random.new(each(1, 2)), behind = List<Version>(), ahead = List<Version>()
+  var shown = Version { load: "0 of 224 kg", is_own: false }, own: Text? = none
+  tab = open_table()
+  for turn in 0..40 {
+    deed = chance.below(8)
+    if deed < 4 {
+      match deed {
+        0 => tab.press_in("Clear", "enter")
+        1 => choose(tab, Shape.all[chance.below(6)].label)
+        else => draw_to(tab, F32(3 + turn % 2 * 50), F32(44 - turn))
+      }
+
+      behind.push(shown)
+      ahead.clear()
+      shown = Version { load: load_in(tab), is_own: deed >= 2 }
+    } else if deed < 6 {
+      tab.press("ctrl+z")
+      if behind.pop() is some(earlier) { ahead.push(replace(edit shown, earlier)) }
+    } else if deed == 6 {
+      tab.press("ctrl+shift+z")
+      if ahead.pop() is some(later) { behind.push(replace(edit shown, later)) }
+    } else {
+      tab.reload()
+      tab.click("Draw")
+      (behind, ahead) = ([], [])
+    }
+
+    expect load_in(tab) == shown.load
+    if shown.is_own { own = shown.load }
+  }
+
+  choose(tab, "Whale")
+  tab.reload()
+  choose(tab, "Your drawing")
+  expect load_in(tab) == own
 }
 
 type Interruption = undo | clear | another_balloon | fly_key | fly_button
