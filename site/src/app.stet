@@ -10,11 +10,12 @@ import ./readings { Reading }
 import ./session
 import ./shapes { Shape }
 
-type Shortcut = switch_mode | undo
+type Shortcut = switch_mode | undo | redo
 
 const commands = [
   Command { id: Shortcut.switch_mode, label: "Draw or fly", keys: "e" },
   Command { id: Shortcut.undo, label: "Undo", keys: "mod+z" },
+  Command { id: Shortcut.redo, label: "Redo", keys: "mod+shift+z" },
 ]
 
 var listener = Listener()
@@ -23,6 +24,7 @@ fn press_key(event: KeyEvent) {
   match @listener.press(event, commands) {
     some(:switch_mode) => if not event.repeat { session.switch_mode() }
     some(:undo) => drawing.go_back()
+    some(:redo) => drawing.go_forward()
     none => cockpit.press_key(event)
   }
 }

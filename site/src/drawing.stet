@@ -53,6 +53,12 @@ pub fn go_back() {
   if @history.undo(edit drawn) { session.resew(drawn) }
 }
 
+pub fn go_forward() {
+  end_stroke()
+  var drawn = session.current_pattern()
+  if @history.redo(edit drawn) { session.resew(drawn) }
+}
+
 pub view Toolbar() {
   <p class="hint">{@tool.hint}</p>
   <div class="bar">
@@ -72,8 +78,16 @@ pub view Toolbar() {
         ></button>
       }
     </div>
-    <button class="ghost" disabled={not @history.can_undo()} on.click={go_back()}>
-      <Icon name={icons.undo_2}/>"Undo"
+    <button class="ghost" aria-label="Undo" disabled={not @history.can_undo()} on.click={go_back()}>
+      <Icon name={icons.undo_2}/><span class="wide-only">"Undo"</span>
+    </button>
+    <button
+      class="ghost"
+      aria-label="Redo"
+      disabled={not @history.can_redo()}
+      on.click={go_forward()}
+    >
+      <Icon name={icons.redo_2}/><span class="wide-only">"Redo"</span>
     </button>
     <button class="ghost" on.click={start_from(Pattern())}>
       <Icon name={icons.eraser}/>"Clear"

@@ -81,8 +81,8 @@ test "a stroke that's undone by mistake can be had back" {
   drawn = load_in(tab)
   tab.press("ctrl+z")
   expect load_in(tab) == "0 of 224 kg"
-  tab.press("ctrl+shift+z")
-  expect load_in(tab) == drawn
+  if each(false, true) { tab.click("Redo") } else { tab.press("ctrl+shift+z") }
+  expect load_in(tab) == drawn and tab.is_disabled("Redo")
 }
 
 // A drawing is known here by its load. `is_own` is false for a ready-made balloon or a bare collar.
