@@ -40,6 +40,7 @@ These are only tested:
 - No air gets colder than the night or hotter than the flame. That's tried at every step of a minute's burn and of hard leaning, venting and tilting after it, on balloons from the bare collar to the largest, and on random mazes that are redrawn in flight.
 - No cloth is ever under the water. Cold cloth settles no more than a meter above the collar, in a low heap with its ears and tails lying down, and stands up again when it's heated.
 - The pilot makes at least eight hovers in 150 seconds with each ready-made balloon. On each of them, holding open the vent that the advice names raises the low side, on average over a flight.
+- The drawing comes back after Undo and Redo, a reload, or a look at other balloons. A saved one that's damaged is passed over.
 - The droop, the drawing tools, and all that the page shows, including the balloon's tilt, the flame's lean, and the lights at the edges of the band.
 
 ## What the brief left open
@@ -51,10 +52,10 @@ These are only tested:
 - With both arrows held, or two fingers on the sky, the flame leans by the latest. Keys and a finger on the sky stay held at the drawing table, until they're let go. Only the mouse's main button holds anything, and a stroke follows only the pointer that began it. Undo, Redo, Clear, another balloon or leaving the table ends the stroke first.
 - The collar round the flame can't be cut or walled. Cloth that isn't joined to it doesn't fly.
 - The balloons on the far shore are scenery, with no air of their own. The reflection is foreshortened so that it stays in the picture.
-- A drawing isn't kept after a reload.
+- The browser keeps the balloon through a reload, and launches it afresh. It also keeps the latest one that the player drew on, which Balloons lists as Your drawing. Undo goes back 60 steps, and neither its steps nor the score outlast a reload.
 
 ## The code
 
 It's in site/src. Start with world.stet, then balloon.stet and interior.stet for the rules, painter.stet for the picture, and app.stet for the page.
 
-The page uses Stet's look, icons, menus, shortcuts and undo. The flying keys don't use shortcuts, which hears presses but not how long a key is held. Tooltips and toasts are left out, since hints and advice stay on the screen, where a finger can't miss them. There's no dialog, since Undo brings back a drawing that was cleared.
+The page uses Stet's look, icons, menus, shortcuts, storage and undo. The flying keys don't use shortcuts, which hears presses but not how long a key is held. Tooltips and toasts are left out, since hints and advice stay on the screen, where a finger can't miss them. There's no dialog, since Undo brings back a drawing that was cleared.

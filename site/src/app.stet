@@ -9,6 +9,7 @@ import ./pattern { Pattern }
 import ./readings { Reading }
 import ./session
 import ./shapes { Shape }
+import ./sketchbook
 
 type Shortcut = switch_mode | undo | redo
 
@@ -90,6 +91,9 @@ view Balloons() {
   <div on.keydown={if event.key == " " { event.stop_propagation() }}>
     <menus.Menu>
       view label() { "Balloons" }
+      if sketchbook.own is some(drawn) {
+        <menus.MenuItem on.click={choose(drawn)}>"Your drawing"</menus.MenuItem>
+      }
       for shape in Shape.all {
         <menus.MenuItem on.click={choose(shape.pattern())}>{shape.label}</menus.MenuItem>
       }

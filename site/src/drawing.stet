@@ -3,6 +3,7 @@ import icons { Icon }
 import extra/undo
 import ./pattern { Dye, Pattern }
 import ./session
+import ./sketchbook
 import ./workshop { Pen, Tool }
 
 var tool = Tool.cloth
@@ -36,8 +37,14 @@ pub fn end_stroke() {
   held = @pen.take() else return
   var drawn = session.current_pattern()
   held.lift(edit drawn)
-  if drawn != held.before { @history.record(held.before) }
+  if drawn == held.before { return }
+  @history.record(held.before)
+  settle_on(drawn)
+}
+
+fn settle_on(drawn: Pattern) {
   session.resew(drawn)
+  sketchbook.keep(drawn)
 }
 
 // Puts another balloon on the raft, as a step that can be undone.
@@ -45,18 +52,19 @@ pub fn start_from(drawn: Pattern) {
   end_stroke()
   @history.record(session.current_pattern())
   session.launch(drawn)
+  sketchbook.keep(drawn)
 }
 
 pub fn go_back() {
   end_stroke()
   var drawn = session.current_pattern()
-  if @history.undo(edit drawn) { session.resew(drawn) }
+  if @history.undo(edit drawn) { settle_on(drawn) }
 }
 
 pub fn go_forward() {
   end_stroke()
   var drawn = session.current_pattern()
-  if @history.redo(edit drawn) { session.resew(drawn) }
+  if @history.redo(edit drawn) { settle_on(drawn) }
 }
 
 pub view Toolbar() {

@@ -75,6 +75,24 @@ test "a drawing is still there after a reload" {
   expect drawn != "0 of 224 kg" and load_in(tab) == drawn
 }
 
+test "a saved drawing that's damaged, or has cloth in the margin or no collar, is passed over" {
+  tab = open_table()
+  draw_to(tab, 4, 42)
+  saved = tab.stored(:local, "sketchbook") else panic("nothing was saved")
+  (from, to) = each(("[", "[["), ("[", `[{},`), (`"empty"`, `"cloth"`), (`"cloth"`, `"wall"`))
+  expect saved.contains(from)
+  tab.store(:local, "sketchbook", saved.replace(from, to))
+  tab.reload()
+  expect load_in(tab) == "0 of 224 kg"
+}
+
+test "drawing goes on when the browser can't save it" {
+  tab = open_table()
+  tab.set_storage_full(true)
+  draw_to(tab, 4, 42)
+  expect load_in(tab) == "0 of 243 kg" and tab.is_enabled("Undo")
+}
+
 test "a stroke that's undone by mistake can be had back" {
   tab = open_table()
   draw_to(tab, 4, 42)

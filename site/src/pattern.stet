@@ -1,4 +1,5 @@
 // A balloon as the player draws it: what each cell is made of, and its color.
+import json { Json }
 import shading { Vec2, mix, saturate, vec2 }
 import ./grid { Cell, cell_count, center_of, column_of, row_of }
 
@@ -47,6 +48,11 @@ pub type Pattern { pub readonly patches: List<Patch> } where patches.size == cel
   claim every cell in 0..cell_count {
     if is_margin(cell) { @patches[cell].part == :empty }
   }
+
+pub Part is Json
+pub Dye is Json
+pub Patch is Json
+pub Pattern is Json
 
 // A bare collar.
 pub fn Pattern.new() -> Pattern {

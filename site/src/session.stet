@@ -9,13 +9,13 @@ import ./drawing
 import ./painter { Painter }
 import ./pattern { Pattern }
 import ./readings { Readings }
-import ./shapes { Shape }
+import ./sketchbook
 import ./world { World }
 
 pub var has_gpu: Bool? = none
 pub var is_drawing = false
 var screen: HTMLCanvasElement? = none
-var festival = World(Shape.rabbit.pattern())
+var festival = World(sketchbook.last_flown())
 
 pub live readings = Readings.of(@festival.craft, @festival.game)
 
