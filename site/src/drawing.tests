@@ -186,3 +186,13 @@ test "whatever interrupts a stroke, it's as if the pen had been lifted first" {
   (tool_name, interruption) = (each("Cloth", "Cut"), Interruption.all[each(0..5)])
   expect story_of(tool_name, interruption, false) == story_of(tool_name, interruption, true)
 }
+
+test "the keyboard alone can draw" {
+  tab = open_tab("/")
+  tab.press("e")
+  tab.press("tab")
+  tab.press("enter")
+  for _ in 0..20 { tab.press("left") }
+  tab.press("enter")
+  expect tab.is_visible("Fly it") and load_in(tab) != "0 of 224 kg"
+}
