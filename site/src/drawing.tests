@@ -196,3 +196,34 @@ test "the keyboard alone can draw" {
   tab.press("enter")
   expect tab.is_visible("Fly it") and load_in(tab) != "0 of 224 kg"
 }
+
+// The keyboard's pen starts just over the collar, and Shift moves it four cells at a time.
+test "with each tool, the arrow keys draw just what a finger does along the same path" {
+  set_time_limit(720s)
+  choice = Tool.all[each(0..5)]
+  (typed, touched) = (open_table(browser: "laptop"), open_table(browser: "phone"))
+  typed.press_in(choice.label, "enter")
+  touched.click(choice.label)
+  var chance = random.new(u64(Int(choice))), at = vec2(28.5, 38.5), is_down = false
+  for turn in 0..24 {
+    if turn % 6 is 1 | 5 {
+      typed.press_in(css("canvas"), "enter")
+      if is_down { touched.finger_up() } else { touch(touched, at.x, at.y) }
+      is_down = not is_down
+    }
+
+    (name, heading) = [
+      ("left", vec2(-1, 0)), ("right", vec2(1, 0)), ("up", vec2(0, -1)), ("up", vec2(0, -1)),
+      ("down", vec2(0, 1)),
+    ][chance.below(5)]
+    is_stride = chance.below(2) == 0
+    typed.press_in(css("canvas"), if is_stride { "shift+{name}" } else { name })
+    at += heading * (if is_stride { 4 } else { 1 })
+    if is_down { slide_to(touched, at.x, at.y) }
+  }
+
+  expect typed.stored(:local, "sketchbook") is not none
+  expect typed.stored(:local, "sketchbook") == touched.stored(:local, "sketchbook")
+  typed.press("e")
+  expect typed.attribute("Autopilot", "aria-pressed") == "true"
+}
