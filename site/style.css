@@ -3,8 +3,8 @@
 
 html, body { margin: 0; height: 100%; overflow: hidden; background: #060818; }
 canvas { position: fixed; inset: 0; width: 100%; height: 100%; touch-action: none; }
-.no-gpu { position: fixed; top: 45%; left: 50%; translate: -50%; }
-.drawing canvas { cursor: crosshair; }
+.no-gpu { position: fixed; top: 45%; left: 50%; translate: -50%; pointer-events: none; }
+.drawing canvas { cursor: crosshair; outline-offset: -3px; }
 main { color: #f4ead9; user-select: none; -webkit-user-select: none; outline: none; }
 
 main > header { position: fixed; top: 1rem; left: 1.25rem; }

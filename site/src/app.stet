@@ -49,8 +49,9 @@ view Page() {
     on.lostpointercapture={release_pointer(event)}
   >
     <canvas
-      role="img"
+      role={if session.is_drawing { "application" } else { "img" }}
       aria-label="A glowing hot-air balloon, tethered over a lake at a night festival."
+      tabindex={if session.is_drawing { some(0) } else { none }}
       on.mount={session.show_on(element)}
       on.pointerdown={
         if event.button != 0 { return }
@@ -60,6 +61,9 @@ view Page() {
         if session.is_drawing { drawing.drag(event) }
         cockpit.aim(event)
       }
+      on.keydown={if session.is_drawing { drawing.press_key(event) }}
+      on.focus={drawing.enter_paper()}
+      on.blur={drawing.leave_paper()}
     ></canvas>
     <Heading/>
     <Instruments/>

@@ -62,6 +62,19 @@ test "cloth appears where it's drawn, and Undo takes it off again" {
   expect red_at(tab, 570.0, 230.0) < 50
 }
 
+test "the keyboard's pen shows as a ring where it is, until the paper loses the focus" {
+  set_time_limit(720s)
+  tab = open_festival()
+  tab.press("e")
+  tab.press("tab")
+  for _ in 0..5 { tab.press("shift+left") }
+  look_after(tab, 1s)
+  expect red_at(tab, 228.0, 321.0) > 150 and red_at(tab, 237.0, 321.0) < 100
+  tab.press("tab")
+  look_after(tab, 100ms)
+  expect red_at(tab, 228.0, 321.0) < 100
+}
+
 fn figures(tab: BrowserTab, selector: Str) -> List<F64> {
   tab.texts(css(selector)).filter_map(text => text.cut(' ').0.to_float())
 }

@@ -1,6 +1,9 @@
 // The drawing table's state and its toolbar.
 import icons { Icon }
+import shading { Vec2, vec2 }
 import extra/undo
+import ./grid
+import ./grips { Holder }
 import ./pattern { Dye, Pattern }
 import ./session
 import ./sketchbook
@@ -9,27 +12,78 @@ import ./workshop { Pen, Tool }
 var tool = Tool.cloth
 var dye = Dye.gold
 var pen: Pen? = none
-var pen_pointer = 0
+var pen_holder = Holder.pointer(0)
 var history = undo.History<Pattern>.new(max_steps: 60)
 
+// The keyboard's pen starts just over the collar, and only shows while the keyboard is in use.
+var keyboard_at = vec2(28.5, 38.5)
+var shows_nib = false
+pub live nib = if @shows_nib and session.is_drawing { some(@keyboard_at) } else { none }
+
+const keyboard = Holder.key("Enter")
+
 pub fn press(event: PointerEvent) {
-  end_stroke()
-  @pen = Pen(@tool, @dye, session.paper_under(event), session.current_pattern())
-  @pen_pointer = event.id
-  drag(event)
+  @shows_nib = false
+  begin_stroke(:pointer(event.id), session.paper_under(event))
 }
 
-pub fn drag(event: PointerEvent) {
-  if event.id != @pen_pointer { return }
-  if edit @pen is some(held) {
-    var drawn = session.current_pattern()
-    held.move(edit drawn, session.paper_under(event))
-    session.resew(drawn)
-  }
-}
+pub fn drag(event: PointerEvent) { move_pen(:pointer(event.id), session.paper_under(event)) }
 
 pub fn lift(event: PointerEvent) {
-  if event.id == @pen_pointer { end_stroke() }
+  if is_held_by(:pointer(event.id)) { end_stroke() }
+}
+
+table heading_of(key: Str) -> Vec2? {
+  "ArrowLeft"  => vec2(-1, 0)
+  "ArrowRight" => vec2(1, 0)
+  "ArrowUp"    => vec2(0, -1)
+  "ArrowDown"  => vec2(0, 1)
+  else         => none
+}
+
+// While the paper has the focus, the arrows move the pen, and Enter puts it down or lifts it.
+pub fn press_key(event: KeyEvent) {
+  if event.ctrl or event.meta or event.alt { return }
+  if event.key == "Enter" {
+    if event.repeat { return }
+    if is_held_by(keyboard) { end_stroke() } else { begin_stroke(keyboard, @keyboard_at) }
+  } else {
+    stride = (heading_of(event.key) else return) * (if event.shift { 4 } else { 1 })
+    at = @keyboard_at + stride
+    @keyboard_at =
+      vec2(at.x.clamp(2.5, F32(grid.columns) - 2.5), at.y.clamp(2.5, F32(pattern.mouth_row) + 0.5))
+    move_pen(keyboard, @keyboard_at)
+  }
+
+  @shows_nib = true
+  event.prevent_default()
+  event.stop_propagation()
+}
+
+// A pointer gives the paper the focus too, but only once it has begun a stroke.
+pub fn enter_paper() { @shows_nib = @pen is none }
+
+pub fn leave_paper() {
+  @shows_nib = false
+  if is_held_by(keyboard) { end_stroke() }
+}
+
+fn is_held_by(holder: Holder) -> Bool { @pen is not none and @pen_holder == holder }
+
+fn begin_stroke(holder: Holder, at: Vec2) {
+  end_stroke()
+  @pen = Pen(@tool, @dye, at, session.current_pattern())
+  @pen_holder = holder
+  move_pen(holder, at)
+}
+
+fn move_pen(holder: Holder, to: Vec2) {
+  if holder != @pen_holder { return }
+  if edit @pen is some(held) {
+    var drawn = session.current_pattern()
+    held.move(edit drawn, to)
+    session.resew(drawn)
+  }
 }
 
 // Whatever takes the balloon or the table from under the pen has to do this first.
@@ -68,7 +122,12 @@ pub fn go_forward() {
 }
 
 pub view Toolbar() {
-  <p class="hint">{@tool.hint}</p>
+  <p class="hint">
+    <span>{@tool.hint}</span>
+    if @nib is not none {
+      <span>" Arrows move the pen, and Enter puts it down or lifts it."</span>
+    }
+  </p>
   <div class="bar">
     <div class="segmented" role="group" aria-label="Tool">
       for choice in Tool.all {
@@ -92,10 +151,11 @@ pub view Toolbar() {
     <button
       class="ghost"
       aria-label="Redo"
+      title="Redo"
       disabled={not @history.can_redo()}
       on.click={go_forward()}
     >
-      <Icon name={icons.redo_2}/><span class="wide-only">"Redo"</span>
+      <Icon name={icons.redo_2}/>
     </button>
     <button class="ghost" on.click={start_from(Pattern())}>
       <Icon name={icons.eraser}/>"Clear"

@@ -1,6 +1,8 @@
 import random
 import shading { vec2 }
 import test_tabs { BrowserTab, css, open_tab }
+import ./controls { Controls }
+import ./helpers { hands_in }
 import ./shapes { Shape }
 import ./world { World }
 
@@ -226,4 +228,15 @@ test "with each tool, the arrow keys draw just what a finger does along the same
   expect typed.stored(:local, "sketchbook") == touched.stored(:local, "sketchbook")
   typed.press("e")
   expect typed.attribute("Autopilot", "aria-pressed") == "true"
+}
+
+test "leaving the paper lifts the keyboard's pen, and the arrows fly the balloon again" {
+  tab = open_table()
+  tab.press_in(css("canvas"), "enter")
+  tab.press("shift+left")
+  expect tab.is_disabled("Undo")
+  tab.press(each("tab", "e"))
+  tab.key_down("left")
+  expect hands_in(tab) == Controls { lean: -0.8 }.summary()
+  expect tab.stored(:local, "sketchbook") is not none
 }

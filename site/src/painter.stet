@@ -1,7 +1,7 @@
 // Draws the world from far to near, and keeps the pictures that last from frame to frame.
 import browser
 import graphics { Frame, RenderPass, Texture }
-import shading { smoothstep, transparent, vec2 }
+import shading { Vec2, smoothstep, transparent, vec2 }
 import ./envelope { Envelope }
 import ./film
 import ./fireworks
@@ -29,14 +29,19 @@ pub fn Painter.new(festival: World) -> Painter {
   Painter { sewn: bag.pattern, fabric: tailor.sew(bag), guest_fabrics }
 }
 
-pub fn Painter.draw(edit self, festival: World, canvas: HTMLCanvasElement) {
+// `nib` is where the keyboard's pen is on the paper.
+pub fn Painter.draw(edit self, festival: World, nib: Vec2?, canvas: HTMLCanvasElement) {
   bag = festival.craft.inside.bag
   if bag.pattern != @sewn { (@sewn, @fabric) = (bag.pattern, tailor.sew(bag)) }
 
   var frame = Frame(canvas)
   stage = festival.stage(vec2(F32(frame.width), F32(frame.height)))
   far = layer(edit frame, (edit pass) => @draw_far(edit pass, festival, stage))
-  near = layer(edit frame, (edit pass) => @draw_near(edit pass, festival, stage))
+  near = layer(edit frame, (edit pass) => {
+    @draw_near(edit pass, festival, stage)
+    if nib is some(point) { paper.draw_nib(edit pass, festival.pose().to_world(point), stage.pixel) }
+  })
+
   scene = layer(edit frame, (edit pass) => {
     pass.fill(pixel => lake.scene_at(pixel.uv, far, near, stage))
   })

@@ -42,3 +42,16 @@ pub fn draw(edit pass: RenderPass, bag: Envelope, pose: Pose, opacity: F32, pixe
     },
   )
 }
+
+// A white ring with a black edge shows on glowing cloth and on the night sky alike.
+pub fn draw_nib(edit pass: RenderPass, at: Vec2, pixel_size: F32) {
+  pass.draw_quads(
+    gpu.Buffer.of([at]),
+    :alpha,
+    center => Quad.square(center, 1),
+    (pixel, center) => {
+      off_ring = ((pixel.position_2d() - center).length() - 0.55).abs()
+      (rgb(2, 2, 2) * coverage(off_ring - 0.05, pixel_size)).with_alpha(coverage(off_ring - 0.2, pixel_size))
+    },
+  )
+}

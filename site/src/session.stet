@@ -65,6 +65,6 @@ task play {
     }
 
     graphics.resize_to_display(canvas, most_pixels: 2_600_000)
-    artist.draw(@festival, canvas)
+    artist.draw(@festival, drawing.nib, canvas)
   }
 }
