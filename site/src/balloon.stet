@@ -1,5 +1,6 @@
 // A whole balloon: the air in it, and the flight that comes of that.
 import ./controls { Controls }
+import ./currents { flows_on }
 import ./flight { Flight, Load, turns_with_the_lift }
 import ./interior { Interior, cools_its_pockets, is_fresh, is_resewn, pockets_tend_to_cold }
 import ./lift { Lift, lift_of }
@@ -36,6 +37,7 @@ fn load_of(inside: Interior) -> Load {
 
 pub fn Balloon.resew(edit self, take drawn: Pattern) {
   claim @inside.bag.pattern == drawn and is_resewn(old @inside.air, @inside)
+  claim flows_on(old @inside.flow, @inside.flow, @inside.bag)
 
   @inside.resew(drawn)
   @load = load_of(@inside)

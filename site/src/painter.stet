@@ -39,7 +39,9 @@ pub fn Painter.draw(edit self, festival: World, nib: Vec2?, canvas: HTMLCanvasEl
   far = layer(edit frame, (edit pass) => @draw_far(edit pass, festival, stage))
   near = layer(edit frame, (edit pass) => {
     @draw_near(edit pass, festival, stage)
-    if nib is some(point) { paper.draw_nib(edit pass, festival.pose().to_world(point), stage.pixel) }
+    if nib is some(point) {
+      paper.draw_nib(edit pass, festival.pose().to_world(point), stage.pixel)
+    }
   })
 
   scene = layer(edit frame, (edit pass) => {

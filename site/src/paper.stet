@@ -51,7 +51,9 @@ pub fn draw_nib(edit pass: RenderPass, at: Vec2, pixel_size: F32) {
     center => Quad.square(center, 1),
     (pixel, center) => {
       off_ring = ((pixel.position_2d() - center).length() - 0.55).abs()
-      (rgb(2, 2, 2) * coverage(off_ring - 0.05, pixel_size)).with_alpha(coverage(off_ring - 0.2, pixel_size))
+      (rgb(2, 2, 2) * coverage(off_ring - 0.05, pixel_size)).with_alpha(
+        coverage(off_ring - 0.2, pixel_size)
+      )
     },
   )
 }

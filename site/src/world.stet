@@ -4,6 +4,7 @@ import ./balloon { Balloon }
 import ./cloth { Cloth }
 import ./contest { Contest }
 import ./controls { Controls, step_seconds }
+import ./currents { flows_on }
 import ./flight { Flight }
 import ./interior { cools_its_pockets, is_fresh, is_resewn, pockets_tend_to_cold }
 import ./motes { Motes }
@@ -50,6 +51,7 @@ pub fn World.launch(edit self, take drawn: Pattern) {
 
 pub fn World.resew(edit self, take drawn: Pattern) {
   claim @craft.inside.bag.pattern == drawn and is_resewn(old @craft.inside.air, @craft.inside)
+  claim flows_on(old @craft.inside.flow, @craft.inside.flow, @craft.inside.bag)
 
   // No stroke moves or stiffens the cloth that was already there.
   claim every cell in old @cloth.tied { identical(@cloth.knots[cell], (old @cloth.knots)[cell]) }
