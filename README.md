@@ -11,6 +11,13 @@ stet test
 stet prove
 ```
 
+## Questions for the owner
+
+- **Should the raft level a cold balloon?** Only air turns it, so one that lands tilted and goes cold stays tilted until it's heated again. Half a Whale sits at 14° with no lift at all, and a claim in flight.stet requires that. The alternative is to let the basket's weight settle it, which would be a turn that doesn't come from the air.
+- **Should the advice say when a balloon can't fly?** One that's walled off just above the collar can never lift its load, and is still told "Burn, and wait". The alternative is a line that says what to redraw.
+- **Should open vents choke the flame?** When many vents draw through a narrow neck, the currents are slowed to what the neck can carry, and the flame's heat with them. The cloth cools at its full rate. The alternative is to slow the vents alone, at the cost of solving for the pressure twice.
+- **Is one saved drawing enough?** The first stroke on another balloon, in any tab, takes the place of Your drawing. Undo brings the earlier one back, but not after a reload. The alternative is a gallery.
+
 ## The rules
 
 The envelope is a grid of cells of equal volume, and each holds a whole number of milligrams of air. A warm cell is simply one that holds less. Floating-point currents propose how much should move, and a small proved ledger moves it.
@@ -19,7 +26,7 @@ These are proved:
 
 - The air inside equals what was there, plus what entered, minus what left, and no cell holds less than nothing. A move between two cells changes neither count (air.stet).
 - The ledger's four figures, in whole kilograms, add up exactly. The air inside is within 1.5 kg of what the cells hold, and the others within half a kilogram (readings.stet). That each is shown in its own row is only tested.
-- After a launch and after any redrawing, the cells that hold air are just the hollow ones that are sewn to the collar, and all those that are open to the mouth are found. A launch begins a new ledger, and nothing else does. A redrawing enters just the cold air of its new cells, lets out just the air of those that it loses, and changes no other cell's. Between cells that are open to the mouth, it leaves the currents as they were (flood.stet, envelope.stet, interior.stet).
+- After a launch and after any redrawing, the cells that hold air are just the hollow ones that are sewn to the collar, and all those that are open to the mouth are found. A launch begins a new ledger, and nothing else does. A redrawing enters just the cold air of its new cells, lets out just the air of those that it loses, and changes no other cell's. Between cells that are open to the mouth, it leaves the currents as they were (flood.stet, envelope.stet, interior.stet, and up to world.stet).
 - In a step, whatever the controls and the currents, air only moves between cells that are side by side and open to the mouth, through the mouth, through a vent whose own cord is pulled, or in at the seams of a sealed pocket (interior.stet). How much goes, and which way through the mouth or a vent, are only tested.
 - A sealed pocket is cold at a launch. At each step, each of its warm cells loses its share of its own warmth, rounded up to a milligram. So it gets heavier at every step until it's exactly as cold as the night, and then never changes (interior.stet, and up to world.stet). The share is 3% a second, and 20% more for each side that faces the night. That open air loses the same share, whatever its neck and its vents, is only tested.
 - Lift is the sum, over the cells, of the night air that each displaces less its own air, and the turning moments are those terms times each cell's arm. So a cold cell adds nothing to either (lift.stet).
@@ -50,6 +57,8 @@ These are only tested:
 - Cloth adds to the load, but only air tilts the balloon. Drooping is for the eye, and doesn't move a cell's arm. Limp cloth resists only stretching, and a cold lobe hangs from where it's sewn on. The collar always stands, so an unlit balloon drapes from it. Cloth that reaches the lake spreads to each side in a heap about 3 m deep at most, behind the basket and the flame, and takes no weight off the balloon. Redrawing leaves the old cloth hanging as it was.
 - The pilot and the advice level a balloon by its vents, so the pilot can't level one that has none, and the advice asks for one to be drawn. A vent that's level with the mouth has no height to draw by, so it counts as none. Leaning the flame warms that side at first, but in a round balloon the heat can roll over the crown and lift the other.
 - With both arrows held, or two fingers on the sky, the flame leans by the latest. Keys and a finger on the sky stay held at the drawing table, until they're let go. Only the mouse's main button holds anything, and a stroke follows only the pointer that began it. Undo, Redo, Clear, another balloon or leaving the table ends the stroke first.
+- While the paper has the focus, as it does after any stroke, the arrows move the pen, and only Space, A and D fly the balloon. While the Balloons menu has it, Space and the up and down arrows are the menu's.
+- A loop fills only what was open sky, so a hole that was cut stays a hole, even if a loop is drawn in it.
 - The collar round the flame can't be cut or walled. Cloth that isn't joined to it doesn't fly.
 - The balloons on the far shore are scenery, with no air of their own. The reflection is foreshortened so that it stays in the picture.
 - The browser keeps the balloon through a reload, and launches it afresh. It also keeps the latest one that the player drew on, which Balloons lists as Your drawing. Undo goes back 60 steps, and neither its steps nor the score outlast a reload.
