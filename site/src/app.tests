@@ -271,7 +271,11 @@ test "an ear that's walled off goes dark and droops, while the other glows and s
   expect red_at(tab, 340.0, 60.0) < 60 and red_at(tab, 460.0, 60.0) > 130
 
   // The ear is about 90 pixels long, and hangs in front of a cheek that's as bright as the other.
-  for (x, y) in [(347.0, 140.0), (341.0, 160.0), (338.0, 180.0), (332.0, 190.0)] {
+  // The pilot may be between burns, so the flame is lit to see them by.
+  tab.key_down("space")
+  look_after(tab, 100ms)
+  tab.key_up("space")
+  for (x, y) in [(349.0, 142.0), (341.0, 160.0), (338.0, 180.0), (332.0, 190.0)] {
     expect red_at(tab, x, y) < 170 and red_at(tab, 794.0 - x, y) > 200
   }
 
