@@ -135,3 +135,31 @@ test "the ledger's rows add up as they're shown, at every step of a flight" {
     expect (inside * 1_000_000 - festival.craft.inside.air.weights.sum()).abs() <= 1_500_000
   }
 }
+
+const burn = Controls { is_burning: true }
+const told_to_wait = "Burn, and wait: the lift comes late."
+
+const told_to_redraw =
+  "It isn't lifting. Redraw it with a wider way for the heat, or less cloth that stays cold."
+
+fn fly(edit festival: World, player: Controls?, seconds: Int) {
+  for _ in 0..seconds * 60 { festival.step(player, false) }
+}
+
+fn walled_teardrop() -> Pattern {
+  var drawn = Shape.teardrop.pattern()
+  paint_box(edit drawn, :wall, 0, 37, 56, 38)
+  drawn
+}
+
+test "a Teardrop that's walled off above its collar is told at 30 seconds that it isn't lifting" {
+  set_time_limit(120s)
+  player = each(some(burn), none)
+  var festival = World(walled_teardrop())
+  fly(edit festival, player, 29)
+  expect advice_in(festival) == told_to_wait
+  fly(edit festival, player, 2)
+  expect advice_in(festival) == told_to_redraw
+  festival.step(Controls {}, false)
+  expect advice_in(festival) == told_to_wait
+}
