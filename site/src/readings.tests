@@ -163,3 +163,72 @@ test "a Teardrop that's walled off above its collar is told at 30 seconds that i
   festival.step(Controls {}, false)
   expect advice_in(festival) == told_to_wait
 }
+
+// It can't lift. The vent on the left of its neck works, and those above the wall don't.
+fn walled_teardrop_with_vent() -> Pattern {
+  var drawn = walled_teardrop()
+  paint_box(edit drawn, :vent, 22, 38, 23, 39)
+  drawn
+}
+
+type Act =
+  | burn
+  | rest
+  | pull_left
+  | pull_right
+  | call_pilot
+  | paint(pattern.Brush)
+  | unwall
+  | launch
+
+const acts: List<Act> = [
+  :burn, :rest, :pull_left, :pull_right, :call_pilot, :unwall, :launch, :launch, :paint(:dye(:ink)),
+  :paint(:cloth(:ink)), :paint(:wall), :paint(:vent), :paint(:cut),
+]
+
+fn parts_of(drawn: Pattern) -> List<pattern.Part> { drawn.patches.map(patch => patch.part) }
+
+// Each act lasts for a step or for some seconds, and then the burner is held for a while.
+test "whatever is done to it, it's said not to lift just after 30 unbroken seconds of trying" {
+  set_time_limit(480s)
+  var chance = random.new(each(1, 2, 3)), drawn = walled_teardrop_with_vent()
+  var festival = World(drawn), steps_tried = 0, times_told = 0
+  for _ in 0..40 {
+    var player = some(burn)
+    before = copy drawn
+    match acts[chance.below(acts.size)] {
+      :burn => {}
+      :rest => player = Controls {}
+      :pull_left => player = Controls { ..burn, pulls_left: true }
+      :pull_right => player = Controls { ..burn, pulls_right: true }
+      :call_pilot => player = none
+      :paint(brush) => {
+        (x, y) = (F32(chance.below(54)), F32(chance.below(34)))
+        paint_box(edit drawn, brush, x, y, x + 2, y + 2)
+      }
+      :unwall => paint_box(edit drawn, :cloth(:red), 23, 37, 33, 38)
+      :launch => {
+        drawn = walled_teardrop_with_vent()
+        festival.launch(drawn)
+        steps_tried = 0
+      }
+    }
+
+    festival.resew(drawn)
+    if parts_of(drawn) != parts_of(before) { steps_tried = 0 }
+    left_works = lets_air_out(drawn, Controls { pulls_left: true })
+    right_works = lets_air_out(drawn, Controls { pulls_right: true })
+    acting = [1, 180][chance.below(2)]
+    for step in 0..acting + chance.below(25 * 60) {
+      expect (advice_in(festival) == told_to_redraw) == (steps_tried >= 30 * 60)
+      festival.step(if step < acting { player } else { burn }, false)
+      hands = festival.craft.hands
+      is_venting = (hands.pulls_left and left_works) or (hands.pulls_right and right_works)
+      is_trying = festival.craft.flight.height == 0 and hands.is_burning and not is_venting
+      steps_tried = if is_trying { steps_tried + 1 } else { 0 }
+      if steps_tried == 30 * 60 { times_told += 1 }
+    }
+  }
+
+  expect times_told >= 2
+}
