@@ -14,7 +14,6 @@ stet prove
 ## Questions for the owner
 
 - **Should the raft level a cold balloon?** Only air turns it, so one that lands tilted and goes cold stays tilted until it's heated again. Half a Whale sits at 14° with no lift at all, and a claim in flight.stet requires that. The alternative is to let the basket's weight settle it, which would be a turn that doesn't come from the air.
-- **Should the advice say when a balloon can't fly?** One that's walled off just above the collar can never lift its load, and is still told "Burn, and wait". The alternative is a line that says what to redraw.
 - **Should open vents choke the flame?** When many vents draw through a narrow neck, the currents are slowed to what the neck can carry, and the flame's heat with them. The cloth cools at its full rate. The alternative is to slow the vents alone, at the cost of solving for the pressure twice.
 - **Is one saved drawing enough?** The first stroke on another balloon, in any tab, takes the place of Your drawing. Undo brings the earlier one back, but not after a reload. The alternative is a gallery.
 
@@ -36,6 +35,7 @@ These are proved:
 - A hover takes six seconds on the mark, and each step off it takes one step back. Nobody hovers on the raft, at the end of the tether or more than 2.5° from level, and the band is always over a meter deep. The score only rises by one, as the player finishes a hover (contest.stet). The band's exact edges, its narrowing, and that a hover scores just when the pilot had no part in it, are only tested.
 - The Dye tool changes no cell's part, and no tool but Cloth changes anything as it's lifted (workshop.stet). That a dyed balloon flies exactly as it would have is only tested.
 - The advice only says to open a vent where there's one that's open to the mouth and higher than it, and only says to draw one on a side that has none (readings.stet). That those are just the vents that let air out, and that the advice names the high side, are only tested.
+- The advice says that a balloon isn't lifting just when it has sat on the raft for 30 seconds on end, with the burner lit and no working vent open, whoever is flying. So it never says that of one that's off the raft. A launch starts the count again, and so does a redrawing that changes anything but dye (readings.stet, balloon.stet and world.stet). That no ready-made balloon is told so, even from quite cold, is only tested.
 - Taking hold or letting go with one key or pointer changes what no other is holding. The burner is lit just while something holds it, and so for each cord. Taking the buttons away lets go of those that held a button, and no others (grips.stet). That the page reports each press and release, and where the flame leans, are only tested.
 - In the order that cloth is drawn in, no panel is left out, and every limp one comes in front of every taut one (cloth.stet). That cold cloth goes limp, where it falls, and the picture itself are only tested.
 
@@ -49,6 +49,10 @@ These are only tested:
 - The pilot makes at least eight hovers in 150 seconds with each ready-made balloon. On each of them, holding open the vent that the advice names raises the low side, on average over a flight.
 - The drawing comes back after Undo and Redo, a reload, or a look at other balloons. A saved one that's damaged is passed over.
 - The droop, the drawing tools by pointer and by keyboard, and all that the page shows, including the balloon's tilt, the flame's lean, and the lights at the edges of the band.
+
+## Limits
+
+- "It isn't lifting" comes after 30 seconds of unbroken burning on the raft, and foretells nothing. A balloon that would fly after a longer burn is told so too, until it leaves. One that can never fly isn't told while its burner keeps going out or a working vent keeps opening, as when the pilot vents to level it.
 
 ## What the brief left open
 

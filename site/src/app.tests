@@ -326,6 +326,31 @@ fn stroke_through(tab: BrowserTab, points: [(F64, F64)]) {
   tab.pointer_up()
 }
 
+test "a Teardrop that's walled off is told that it isn't lifting, until Burn is let go" {
+  set_time_limit(720s)
+  tab = open_festival()
+  tab.click("Autopilot")
+  tab.click("Balloons")
+  tab.click("Teardrop")
+  tab.click("Draw")
+  tab.click("Wall")
+  wait(1s)
+  stroke_through(tab, [(280.0, 312.0), (520.0, 312.0)])
+  tab.click("Fly it")
+  wait(10s)
+  tab.hover("Burn")
+  tab.pointer_down()
+  wait(29s)
+  expect tab.is_visible("Burn, and wait: the lift comes late.")
+  wait(2s)
+  expect tab.is_visible(
+    "It isn't lifting. Redraw it with a wider way for the heat, or less cloth that stays cold."
+  )
+  tab.pointer_up()
+  wait(200ms)
+  expect tab.is_visible("Burn, and wait: the lift comes late.")
+}
+
 // Where the top of the gold cloth is, in this column of the picture.
 fn top_of_gold(tab: BrowserTab, x: F64) -> F64 {
   for y in 0..120 {

@@ -2,7 +2,10 @@
 import ./controls { Controls }
 import ./currents { flows_on }
 import ./flight { Flight, Load, turns_with_the_lift }
-import ./interior { Interior, cools_its_pockets, is_fresh, is_resewn, pockets_tend_to_cold }
+import ./grid { Cell }
+import ./interior {
+  Interior, cools_its_pockets, has_working_vent, is_fresh, is_resewn, pockets_tend_to_cold,
+}
 import ./lift { Lift, lift_of }
 import ./pattern { Pattern }
 
@@ -11,6 +14,7 @@ const basket_weight = 40_000_000
 const patch_weight = 230_000
 
 // `flame` fades between 0.0 and 1.0 as the burner goes out and lights. `lift` is the last step's.
+// `steps_stuck` is how long it has sat on the raft with the burner lit and no working vent open.
 pub type Balloon {
   pub readonly inside: Interior,
   pub readonly flight: Flight,
@@ -18,14 +22,16 @@ pub type Balloon {
   pub readonly lift: Int = 0,
   pub readonly hands: Controls = Controls {},
   pub readonly flame: F64 = 0.0,
+  pub readonly steps_stuck: Size = 0,
 }
   claim @load == basket_weight + patch_weight * @inside.bag.is_attached.count(is_cloth => is_cloth)
+  claim if @steps_stuck > 0 { @flight.height == 0 and @hands.is_burning }
   // So redrawing a balloon never moves or turns it.
   claim every method except [step] { @flight == old @flight }
 
 // With some `warmth`, the ground crew have already stood it up.
 pub fn Balloon.new(take drawn: Pattern, warmth: F64 = 0.0) -> Balloon {
-  claim is_fresh(result.inside, drawn)
+  claim is_fresh(result.inside, drawn) and result.steps_stuck == 0
 
   inside = Interior(drawn, warmth: warmth)
   Balloon { load: load_of(inside), inside, flight: Flight() }
@@ -38,9 +44,17 @@ fn load_of(inside: Interior) -> Load {
 pub fn Balloon.resew(edit self, take drawn: Pattern) {
   claim @inside.bag.pattern == drawn and is_resewn(old @inside.air, @inside)
   claim flows_on(old @inside.flow, @inside.flow, @inside.bag)
+  claim @steps_stuck == stuck_after_redrawing(old self, drawn)
 
+  if drawn.parts() != @inside.bag.pattern.parts() { @steps_stuck = 0 }
   @inside.resew(drawn)
   @load = load_of(@inside)
+}
+
+// A change to anything but dye starts the count again.
+pub spec fn stuck_after_redrawing(before: Balloon, drawn: Pattern) -> Int {
+  is_only_dyed = every cell: Cell { drawn.part(cell) == before.inside.bag.pattern.part(cell) }
+  if is_only_dyed { before.steps_stuck } else { 0 }
 }
 
 pub fn Balloon.step(edit self, hands: Controls) {
@@ -57,6 +71,10 @@ pub fn Balloon.step(edit self, hands: Controls) {
   claim @flight == flown(old @flight, lift_of(@inside.air), @load)
   claim turns_with_the_lift(old @flight, @flight, lift_of(@inside.air), @load)
 
+  // Any break starts the count again.
+  spec is_trying = hands.is_burning and not has_working_vent(old @inside.bag, hands)
+  claim @steps_stuck == (if is_trying and @flight.height == 0 { old @steps_stuck + 1 } else { 0 })
+
   @hands = hands
   @flame += ((if hands.is_burning { 1.0 } else { 0.0 }) - @flame) * 0.16
   @inside.step(hands, @flight.radians())
@@ -64,6 +82,8 @@ pub fn Balloon.step(edit self, hands: Controls) {
   @lift = lifting.total
   @flight.rise(lifting, @load)
   @flight.turn(lifting, @load)
+  is_stuck = @flight.height == 0 and hands.is_burning and not @inside.can_vent(hands)
+  @steps_stuck = if is_stuck { @steps_stuck + 1 } else { 0 }
 }
 
 spec fn aired(before: Interior, hands: Controls, tilt: F64) -> Interior {

@@ -286,12 +286,24 @@ pub fn Interior.venting(self, cell: Cell, hands: Controls) -> F64 {
 // Whether these hands open a vent that can let air out. One in a sealed pocket or a loose scrap
 // can't, and one that's level with the mouth has no height to draw by.
 pub fn Interior.can_vent(self, hands: Controls) -> Bool {
+  claim result == has_working_vent(@bag, hands)
+
   for cell in 0..cell_count {
     if not @bag.is_room[cell] or @bag.pattern.part(cell) != :vent { continue }
     if row_of(cell) < pattern.mouth_row and hands.opens_vent_at(cell) { return true }
   }
 
   false
+}
+
+// A vent works if it's open to the mouth, and higher than it.
+pub spec fn has_working_vent(bag: Envelope, cord: Controls) -> Bool {
+  any cell: Cell {
+    bag.is_room[cell]
+      and bag.pattern.part(cell) == :vent
+      and row_of(cell) < pattern.mouth_row
+      and cord.opens_vent_at(cell)
+  }
 }
 
 // The jet drags along the air in the flame and just above it.

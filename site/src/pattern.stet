@@ -65,6 +65,7 @@ pub fn Pattern.new() -> Pattern {
 
 pub fn Pattern.part(self, cell: Cell) -> Part { @patches[cell].part }
 pub fn Pattern.is_hollow(self, cell: Cell) -> Bool { @part(cell) is :cloth | :vent }
+pub fn Pattern.parts(self) -> List<Part> { @patches.map(patch => patch.part) }
 pub fn Pattern.hollows(self) -> List<Bool> { @patches.map(patch => patch.part is :cloth | :vent) }
 pub fn Pattern.fabric(self) -> List<Bool> { @patches.map(patch => patch.part != :empty) }
 

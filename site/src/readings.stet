@@ -2,10 +2,14 @@
 import ./air { Air }
 import ./balloon { Balloon }
 import ./contest { Contest, Standing }
-import ./controls { Controls }
-import ./envelope { Envelope }
-import ./grid { Cell }
-import ./pattern
+import ./controls { Controls, steps_a_second }
+import ./interior { has_working_vent }
+
+// Even a balloon that fills the paper leaves the raft in about 18 seconds.
+const most_steps_stuck = 30 * steps_a_second
+
+const advice_to_redraw =
+  "It isn't lifting. Redraw it with a wider way for the heat, or less cloth that stays cold."
 
 pub data Reading { key label: Text, value: Text }
 pub data Readings { advice: Text, progress: F64, flight: List<Reading>, air: List<Reading> }
@@ -22,12 +26,23 @@ pub fn Readings.of(craft: Balloon, game: Contest) -> Readings {
   claim if result.advice.contains("vent high on the left") { not left_works }
   claim if result.advice.contains("vent high on the right") { not right_works }
 
+  // It gives up on a balloon after 30 seconds, and never on one that's flying or unlit.
+  spec gives_up = result.advice == advice_to_redraw
+  claim gives_up == (craft.steps_stuck >= 1800)
+  claim if gives_up { craft.flight.height == 0 and craft.hands.is_burning }
+
   (meters, degrees) = (craft.flight.meters(), craft.flight.degrees())
   ledger = ledger_of(craft.inside.air)
   has_left_vent = craft.inside.can_vent(Controls { pulls_left: true })
   has_right_vent = craft.inside.can_vent(Controls { pulls_right: true })
+  advice = if craft.steps_stuck >= most_steps_stuck {
+    advice_to_redraw
+  } else {
+    advice_for(game.standing(meters, degrees), has_left_vent, has_right_vent)
+  }
+
   Readings {
-    advice: advice_for(game.standing(meters, degrees), has_left_vent, has_right_vent),
+    advice,
     progress: game.progress(),
     flight: [
       Reading {
@@ -58,16 +73,6 @@ pub table advice_for(standing: Standing, has_left_vent: Bool, has_right_vent: Bo
   :tilted_right | true  | _     => "The right side is low. Open the left vent."
   :tilted_right | false | _     => "The right side is low. Draw a vent high on the left."
   :hovering     | _     | _     => "Hovering level. Hold it there."
-}
-
-// A vent works if it's open to the mouth, and higher than it.
-spec fn has_working_vent(bag: Envelope, cord: Controls) -> Bool {
-  any cell: Cell {
-    bag.is_room[cell]
-      and bag.pattern.part(cell) == :vent
-      and grid.row_of(cell) < pattern.mouth_row
-      and cord.opens_vent_at(cell)
-  }
 }
 
 // The ledger in whole kilograms.

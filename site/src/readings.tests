@@ -164,6 +164,52 @@ test "a Teardrop that's walled off above its collar is told at 30 seconds that i
   expect advice_in(festival) == told_to_wait
 }
 
+test "dye doesn't put off the news that it isn't lifting" {
+  set_time_limit(120s)
+  var drawn = walled_teardrop()
+  var festival = World(drawn)
+  fly(edit festival, burn, 20)
+  paint_box(edit drawn, each(pattern.Brush.dye(:ink), pattern.Brush.cloth(:ink)), 24, 16, 32, 24)
+  festival.resew(drawn)
+  for _ in 0..10 * 60 {
+    expect advice_in(festival) == told_to_wait
+    festival.step(burn, false)
+  }
+
+  expect advice_in(festival) == told_to_redraw
+}
+
+test "a way through the wall brings back the usual advice at once, and the balloon lifts" {
+  set_time_limit(120s)
+  var drawn = walled_teardrop()
+  var festival = World(drawn)
+  fly(edit festival, burn, 35)
+  expect advice_in(festival) == told_to_redraw
+  paint_box(edit drawn, :cloth(:red), 23, 37, 33, 38)
+  festival.resew(drawn)
+  expect advice_in(festival) == told_to_wait
+  fly(edit festival, burn, 15)
+  expect festival.craft.flight.meters() > 1.0
+}
+
+fn whole_paper() -> Pattern {
+  var drawn = Pattern()
+  paint_box(edit drawn, :cloth(:red), 0, 0, 56, 39)
+  drawn
+}
+
+test "from quite cold, no ready-made balloon is said not to lift, nor one that fills the paper" {
+  set_time_limit(240s)
+  drawn = (Shape.all.map(shape => shape.pattern()) + [whole_paper()])[each(0..7)]
+  var craft = Balloon(drawn)
+  for _ in 0..35 * 60 {
+    craft.step(burn)
+    expect Readings.of(craft, Contest()).advice != told_to_redraw
+  }
+
+  expect craft.flight.meters() > 1.0
+}
+
 // It can't lift. The vent on the left of its neck works, and those above the wall don't.
 fn walled_teardrop_with_vent() -> Pattern {
   var drawn = walled_teardrop()

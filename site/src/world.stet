@@ -1,6 +1,6 @@
 // Everything that changes at the festival. It holds nothing on the GPU, so it outlives a lost one.
 import shading { Vec2, mix }
-import ./balloon { Balloon }
+import ./balloon { Balloon, stuck_after_redrawing }
 import ./cloth { Cloth }
 import ./contest { Contest }
 import ./controls { Controls, step_seconds }
@@ -36,14 +36,14 @@ pub type World {
   claim every pub method except [step] { @game == old @game }
 
 pub fn World.new(take drawn: Pattern) -> World {
-  claim is_fresh(result.craft.inside, drawn)
+  claim is_fresh(result.craft.inside, drawn) and result.craft.steps_stuck == 0
 
   craft = Balloon(drawn, warmth: first_warmth)
   World { cloth: Cloth(craft.inside.bag), craft }
 }
 
 pub fn World.launch(edit self, take drawn: Pattern) {
-  claim is_fresh(@craft.inside, drawn)
+  claim is_fresh(@craft.inside, drawn) and @craft.steps_stuck == 0
 
   @craft = Balloon(drawn, warmth: first_warmth)
   @cloth = Cloth(@craft.inside.bag)
@@ -52,6 +52,7 @@ pub fn World.launch(edit self, take drawn: Pattern) {
 pub fn World.resew(edit self, take drawn: Pattern) {
   claim @craft.inside.bag.pattern == drawn and is_resewn(old @craft.inside.air, @craft.inside)
   claim flows_on(old @craft.inside.flow, @craft.inside.flow, @craft.inside.bag)
+  claim @craft.steps_stuck == stuck_after_redrawing(old @craft, drawn)
 
   // No stroke moves or stiffens the cloth that was already there.
   claim every cell in old @cloth.tied { identical(@cloth.knots[cell], (old @cloth.knots)[cell]) }
