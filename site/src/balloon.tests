@@ -1,5 +1,7 @@
 import ./grid
 import ./helpers { box, box_with_pocket, paint_box }
+import ./pilot
+import ./shapes { Shape }
 
 fn Balloon.run(edit self, is_burning: Bool, seconds: Int) {
   for _ in 0..seconds * 60 { @step(Controls { is_burning }) }
@@ -42,4 +44,31 @@ test "a hot box that's walled off above the collar comes back down" {
   }
 
   expect craft.flight.height == 0
+}
+
+fn half_whale() -> Pattern {
+  var drawn = Shape.whale.pattern()
+  paint_box(edit drawn, :cut, 0, 0, 25, 48)
+  drawn
+}
+
+fn Balloon.fly_by_pilot(edit self, seconds: Int) {
+  for _ in 0..seconds * 60 { @step(pilot.steer(self, 5.0)) }
+}
+
+test "a lopsided balloon that's left unlit sits flat, and tilts as before when it's lit again" {
+  set_time_limit(240s)
+  drawn = [half_whale(), Shape.whale.pattern(), Shape.fox.pattern()][each(0..3)]
+  var craft = Balloon(drawn, warmth: 0.24)
+  craft.fly_by_pilot(30)
+  in_flight = craft.flight.degrees()
+  craft.run(false, 60)
+  for _ in 0..120 * 60 {
+    expect (craft.flight.height, craft.flight.tilt) == (0, 0)
+    craft.step(Controls {})
+  }
+
+  craft.fly_by_pilot(30)
+  expect craft.flight.meters() > 2.0 and (craft.flight.degrees() - in_flight).abs() < 2.0
+  if drawn == half_whale() { expect craft.flight.degrees() < -10.0 }
 }
