@@ -71,11 +71,25 @@ pub fn Flight.turn(edit self, lift: Lift, load: Load) {
   claim (@height, @climb) == (old @height, old @climb)
   claim turns_with_the_lift(old self, self, lift, load)
 
+  // Whatever its air does, a resting balloon gets nearer to level at each step, and stays there.
+  claim if is_resting(old self, lift, load) {
+    is_between_level_and(old @tilt, @tilt) and (@tilt == 0 or @tilt != old @tilt)
+  }
+
   torque = lift.moment_across * unit + lift.moment_up * @tilt
   @spin = @spin * 984 / 1000 - torque / load / turning_inertia
   wanted = @tilt + @spin / steps_a_second
   @tilt = wanted.clamp(-steepest, steepest)
   if @tilt != wanted { @spin = 0 }
+}
+
+// A balloon rests while it's on the raft with a lift of less than a quarter of its load.
+pub spec fn is_resting(flying: Flight, lift: Lift, load: Load) -> Bool {
+  flying.height == 0 and 4 * lift.total < load
+}
+
+spec fn is_between_level_and(limit: Int, tilt: Int) -> Bool {
+  0 <= tilt <= limit or limit <= tilt <= 0
 }
 
 // From any tilt, a balloon turns so as to bring its lift over the basket, and never the other way.

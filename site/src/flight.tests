@@ -32,3 +32,30 @@ test "from the steepest tilt, even lift brings it back to level" {
 
   expect flying.degrees().abs() < 0.02
 }
+
+type Slope = Int where -600_000 <= it <= 600_000
+type WeakLift = Int where 0 <= it < load / 4
+type ArmAcross = Int where -55 <= it <= 55
+type ArmUp = Int where 17 <= it <= 107
+
+// Less than a quarter of the load, with its center anywhere on the paper.
+data Puff { total: WeakLift, across: ArmAcross, up: ArmUp }
+
+fn Puff.lift(self) -> Lift {
+  Lift { total: @total, moment_across: @total * @across, moment_up: @total * @up }
+}
+
+test "however it lands and its last warm air shifts, it's level in five seconds, and stays so" (
+  tilt: Slope,
+  spin: Slope,
+  puffs: [Puff; 8],
+) {
+  var resting = Flight { tilt, spin }
+  for second, puff in puffs {
+    for _ in 0..60 {
+      if second >= 5 { expect resting.tilt == 0 }
+      resting.rise(puff.lift(), load)
+      resting.turn(puff.lift(), load)
+    }
+  }
+}
