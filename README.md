@@ -13,7 +13,6 @@ stet prove
 
 ## Questions for the owner
 
-- **Should the raft level a cold balloon?** Only air turns it, so one that lands tilted and goes cold stays tilted until it's heated again. Half a Whale sits at 14° with no lift at all, and a claim in flight.stet requires that. The alternative is to let the basket's weight settle it, which would be a turn that doesn't come from the air.
 - **Should open vents choke the flame?** When many vents draw through a narrow neck, the currents are slowed to what the neck can carry, and the flame's heat with them. The cloth cools at its full rate. The alternative is to slow the vents alone, at the cost of solving for the pressure twice.
 - **Is one saved drawing enough?** The first stroke on another balloon, in any tab, takes the place of Your drawing. Undo brings the earlier one back, but not after a reload. The alternative is a gallery.
 
@@ -29,8 +28,9 @@ These are proved:
 - In a step, whatever the controls and the currents, air only moves between cells that are side by side and open to the mouth, through the mouth, through a vent whose own cord is pulled, or in at the seams of a sealed pocket (interior.stet). How much goes, and which way through the mouth or a vent, are only tested.
 - A sealed pocket is cold at a launch. At each step, each of its warm cells loses its share of its own warmth, rounded up to a milligram. So it gets heavier at every step until it's exactly as cold as the night, and then never changes (interior.stet, and up to world.stet). The share is 3% a second, and 20% more for each side that faces the night. That open air loses the same share, whatever its neck and its vents, is only tested.
 - Lift is the sum, over the cells, of the night air that each displaces less its own air, and the turning moments are those terms times each cell's arm. So a cold cell adds nothing to either (lift.stet).
-- A balloon's next height and tilt depend on nothing but its motion, that lift, those moments and its load, which is the basket and the cloth that's sewn on. So the flame and the cords move it only by way of the air, and redrawing doesn't move it at all (balloon.stet).
-- It doesn't start upward unless its lift is more than its load, and a hundredth more or less than the load does move it. It stays between the raft and the end of its tether. From any tilt, it gathers no spin toward the side that its lift overhangs. A load's worth of lift that overhangs by an eighth of a meter does turn it the other way, once any swing has stopped, and up to about 31° (flight.stet). How fast it climbs and turns, and where it settles, are only tested.
+- A balloon's next height and tilt depend on nothing but its motion, how long it has rested on the raft, that lift, those moments and its load, which is the basket and the cloth that's sewn on. So the flame and the cords move it only by way of the air, and redrawing doesn't move it at all (balloon.stet).
+- It doesn't start upward unless its lift is more than its load, and a hundredth more or less than the load does move it. It stays between the raft and the end of its tether. Unless the raft is settling it, only the air turns it, and from any tilt it gathers no spin toward the side that its lift overhangs. A load's worth of lift that overhangs by an eighth of a meter does turn it the other way, once any swing has stopped, and up to about 31° (flight.stet). How fast it climbs and turns, and where it settles, are only tested.
+- The raft settles a balloon just while it sits there with a lift of less than a quarter of its load. Whatever its air does, it's then exactly level within five seconds, and stays so. The raft only takes away from the tilt and the spin that the air would give, never tips it past level, and turns it by under a quarter of a degree in a step (flight.stet and balloon.stet). That it starts and ends gently is only tested.
 - The air, the flight and the score are the same whatever the cloth, the motes and the shaders' clock do, and whether or not the drawing table is open (world.stet).
 - A hover takes six seconds on the mark, and each step off it takes one step back. Nobody hovers on the raft, at the end of the tether or more than 2.5° from level, and the band is always over a meter deep. The score only rises by one, as the player finishes a hover (contest.stet). The band's exact edges, its narrowing, and that a hover scores just when the pilot had no part in it, are only tested.
 - The Dye tool changes no cell's part, and no tool but Cloth changes anything as it's lifted (workshop.stet). That a dyed balloon flies exactly as it would have is only tested.
@@ -59,6 +59,7 @@ These are only tested:
 - Sewing counts as an opening: a new cell's cold air has entered, and the air of a cell that's cut away or walled over has left. Choosing another balloon, or Clear, begins a new ledger.
 - A sealed pocket cools through its cloth as other air does, but has no currents, so each cell cools by itself. Night air seeps in at its seams, which are an opening for that alone. Its glow, lift and firmness fade with its warmth. A vent in a sealed pocket does nothing.
 - Cloth adds to the load, but only air tilts the balloon. Drooping is for the eye, and doesn't move a cell's arm. Limp cloth resists only stretching, and a cold lobe hangs from where it's sewn on. The collar always stands, so an unlit balloon drapes from it. Cloth that reaches the lake spreads to each side in a heap about 3 m deep at most, behind the basket and the flame, and takes no weight off the balloon. Redrawing leaves the old cloth hanging as it was.
+- The raft takes about four seconds to settle a balloon. It gives no help at all to one that lifts a quarter of its load or more, so a lopsided one that has just landed stays tilted until it cools.
 - The pilot and the advice level a balloon by its vents, so the pilot can't level one that has none, and the advice asks for one to be drawn. A vent that's level with the mouth has no height to draw by, so it counts as none. Leaning the flame warms that side at first, but in a round balloon the heat can roll over the crown and lift the other.
 - With both arrows held, or two fingers on the sky, the flame leans by the latest. Keys and a finger on the sky stay held at the drawing table, until they're let go. Only the mouse's main button holds anything, and a stroke follows only the pointer that began it. Undo, Redo, Clear, another balloon or leaving the table ends the stroke first.
 - While the paper has the focus, as it does after any stroke, the arrows move the pen, and only Space, A and D fly the balloon. While the Balloons menu has it, Space and the up and down arrows are the menu's.

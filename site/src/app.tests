@@ -398,6 +398,33 @@ test "a lopsided balloon is drawn at the tilt that's read out, and level at the 
     <= 1.0
 }
 
+test "half a Whale that's left unlit reads level and is drawn upright, until it's lit again" {
+  set_time_limit(720s)
+  tab = open_festival()
+  tab.click("Balloons")
+  tab.click("Whale")
+  tab.click("Draw")
+  tab.click("Cut")
+  wait(1s)
+
+  // All that's left of this cut comes loose.
+  stroke_through(tab, [(356.0, 20.0), (356.0, 380.0)])
+  tab.click("Fly it")
+  wait(30s)
+  expect tab.texts(css(".flight dd"))[2].ends_with("° left")
+  tab.click("Autopilot")
+  wait(60s)
+  expect tab.texts(css(".flight dd"))[2] == "level"
+
+  // The burner stands on the basket, and the tip of its flame shows against the sky.
+  tab.key_down("space")
+  look_after(tab, 200ms)
+  tab.key_up("space")
+  expect (brightest_at(tab, 266.0) - 400.0).abs() <= 4.0
+  tab.click("Autopilot")
+  expect becomes_true(30s, () => tab.texts(css(".flight dd"))[2].ends_with("° left"))
+}
+
 test "the flame is drawn leaning the way that it's pointed" {
   set_time_limit(720s)
   tab = open_festival()

@@ -1,7 +1,7 @@
 // A whole balloon: the air in it, and the flight that comes of that.
 import ./controls { Controls }
 import ./currents { flows_on }
-import ./flight { Flight, Load, turns_with_the_lift }
+import ./flight { Flight, Load, is_between_level_and, is_resting, turns_with_the_lift }
 import ./grid { Cell }
 import ./interior {
   Interior, cools_its_pockets, has_working_vent, is_fresh, is_resewn, pockets_tend_to_cold,
@@ -69,7 +69,12 @@ pub fn Balloon.step(edit self, hands: Controls) {
 
   // Nor does the flame or a cord turn it. Its flight depends on nothing but its air and its load.
   claim @flight == flown(old @flight, lift_of(@inside.air), @load)
-  claim turns_with_the_lift(old @flight, @flight, lift_of(@inside.air), @load)
+  claim is_resting(@flight, lift_of(@inside.air), @load)
+    or turns_with_the_lift(old @flight, @flight, lift_of(@inside.air), @load)
+  claim if @flight.height == 0 and 4 * @lift < @load {
+    is_between_level_and(old @flight.tilt, @flight.tilt)
+      and @flight.steps_at_rest == old @flight.steps_at_rest + 1
+  }
 
   // Any break starts the count again.
   spec is_trying = hands.is_burning and not has_working_vent(old @inside.bag, hands)

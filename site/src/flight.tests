@@ -59,3 +59,23 @@ test "however it lands and its last warm air shifts, it's level in five seconds,
     }
   }
 }
+
+test "the raft eases a cold balloon level, slowly at first and at the last" {
+  side = each(-1, 1)
+  var resting = Flight { tilt: side * 600_000 }, turns = List<F64>()
+  for _ in 0..4 * 60 {
+    before = resting.degrees()
+    resting.turn(Lift {}, load)
+    turns.push(F64(side) * (before - resting.degrees()))
+  }
+
+  expect resting.tilt == 0 and turns.all(degrees => 0.0 <= degrees < 0.25)
+  expect turns[..15].sum() < 0.5 and turns[225..].sum() < 0.5
+}
+
+test "the raft leaves alone a balloon that's just off it, or that lifts a quarter of its load" {
+  (height, total) = each((1, 0), (0, load / 4))
+  var tilted = Flight { height, tilt: 250_000 }
+  for _ in 0..600 { tilted.turn(Lift { total }, load) }
+  expect tilted.tilt == 250_000
+}
