@@ -247,3 +247,15 @@ test "while the menu is open, no key takes over from the pilot" {
   tab.press(flying_keys[each(0..7)])
   expect tab.attribute("Autopilot", "aria-pressed") == "true"
 }
+
+// A Mac reports no key that's let go while Cmd is down, so Space may well have come up.
+test "letting go of Cmd puts out a burner that Space lit, and Space lights it again" {
+  tab = open_tab("/")
+  tab.key_down("space")
+  tab.key_down("meta")
+  tab.key_up("meta")
+  expect hands_in(tab) == Controls {}.summary()
+  tab.key_up("space")
+  tab.key_down("space")
+  expect hands_in(tab) == Controls { is_burning: true }.summary()
+}
