@@ -259,3 +259,46 @@ test "letting go of Cmd puts out a burner that Space lit, and Space lights it ag
   tab.key_down("space")
   expect hands_in(tab) == Controls { is_burning: true }.summary()
 }
+
+fn Way.is_pointer(self) -> Bool { self is :mouse_on(_) | :finger_on(_, _) }
+
+// Cmd is pressed by itself or for Undo, and other modifiers have to let go of nothing.
+test "whatever is held, letting go of Cmd leaves just what the pointers hold" {
+  set_time_limit(720s)
+  var chance = random.new(each(1, 2))
+  tab = open_tab("/")
+  tab.click("Autopilot")
+  ways = all_ways()
+  for _ in 0..20 {
+    var holding = List<Way>()
+    for _ in 0..5 {
+      way = ways[chance.below(ways.size)]
+      if holding.any(other => other.holder() == way.holder()) { continue }
+      way.press(tab)
+      holding.push(way)
+    }
+
+    tab.press(["shift", "ctrl", "alt"][chance.below(3)])
+    tab.key_down("meta")
+    if chance.below(2) == 0 { tab.press("z") }
+    expect hands_in(tab) == sum_of(holding)
+    tab.key_up("meta")
+    expect hands_in(tab) == sum_of(holding.filter(way => way.is_pointer()))
+    for way in holding { way.release(tab) }
+    expect hands_in(tab) == Controls {}.summary()
+  }
+}
+
+test "wherever the focus is, Cmd lets go of Space, and Space then presses no button" {
+  set_time_limit(240s)
+  label = each("Autopilot", "Draw", "Burn")
+  tab = open_tab("/")
+  tab.focus(label)
+  tab.key_down("space")
+  tab.key_down("meta")
+  tab.key_repeat("space")
+  tab.key_up("meta")
+  expect hands_in(tab) == Controls {}.summary()
+  tab.key_up("space")
+  expect tab.attribute("Autopilot", "aria-pressed") == "false" and tab.is_visible("Draw")
+}
