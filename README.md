@@ -36,7 +36,7 @@ These are proved:
 - The Dye tool changes no cell's part, and no tool but Cloth changes anything as it's lifted (workshop.stet). That a dyed balloon flies exactly as it would have is only tested.
 - The advice only says to open a vent where there's one that's open to the mouth and higher than it, and only says to draw one on a side that has none (readings.stet). That those are just the vents that let air out, and that the advice names the high side, are only tested.
 - The advice says that a balloon isn't lifting just when it has sat on the raft for 30 seconds on end, with the burner lit and no working vent open, whoever is flying. So it never says that of one that's off the raft. A launch starts the count again, and so does a redrawing that changes anything but dye (readings.stet, balloon.stet and world.stet). That no ready-made balloon is told so, even from quite cold, is only tested.
-- Taking hold or letting go with one key or pointer changes what no other is holding. The burner is lit just while something holds it, and so for each cord. Taking the buttons away lets go of those that held a button, and no others (grips.stet). That the page reports each press and release, and where the flame leans, are only tested.
+- Taking hold or letting go with one key or pointer changes what no other is holding. The burner is lit just while something holds it, and so for each cord. Taking the buttons away lets go of those that held a button, and no others. Letting go of all the keys changes nothing that a pointer holds (grips.stet). That the page reports each press and release, that it lets go of all the keys when Cmd comes up, and where the flame leans, are only tested.
 - In the order that cloth is drawn in, no panel is left out, and every limp one comes in front of every taut one (cloth.stet). That cold cloth goes limp, where it falls, and the picture itself are only tested.
 
 The proofs about the balloon stop at World's methods. That the page steps it 60 times a second with the player's controls, and draws and reads out what it holds, is only tested. Nor do they cover a call that panics: an index, a sum or a `require` that the compiler can't prove safe is checked as the page runs.
@@ -62,6 +62,7 @@ These are only tested:
 - The raft takes about four seconds to settle a balloon. It gives no help at all to one that lifts a quarter of its load or more, so a lopsided one that has just landed stays tilted until it cools.
 - The pilot and the advice level a balloon by its vents, so the pilot can't level one that has none, and the advice asks for one to be drawn. A vent that's level with the mouth has no height to draw by, so it counts as none. Leaning the flame warms that side at first, but in a round balloon the heat can roll over the crown and lift the other.
 - With both arrows held, or two fingers on the sky, the flame leans by the latest. Keys and a finger on the sky stay held at the drawing table, until they're let go. Only the mouse's main button holds anything, and a stroke follows only the pointer that began it. Undo, Redo, Clear, another balloon or leaving the table ends the stroke first.
+- Letting go of Cmd lets go of every flying key, and of any button that Enter is holding, since a Mac doesn't report a key that comes up under it. It doesn't take over from the pilot. A flying key that's really still down takes hold again if it repeats.
 - While the paper has the focus, as it does after any stroke, the arrows move the pen, and only Space, A and D fly the balloon. While the Balloons menu has it, Space and the up and down arrows are the menu's.
 - A loop fills only what was open sky, so a hole that was cut stays a hole, even if a loop is drawn in it.
 - The collar round the flame can't be cut or walled. Cloth that isn't joined to it doesn't fly.

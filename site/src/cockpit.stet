@@ -58,6 +58,8 @@ fn holder_of(event: KeyEvent) -> Holder {
 }
 
 pub fn press_key(event: KeyEvent) {
+  // A Space that repeats under Cmd would press the button that has the focus, when it comes up.
+  if event.key == " " and event.repeat { event.prevent_default() }
   if event.ctrl or event.meta or event.alt { return }
   pulls = pulled_by(event.key) else return
   event.prevent_default()
@@ -68,6 +70,9 @@ pub fn press_key(event: KeyEvent) {
 pub fn release_key(event: KeyEvent) {
   if @held.has(holder_of(event)) { event.prevent_default() }
   @held.let_go(holder_of(event))
+
+  // A Mac reports no key that's let go while Cmd is down, so any of them may be up by now.
+  if event.key == "Meta" { @held.let_go_of_keys() }
 }
 
 pub view Levers() {

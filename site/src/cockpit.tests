@@ -260,6 +260,43 @@ test "letting go of Cmd puts out a burner that Space lit, and Space lights it ag
   expect hands_in(tab) == Controls { is_burning: true }.summary()
 }
 
+test "a key that Cmd let go of is heard again, though it was never reported to be up" {
+  tab = open_tab("/")
+  tab.key_down("space")
+  tab.key_down("meta")
+  tab.key_up("meta")
+  tab.key_repeat("space")
+  expect hands_in(tab) == Controls { is_burning: true }.summary()
+}
+
+test "Cmd shuts the vent that A holds, and leaves the burner that the mouse holds" {
+  tab = open_tab("/")
+  Way.mouse_on("Burn").press(tab)
+  tab.key_down("a")
+  tab.press("meta")
+  expect hands_in(tab) == Controls { is_burning: true }.summary()
+}
+
+test "Cmd leaves the pilot flying" {
+  tab = open_tab("/")
+  tab.press("meta")
+  expect tab.attribute("Autopilot", "aria-pressed") == "true"
+}
+
+test "Cmd is heard in the menu and on the paper too" {
+  tab = open_tab("/")
+  tab.key_down("a")
+  if each(true, false) {
+    tab.click("Balloons")
+  } else {
+    tab.press("e")
+    tab.focus(css("canvas"))
+  }
+
+  tab.press("meta")
+  expect hands_in(tab) == Controls {}.summary()
+}
+
 fn Way.is_pointer(self) -> Bool { self is :mouse_on(_) | :finger_on(_, _) }
 
 // Cmd is pressed by itself or for Undo, and other modifiers have to let go of nothing.
@@ -289,7 +326,7 @@ test "whatever is held, letting go of Cmd leaves just what the pointers hold" {
   }
 }
 
-test "wherever the focus is, Cmd lets go of Space, and Space then presses no button" {
+test "a Space that Cmd let go of presses no button when it does come up" {
   set_time_limit(240s)
   label = each("Autopilot", "Draw", "Burn")
   tab = open_tab("/")

@@ -38,6 +38,13 @@ pub fn Grips.let_go_of_buttons(edit self) {
   @held.retain((_, grip) => grip.place != :button)
 }
 
+pub fn Grips.let_go_of_keys(edit self) {
+  claim every code: Text { not @held.has(:key(code)) }
+  claim every id: Int { identical(@held.get(:pointer(id)), old @held.get(:pointer(id))) }
+
+  @held.retain((holder, _) => holder is :pointer(_))
+}
+
 pub fn Grips.has(self, holder: Holder) -> Bool { @held.has(holder) }
 pub fn Grips.is_on_sky(self, holder: Holder) -> Bool { @held.get(holder)?.place == some(:sky) }
 
