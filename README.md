@@ -11,11 +11,6 @@ stet test
 stet prove
 ```
 
-## Questions for the owner
-
-- **Should open vents choke the flame?** When many vents draw through a narrow neck, the currents are slowed to what the neck can carry, and the flame's heat with them. The cloth cools at its full rate. The alternative is to slow the vents alone, at the cost of solving for the pressure twice.
-- **Is one saved drawing enough?** The first stroke on another balloon, in any tab, takes the place of Your drawing. Undo brings the earlier one back, but not after a reload. The alternative is a gallery.
-
 ## The rules
 
 The envelope is a grid of cells of equal volume, and each holds a whole number of milligrams of air. A warm cell is simply one that holds less. Floating-point currents propose how much should move, and a small proved ledger moves it.
@@ -53,6 +48,8 @@ These are only tested:
 ## Limits
 
 - "It isn't lifting" comes after 30 seconds of unbroken burning on the raft, and foretells nothing. A balloon that would fly after a longer burn is told so too, until it leaves. One that can never fly isn't told while its burner keeps going out or a working vent keeps opening, as when the pilot vents to level it.
+- Open vents can choke the flame. When many draw through a narrow neck, the currents are slowed to what the neck can carry, and the flame's heat with them. The cloth cools at its full rate.
+- Only one drawing is saved. The first stroke on another balloon, in any tab, takes the place of Your drawing. Undo brings the earlier one back, but not after a reload.
 
 ## What the brief left open
 
