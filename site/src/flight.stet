@@ -142,13 +142,6 @@ proof fn follows_the_curve(tilt: Int, before: Int, after: Int) {
   spec rest = tilt * after / before
   claim if was_on_time { rest.abs() * unsettled(0) <= steepest * after }
   claim if was_on_time { (tilt - rest).abs() <= 4000 }
-
-  prove rest.abs() * before <= tilt.abs() * after
-  prove if was_on_time {
-    tilt.abs() * unsettled(0) * after <= steepest * before * after
-  }
-
-  prove 160 * tilt.abs() * (before - after) <= tilt.abs() * unsettled(0)
 }
 
 // Whether a tilt is no more than the curve would have left of the steepest.

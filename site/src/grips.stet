@@ -40,7 +40,9 @@ pub fn Grips.let_go_of_buttons(edit self) {
 
 pub fn Grips.let_go_of_keys(edit self) {
   claim every code: Text { not @held.has(:key(code)) }
-  claim every id: Int { identical(@held.get(:pointer(id)), old @held.get(:pointer(id))) }
+  claim every id: Int {
+    identical(@held.get(:pointer(id)), old @held.get(:pointer(id)))
+  }
 
   @held.retain((holder, _) => holder is :pointer(_))
 }
