@@ -4,6 +4,7 @@ A tethered hot-air balloon at a night festival, drawn in the browser by WebGPU. 
 
 - **Fly.** Hold the sky, or Space, to burn. The flame leans toward the pointer, or with ← and →. A and D open the vents on each side, and ↓ opens them all. Keys, buttons and fingers can all be held at once. To raise a low side, open the vent on the other. Keep the basket level between the two rows of lights for six seconds, and they move on, to a salute of fireworks. The festival's pilot flies until you take over.
 - **Draw.** Press Draw, or E, to add cloth, inner walls, vents and dye, or to cut. A closed outline fills itself in, even if it strays off the paper. With no pointer, Tab to the paper, move the pen with the arrows (Shift goes faster), and press Enter to put it down or lift it. The air keeps moving while you work. Balloons has six to start from.
+- **Keep.** Press Keep at the drawing table, or open Hangar from Balloons, to keep the present drawing under a name. The hangar holds 24, the latest kept first, each with its best flight. Each can be flown, renamed, deleted, or sent as a link that holds the drawing and its name. The three latest glow on the far shore.
 
 ```
 stet run     # serves it at http://127.0.0.1:8080
@@ -49,7 +50,7 @@ These are only tested:
 
 - "It isn't lifting" comes after 30 seconds of unbroken burning on the raft, and foretells nothing. A balloon that would fly after a longer burn is told so too, until it leaves. One that can never fly isn't told while its burner keeps going out or a working vent keeps opening, as when the pilot vents to level it.
 - Open vents can choke the flame. When many draw through a narrow neck, the currents are slowed to what the neck can carry, and the flame's heat with them. The cloth cools at its full rate.
-- Only one drawing is saved. The first stroke on another balloon, in any tab, takes the place of Your drawing. Undo brings the earlier one back, but not after a reload.
+- Outside the hangar, only one drawing is saved. The first stroke on another balloon, in any tab, takes the place of Your drawing. Undo brings the earlier one back, but not after a reload.
 
 ## What the brief left open
 
@@ -65,6 +66,16 @@ These are only tested:
 - The collar round the flame can't be cut or walled. Cloth that isn't joined to it doesn't fly.
 - The balloons on the far shore are scenery, with no air of their own. The reflection is foreshortened so that it stays in the picture.
 - The browser keeps the balloon through a reload, and launches it afresh. It also keeps the latest one that the player drew on, which Balloons lists as Your drawing. Undo goes back 60 steps, and neither its steps nor the score outlast a reload.
+
+## The hangar
+
+- A name has 1 to 30 characters, once the spaces at its ends are dropped. They're counted as Unicode code points, so that a link has a longest size, and a flag counts as two. Names are the same if they differ only in case, or in how an accent was typed.
+- Keeping under a name that's taken asks first, and so does deleting. If another tab changes that balloon while the question is up, the yes doesn't count for the changed one. A replaced balloon takes the new spelling and goes first. Renaming doesn't move one, and another's name is refused.
+- If the browser won't save, the page says so and the hangar stays as it was. A damaged entry is passed over, takes none of the 24 places, and is left in the browser's storage.
+- A best flight is the most hovers that the player has scored in one flight, with the same cloth, walls and vents, loose scraps included. The count goes back to 0 on the raft, at a launch, and at a redrawing that changes anything but dye. A hover that was under way then isn't counted, unless all of it slips away and it's begun afresh. Bests change only as the count rises, so a balloon that's kept in mid-flight has 0 until the next hover, and then the whole count. A replaced one keeps its best only if nothing but its dye has changed.
+- A kept balloon, or one from a link, is launched as a ready-made one is, and Undo goes back. It doesn't become Your drawing until a stroke changes it, even by way of Undo, Redo or a reload.
+- A link has the name and the drawing after its `#`, so they reach no server. Opening one takes that part out of the address, so a reload brings back what's flying. Anything else after a `#` is refused as a link that can't be read. The offer to keep shows while the balloon that's flying is the one that was sent, and after a stroke, Keep still has its name filled in.
+- No key that's pressed in the hangar or in a name reaches the balloon or the drawing table, even if it's still down when the hangar closes.
 
 ## The code
 
