@@ -14,6 +14,8 @@ h1 { margin: 0 0 0.6rem; font: italic 400 1.45rem Georgia, serif; color: #ffdca8
 main > footer { position: fixed; inset: auto 1rem 0.8rem; display: flex; flex-wrap: wrap; gap: 0.4rem; align-items: end; pointer-events: none; }
 .drawing > footer { justify-content: center; text-align: center; }
 .hint { flex: 0 0 100%; margin: 0; font-size: 0.85rem; color: #d9d2e8; text-shadow: 0 0 3px #000, 0 0 6px #000, 0 0 12px #000; }
+/* The basket is in the middle, and reaches about 3vmin to each side, so the table's hint keeps left of it. */
+.drawing .hint { box-sizing: border-box; padding-right: calc(50% + 6vmin); text-align: right; }
 .bar { display: flex; flex-wrap: wrap; justify-content: center; align-items: center; gap: 0.3rem; padding: 0.35rem; border-radius: 0.8rem; background: #0a0d20d0; pointer-events: auto; }
 .dyes { display: flex; gap: 0.35rem; padding: 0.2rem 0.5rem; }
 .dyes button { width: 1.5rem; height: 1.5rem; min-height: 0; border: 1px solid #fff4; border-radius: 50%; }

@@ -1,9 +1,10 @@
 import random
 import shading { vec2 }
-import test_tabs { BrowserTab, css, open_tab }
+import test_tabs { BoundingBox, BrowserTab, css, open_tab }
 import ./controls { Controls }
 import ./helpers { hands_in }
 import ./shapes { Shape }
+import ./stage { Framing, Stage }
 import ./world { World }
 
 with test_tabs
@@ -239,4 +240,32 @@ test "leaving the paper lifts the keyboard's pen, and the arrows fly the balloon
   tab.key_down("left")
   expect hands_in(tab) == Controls { lean: -0.8 }.summary()
   expect tab.stored(:local, "sketchbook") is not none
+}
+
+// Where the basket and its burner are drawn at the drawing table, in a window of this size.
+fn basket_in(width: Int, height: Int) -> BoundingBox {
+  pixels = vec2(F32(width), F32(height))
+  view_of_table = Stage(Framing.of_paper(0), pixels, 0)
+  corner = view_of_table.uv_of_near(vec2(-1, -3.5)) * pixels
+  size = view_of_table.uv_of_near(vec2(1, -0.5)) * pixels - corner
+  BoundingBox { x: F64(corner.x), y: F64(corner.y), width: F64(size.x), height: F64(size.y) }
+}
+
+test "each tool's hint is in the window and clear of the basket, whatever the window's shape" {
+  set_time_limit(240s)
+  tab = open_table()
+  for (width, height) in [
+    (1280, 800), (800, 500), (1920, 1080), (700, 900), (360, 560), (844, 390),
+  ] {
+    tab.resize(width, height)
+    for choice in Tool.all {
+      tab.click(choice.label)
+
+      // The keyboard's pen adds a second sentence.
+      if choice == :wall { tab.press_in(css("canvas"), "left") }
+      for words in tab.bounding_boxes(css(".hint span")) {
+        expect not words.overlaps(basket_in(width, height)) and words.x >= 0.0 and words.y >= 0.0
+      }
+    }
+  }
 }
