@@ -1,8 +1,9 @@
 // Plain balloons and questions that several modules' tests use.
+import random
 import test_tabs { BrowserTab, css }
 import ./cloth { Cloth }
 import ./grid
-import ./pattern { Brush, Pattern }
+import ./pattern { Brush, Dye, Part, Patch, Pattern }
 import ./pose { Pose }
 
 // Paints the cells from `left` up to `right`, and from `top` down to `bottom`.
@@ -21,6 +22,16 @@ pub fn box() -> Pattern {
 pub fn box_with_pocket() -> Pattern {
   var drawn = box()
   paint_box(edit drawn, :wall, 20, 10, 21, 39)
+  drawn
+}
+
+// A paper that's full of cloth, walls, vents and holes in every dye, with many loose scraps.
+pub fn jumble(seed: u64) -> Pattern {
+  var drawn = Pattern(), chance = random.new(seed)
+  for cell in 0..grid.cell_count {
+    drawn.set(cell, Patch { part: Part.all[chance.below(4)], dye: Dye.all[chance.below(9)] })
+  }
+
   drawn
 }
 

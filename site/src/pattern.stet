@@ -63,6 +63,17 @@ pub fn Pattern.new() -> Pattern {
   }
 }
 
+// It's none unless these are a whole paper's patches, with a clear collar and a bare margin.
+pub fn Pattern.from_patches(take patches: List<Patch>) -> Pattern? {
+  if patches.size != cell_count { return none }
+  for cell in 0..cell_count {
+    if is_collar(cell) and patches[cell].part != :cloth { return none }
+    if is_margin(cell) and patches[cell].part != :empty { return none }
+  }
+
+  Pattern { patches }
+}
+
 pub fn Pattern.part(self, cell: Cell) -> Part { @patches[cell].part }
 pub fn Pattern.is_hollow(self, cell: Cell) -> Bool { @part(cell) is :cloth | :vent }
 pub fn Pattern.parts(self) -> List<Part> { @patches.map(patch => patch.part) }
