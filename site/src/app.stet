@@ -5,6 +5,7 @@ import widgets/menus
 import widgets/shortcuts { Command, Listener }
 import ./cockpit
 import ./drawing
+import ./gallery
 import ./pattern { Pattern }
 import ./readings { Reading }
 import ./session
@@ -70,6 +71,7 @@ view Page() {
     <footer>
       if session.is_drawing { <drawing.Toolbar/> } else { <cockpit.Levers/> }
     </footer>
+    <gallery.HangarDialog/>
     if session.has_gpu == false { <p class="alert no-gpu">"This page needs WebGPU."</p> }
   </main>
 }
@@ -101,6 +103,8 @@ view Balloons() {
       for shape in Shape.all {
         <menus.MenuItem on.click={choose(shape.pattern())}>{shape.label}</menus.MenuItem>
       }
+      <hr/>
+      <menus.MenuItem on.click={gallery.open(:menu)}>"Hangar"</menus.MenuItem>
     </menus.Menu>
   </div>
 }

@@ -2,6 +2,7 @@
 import icons { Icon }
 import shading { Vec2, vec2 }
 import extra/undo
+import ./gallery
 import ./grid
 import ./grips { Holder }
 import ./pattern { Dye, Pattern }
@@ -159,6 +160,9 @@ pub view Toolbar() {
     </button>
     <button class="ghost" on.click={start_from(Pattern())}>
       <Icon name={icons.eraser}/>"Clear"
+    </button>
+    <button class="ghost" on.click={gallery.open(:keep_button)}>
+      <Icon name={icons.bookmark}/>"Keep"
     </button>
   </div>
 }

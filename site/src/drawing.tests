@@ -2,7 +2,7 @@ import random
 import shading { vec2 }
 import test_tabs { BoundingBox, BrowserTab, css, open_tab }
 import ./controls { Controls }
-import ./helpers { hands_in }
+import ./helpers { choose, hands_in }
 import ./shapes { Shape }
 import ./stage { Framing, Stage }
 import ./world { World }
@@ -32,11 +32,6 @@ fn touch(tab: BrowserTab, column: F32, row: F32) {
 fn slide_to(tab: BrowserTab, column: F32, row: F32) {
   (x, y) = on_screen(column, row)
   tab.finger_move(css("canvas"), x, y)
-}
-
-fn choose(tab: BrowserTab, balloon: Str) {
-  tab.press_in("Balloons", "enter")
-  tab.press_in(balloon, "enter")
 }
 
 test "a balloon that's chosen in the middle of a stroke isn't painted over" {

@@ -40,6 +40,21 @@ pub fn hands_in(tab: BrowserTab) -> Text {
   tab.attribute(css("main"), "data-hands") else panic("the autopilot is flying")
 }
 
+// Picks an item of the Balloons menu.
+pub fn choose(tab: BrowserTab, item: Str) {
+  tab.press_in("Balloons", "enter")
+  tab.press_in(item, "enter")
+}
+
+pub fn open_hangar(tab: BrowserTab) { choose(tab, "Hangar") }
+pub fn close_hangar(tab: BrowserTab) { tab.click("Close") }
+pub fn names_in(tab: BrowserTab) -> List<Text> { tab.texts(css(".hangar h3")) }
+
+pub fn keep_as(tab: BrowserTab, name: Str) {
+  tab.type("Name", name)
+  tab.press("enter")
+}
+
 // How far the highest cloth is above the highest knot of the collar.
 pub fn meters_above_collar(hanging: Cloth, pose: Pose) -> F32 {
   top_of(hanging.tied, hanging, pose) - top_of(grid.cells_where(pattern.is_collar), hanging, pose)

@@ -1,0 +1,129 @@
+// The hangar as the player sees it: a dialog with a form to keep a balloon, and a card for each.
+import icons { Icon }
+import page
+import widgets/dialog
+import ./hangar { Kept, Refusal }
+import ./keeper { Unsaved }
+import ./names { Name, longest_name, name_from }
+import ./pattern { Pattern }
+import ./session
+import ./thumbnail { Thumbnail }
+
+// Where the hangar was opened from.
+pub type Door = menu | keep_button
+
+var open_door: Door? = none
+var typed_name = ""
+
+// What came of the latest Keep.
+var outcome = ""
+
+const name_rule = "A name needs 1 to {longest_name} characters."
+
+pub fn open(door: Door) {
+  keeper.look_again()
+  @open_door = door
+  @outcome = ""
+}
+
+// If the focus went back to the menu's button, the flying keys would open it again.
+fn close() {
+  if @open_door.take() == some(:menu) { Window.focus("festival") }
+}
+
+fn reason_for(refusal: Refusal) -> Text {
+  match refusal {
+    :full => "The hangar is full, with {hangar.capacity} balloons. Delete one, or replace one by keeping under its name."
+    :taken(holder) => "Another balloon is called “{holder.name}”."
+    :changed => "Another tab has just changed that balloon, so it was left alone."
+  }
+}
+
+const unsaved = "This browser wouldn't save that, so the hangar is as it was."
+
+action keep() {
+  skip if running
+
+  name = name_from(@typed_name) else {
+    @outcome = name_rule
+    return
+  }
+
+  drawn = session.current_pattern()
+  var doomed: Kept? = none
+  @outcome = ""
+  while try_to_keep(name, drawn, doomed) is some(holder) {
+    agrees = await dialog.confirm(
+      "Replace “{holder.name}”?",
+      detail: "The drawing that's kept under that name will be lost.",
+      accept: "Replace",
+      is_destructive: true,
+    )
+    if not agrees { return }
+    doomed = holder
+  }
+}
+
+// Returns the balloon that has the name, if the player has yet to agree to replace it.
+fn try_to_keep(name: Name, drawn: Pattern, doomed: Kept?) -> Kept? {
+  id = page.uuid()
+  keeper.change((edit it) => { _ = it.keep(name, drawn, id, doomed) }) catch e {
+    match e {
+      Refusal(:taken(holder)) => return holder
+      Refusal(refusal) => @outcome = reason_for(refusal)
+      Unsaved(_) => @outcome = unsaved
+    }
+
+    return none
+  }
+
+  @outcome = "Kept as “{name}”."
+  @typed_name = ""
+  none
+}
+
+pub view HangarDialog() {
+  if @open_door is some(door) {
+    <dialog.Dialog class="hangar" aria-label="Hangar" on.close={close()}>
+      <header>
+        <h2>"Hangar"</h2>
+        <span class="muted">"{keeper.balloons.size} of {hangar.capacity}"</span>
+        <button class="ghost icon end" aria-label="Close" on.click={close()}>
+          <Icon name={icons.x}/>
+        </button>
+      </header>
+      <KeepForm autofocus={door == :keep_button}/>
+      if keeper.balloons.is_empty() {
+        <p class="empty">"Nothing is kept yet. Name the balloon that's flying, and keep it."</p>
+      }
+      <ul tabindex="-1">
+        for balloon in keeper.balloons { <Card balloon={balloon}/> }
+      </ul>
+    </dialog.Dialog>
+  }
+  <dialog.ConfirmDialog/>
+}
+
+view KeepForm(autofocus: Bool) {
+  <form class="naming" on.submit={keep()}>
+    <input
+      aria-label="Name"
+      placeholder="Name the balloon that's flying"
+      autocomplete="off"
+      autofocus={autofocus}
+      value={edit @typed_name}
+    />
+    <button class="primary">"Keep"</button>
+    <p role="status">{@outcome}</p>
+  </form>
+}
+
+view Card(balloon: Kept) {
+  <li>
+    <Thumbnail drawn={balloon.drawn} aria-label="Picture of {balloon.name}"/>
+    <div>
+      <h3>{balloon.name}</h3>
+      <small class="muted">"Best flight: {balloon.best.with_noun("hover", "hovers")}"</small>
+    </div>
+  </li>
+}

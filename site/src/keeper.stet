@@ -1,0 +1,58 @@
+// Keeps the hangar in the browser. Each balloon has a key of its own, so damage to one, or another
+// tab's change to it, can't touch the others.
+import json { Json }
+import storage
+import ./chart
+import ./hangar { Hangar, Kept }
+import ./names { Name }
+
+const prefix = "hangar/"
+
+data Entry { name: Name, chart: Text, best: Size, turn: Int }
+Entry is Json { is_saved = true }
+
+pub type Unsaved {}
+
+var present = load()
+live other_tabs = storage.watch(prefix, on.outside_change: look_again())
+
+pub live balloons = @present.latest_first()
+
+pub fn look_again() { @present = load() }
+
+fn load() -> Hangar { Hangar(Storage.keys(:local).filter_map(key => load_one(key))) }
+
+fn load_one(key: Str) -> Kept? {
+  id = try key.strip_prefix(prefix)
+  entry = try json.try_decode<Entry>(try Storage.get(:local, key))
+  drawn = try chart.read(entry.chart)
+  Kept { id, name: entry.name, drawn, best: entry.best, turn: entry.turn }
+}
+
+// Changes the hangar as it's saved now, which this tab may not have heard of yet. Only the balloons
+// that differ are written, and the page shows only what was really saved.
+pub fn change<E>(make_change: fn(edit Hangar) fails E) fails E | Unsaved {
+  look_again()
+  before = @present
+  var after = copy before
+  make_change(edit after)
+  var is_saved = true
+  for id, balloon in after.kept {
+    if before.kept.get(id) != balloon and not save(id, balloon) { is_saved = false }
+  }
+
+  for id, _ in before.kept {
+    if not after.kept.has(id) and not save(id, none) { is_saved = false }
+  }
+
+  look_again()
+  if not is_saved { fail Unsaved {} }
+}
+
+fn save(id: Str, balloon: Kept?) -> Bool {
+  text = balloon.map(it => {
+    json.encode(Entry { name: it.name, chart: chart.write(it.drawn), best: it.best, turn: it.turn })
+  })
+
+  Storage.set(:local, "{prefix}{id}", text)
+}
