@@ -14,7 +14,12 @@ var tool = Tool.cloth
 var dye = Dye.gold
 var pen: Pen? = none
 var pen_holder = Holder.pointer(0)
-var history = undo.History<Pattern>.new(max_steps: 60)
+
+// Undo has to know that a balloon was borrowed, or going back to it would make it Your drawing.
+data Sheet { drawn: Pattern, is_borrowed: Bool }
+
+var history = undo.History<Sheet>.new(max_steps: 60)
+var is_borrowed = sketchbook.was_borrowed()
 
 // The keyboard's pen starts just over the collar, and only shows while the keyboard is in use.
 var keyboard_at = vec2(28.5, 38.5)
@@ -93,33 +98,42 @@ pub fn end_stroke() {
   var drawn = session.current_pattern()
   held.lift(edit drawn)
   if drawn == held.before { return }
-  @history.record(held.before)
-  settle_on(drawn)
+  @history.record(Sheet { drawn: held.before, is_borrowed: @is_borrowed })
+  settle_on(Sheet { drawn, is_borrowed: false })
 }
 
-fn settle_on(drawn: Pattern) {
-  session.resew(drawn)
-  sketchbook.keep(drawn)
+fn present_sheet() -> Sheet {
+  Sheet { drawn: session.current_pattern(), is_borrowed: @is_borrowed }
+}
+
+fn settle_on(sheet: Sheet) {
+  session.resew(sheet.drawn)
+  remember(sheet)
+}
+
+fn remember(sheet: Sheet) {
+  @is_borrowed = sheet.is_borrowed
+  sketchbook.keep(sheet.drawn, sheet.is_borrowed)
 }
 
 // Puts another balloon on the raft, as a step that can be undone.
-pub fn start_from(drawn: Pattern) {
+pub fn start_from(drawn: Pattern, is_borrowed: Bool = false) {
   end_stroke()
-  @history.record(session.current_pattern())
+  @history.record(present_sheet())
   session.launch(drawn)
-  sketchbook.keep(drawn)
+  remember(Sheet { drawn, is_borrowed })
 }
 
 pub fn go_back() {
   end_stroke()
-  var drawn = session.current_pattern()
-  if @history.undo(edit drawn) { settle_on(drawn) }
+  var sheet = present_sheet()
+  if @history.undo(edit sheet) { settle_on(sheet) }
 }
 
 pub fn go_forward() {
   end_stroke()
-  var drawn = session.current_pattern()
-  if @history.redo(edit drawn) { settle_on(drawn) }
+  var sheet = present_sheet()
+  if @history.redo(edit sheet) { settle_on(sheet) }
 }
 
 pub view Toolbar() {

@@ -2,6 +2,7 @@
 import icons { Icon }
 import page
 import widgets/dialog
+import ./drawing
 import ./hangar { Kept, Refusal }
 import ./keeper { Unsaved }
 import ./names { Name, longest_name, name_from }
@@ -82,6 +83,12 @@ fn try_to_keep(name: Name, drawn: Pattern, doomed: Kept?) -> Kept? {
   none
 }
 
+fn fly(drawn: Pattern) {
+  drawing.start_from(drawn, is_borrowed: true)
+  @open_door = none
+  Window.focus("festival")
+}
+
 pub view HangarDialog() {
   if @open_door is some(door) {
     <dialog.Dialog class="hangar" aria-label="Hangar" on.close={close()}>
@@ -124,6 +131,11 @@ view Card(balloon: Kept) {
     <div>
       <h3>{balloon.name}</h3>
       <small class="muted">"Best flight: {balloon.best.with_noun("hover", "hovers")}"</small>
+      <div class="row">
+        <button class="small" aria-label="Fly {balloon.name}" on.click={fly(balloon.drawn)}>
+          "Fly"
+        </button>
+      </div>
     </div>
   </li>
 }

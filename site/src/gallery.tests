@@ -1,5 +1,7 @@
-import test_tabs { BrowserTab, css, open_tab }
-import ./helpers { choose, close_hangar, keep_as, names_in, open_hangar }
+import json { Json }
+import random
+import test_tabs { BrowserTab, css, open_blank_tab, open_tab }
+import ./helpers { choose, close_hangar, fly_kept, keep_as, keep_flying_as, names_in, open_hangar }
 import ./shapes { Shape }
 
 with test_tabs
@@ -37,9 +39,7 @@ test "keeping under a name that's taken asks first, whatever its case" {
   tab = open_tab("/")
   for (shape, name) in [("Fox", "Reynard"), ("Whale", "Moby")] {
     choose(tab, shape)
-    open_hangar(tab)
-    keep_as(tab, name)
-    close_hangar(tab)
+    keep_flying_as(tab, name)
   }
 
   choose(tab, "Fox")
@@ -117,4 +117,124 @@ test "a yes doesn't replace a drawing that another tab kept while the question w
   expect tab.is_visible("Replace “MOBY”?")
   tab.click("Cancel")
   expect names_in(tab) == ["MOBY"] and picture_of(tab, "MOBY") == fox
+}
+
+// This is the shape of what the page has always saved.
+data Saved { flying: Pattern? = none, own: Pattern? = none }
+Saved is Json
+
+fn saved_in(tab: BrowserTab) -> Saved {
+  json.try_decode<Saved>(tab.stored(:local, "sketchbook") else "\{}") else panic("it's damaged")
+}
+
+fn figures_in(tab: BrowserTab) -> List<Text> { tab.texts(css("dd")) }
+
+// Draws a stroke with the keyboard's pen, which stays where each key leaves it.
+fn stroke(tab: BrowserTab, tool: Str, to_start: [Str], along: [Str] = []) {
+  if not tab.is_visible("Fly it") { tab.click("Draw") }
+  tab.click(tool)
+  for key in to_start { tab.press_in(css("canvas"), key) }
+  tab.press_in(css("canvas"), "enter")
+  for key in along { tab.press(key) }
+  tab.press("enter")
+}
+
+test "a kept balloon flies as a ready-made one does, and strokes change only the one that's flying" {
+  set_time_limit(240s)
+  tab = open_tab("/")
+  choose(tab, "Whale")
+  stroke(tab, "Dye", ["shift+up", "shift+up", "shift+up"])
+  whale = saved_in(tab).flying
+  keep_flying_as(tab, "  Moby ")
+  choose(tab, "Rabbit")
+  stroke(tab, "Dye", [])
+  rabbit = saved_in(tab).flying
+  expect whale != Shape.whale.pattern() and rabbit != Shape.rabbit.pattern()
+  tab.reload()
+  open_hangar(tab)
+  expect tab.texts(css(".hangar h3, .hangar small")) == ["Moby", "Best flight: 0 hovers"]
+
+  // The Whale has no gold, but for this spot.
+  expect picture_of(tab, "Moby")[0].contains("M30 26v1h-3v-1z")
+  tab.click("Fly Moby")
+  expect figures_in(tab)[1] == "0 of 265 kg" and figures_in(tab)[4] == "2080 kg"
+  expect saved_in(tab) == Saved { flying: whale, own: rabbit }
+  stroke(tab, "Cut", List.filled(4, "shift+right"), along: List.filled(8, "shift+up"))
+  (tailless, lighter) = (saved_in(tab).flying, figures_in(tab)[1])
+  fly_kept(tab, "Moby")
+  expect lighter != "0 of 265 kg" and figures_in(tab)[1] == "0 of 265 kg"
+  expect saved_in(tab) == Saved { flying: whale, own: tailless }
+  tab.click("Undo")
+  expect figures_in(tab)[1] == lighter
+}
+
+test "a drawing that was saved before there was a hangar still flies, and is still Your drawing" {
+  tab = open_blank_tab()
+  old_drawing = helpers.box()
+  tab.store(:local, "sketchbook", json.encode(Saved { flying: old_drawing, own: old_drawing }))
+  tab.visit("/")
+  load = figures_in(tab)[1]
+  choose(tab, "Fox")
+  keep_flying_as(tab, "Fox")
+  fly_kept(tab, "Fox")
+  choose(tab, "Your drawing")
+  expect load == "0 of 236 kg" and figures_in(tab)[1] == load
+}
+
+// `is_drawn` is whether it's a stroke that made it.
+data Step { flying: Pattern?, is_drawn: Bool }
+
+test "through any flying, undoing and reloading, only what a stroke made becomes Your drawing" {
+  set_time_limit(480s)
+  var chance = random.new(each(1, 2, 3)), behind = List<Step>(), ahead = List<Step>()
+  tab = open_tab("/")
+  stroke(tab, "Dye", [])
+  keep_flying_as(tab, "Kept")
+  kept = saved_in(tab).flying
+  stroke(tab, "Wall", ["up"])
+  tab.reload()
+  var shown = Step { flying: saved_in(tab).flying, is_drawn: true }, own = saved_in(tab).own
+  for _ in 0..30 {
+    deed = chance.below(8)
+    if deed < 4 {
+      match deed {
+        0 => choose(tab, "Heart")
+        1 => stroke(tab, "Vent", ["up", "up"])
+        else => fly_kept(tab, "Kept")
+      }
+
+      if deed == 1 and saved_in(tab).flying == shown.flying { continue }
+      behind.push(shown)
+      ahead.clear()
+      shown = Step {
+        flying: if deed < 2 { saved_in(tab).flying } else { kept },
+        is_drawn: deed == 1,
+      }
+    } else if deed < 6 {
+      tab.press("ctrl+z")
+      if behind.pop() is some(earlier) { ahead.push(replace(edit shown, earlier)) }
+    } else if deed == 6 {
+      tab.press("ctrl+shift+z")
+      if ahead.pop() is some(later) { behind.push(replace(edit shown, later)) }
+    } else {
+      tab.reload()
+      (behind, ahead) = ([], [])
+    }
+
+    if shown.is_drawn { own = shown.flying }
+    expect saved_in(tab) == Saved { flying: shown.flying, own }
+  }
+}
+
+test "a kept balloon that's flying at a reload doesn't become Your drawing by way of Undo" {
+  tab = open_tab("/")
+  stroke(tab, "Dye", [])
+  keep_flying_as(tab, "Kept")
+  stroke(tab, "Wall", ["up"])
+  fly_kept(tab, "Kept")
+  before = saved_in(tab)
+  tab.reload()
+  choose(tab, "Fox")
+  tab.press("ctrl+z")
+  expect saved_in(tab) == before and before.flying != before.own
 }

@@ -55,6 +55,18 @@ pub fn keep_as(tab: BrowserTab, name: Str) {
   tab.press("enter")
 }
 
+// Keeps the balloon that's flying.
+pub fn keep_flying_as(tab: BrowserTab, name: Str) {
+  open_hangar(tab)
+  keep_as(tab, name)
+  close_hangar(tab)
+}
+
+pub fn fly_kept(tab: BrowserTab, name: Str) {
+  open_hangar(tab)
+  tab.click("Fly {name}")
+}
+
 // How far the highest cloth is above the highest knot of the collar.
 pub fn meters_above_collar(hanging: Cloth, pose: Pose) -> F32 {
   top_of(hanging.tied, hanging, pose) - top_of(grid.cells_where(pattern.is_collar), hanging, pose)
