@@ -38,14 +38,17 @@ dialog { user-select: text; -webkit-user-select: text; overflow-wrap: anywhere; 
 .hangar > header { display: flex; align-items: center; gap: 0.75rem; }
 .hangar h2 { margin: 0; font: italic 400 1.45rem Georgia, serif; color: #ffdca8; }
 .hangar ul { display: grid; grid-template-columns: repeat(auto-fill, minmax(min(20rem, 100%), 1fr)); gap: 0.6rem; margin: 0; padding: 0; list-style: none; outline: none; }
-.hangar li { display: grid; grid-template-columns: 5rem minmax(0, 1fr); align-content: start; gap: 0.4rem 0.7rem; margin: 0; padding: 0.5rem; border-radius: 0.8rem; background: #ffffff0d; }
+.hangar li { display: grid; grid-template-columns: 5rem minmax(0, 1fr); align-content: start; gap: 0 0.7rem; margin: 0; padding: 0.5rem; border-radius: 0.8rem; background: #ffffff0d; }
 .hangar li > svg { width: 100%; border-radius: 0.5rem; background: #1b2450; shape-rendering: crispEdges; }
 .hangar .walls { fill: #000a; }
 .hangar .vents { fill: #fff8; }
 .hangar h3 { margin: 0; font-size: 1rem; white-space: pre-wrap; }
+.hangar li .row { --gap: 0.15rem; margin-top: 0.3rem; }
+.hangar li > :nth-child(n + 3) { grid-column: 1 / -1; margin-top: 0.4rem; }
 .naming { display: flex; flex-flow: row wrap; gap: 0 0.4rem; }
 .naming input { flex: 1 1 6rem; width: 0; }
-.naming p { flex: 0 0 100%; margin: 0.3rem 0 0; font-size: 0.85rem; color: #ffdca8; white-space: pre-wrap; }
+.naming p, .hangar li > p { flex: 0 0 100%; margin: 0.3rem 0 0; font-size: 0.85rem; color: #ffdca8; white-space: pre-wrap; }
+.naming p:empty, .hangar li > p:empty { margin: 0; }
 
 @media (max-width: 640px) {
   main > header { top: 0.6rem; left: 0.7rem; }

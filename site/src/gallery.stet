@@ -3,7 +3,7 @@ import icons { Icon }
 import page
 import widgets/dialog
 import ./drawing
-import ./hangar { Kept, Refusal }
+import ./hangar { Hangar, Kept, Refusal }
 import ./keeper { Unsaved }
 import ./names { Name, longest_name, name_from }
 import ./pattern { Pattern }
@@ -126,6 +126,51 @@ view KeepForm(autofocus: Bool) {
 }
 
 view Card(balloon: Kept) {
+  // This is none unless it's being renamed.
+  var new_name: Text? = none
+  var remark = ""
+
+  // Returns whether the change was made.
+  fn change(make_change: fn(edit Hangar) fails Refusal) -> Bool {
+    @remark = ""
+    keeper.change(make_change) catch e {
+      @remark = match e {
+        Refusal(refusal) => reason_for(refusal)
+        Unsaved(_) => unsaved
+      }
+
+      return false
+    }
+
+    true
+  }
+
+  fn rename(typed: Str) {
+    name = name_from(typed) else {
+      @remark = name_rule
+      return
+    }
+
+    if change((edit it) => it.rename(balloon, name)) { stop_renaming() }
+  }
+
+  fn stop_renaming() {
+    (@new_name, @remark) = (none, "")
+    Window.focus("rename-{balloon.id}")
+  }
+
+  action delete(seen: Kept) {
+    skip if running
+
+    agrees = await dialog.confirm(
+      "Delete “{seen.name}”?",
+      detail: "Its drawing and its best flight will be lost.",
+      accept: "Delete",
+      is_destructive: true,
+    )
+    if agrees { _ = change((edit it) => it.delete(seen)) }
+  }
+
   <li>
     <Thumbnail drawn={balloon.drawn} aria-label="Picture of {balloon.name}"/>
     <div>
@@ -135,7 +180,34 @@ view Card(balloon: Kept) {
         <button class="small" aria-label="Fly {balloon.name}" on.click={fly(balloon.drawn)}>
           "Fly"
         </button>
+        <button
+          id="rename-{balloon.id}"
+          class="small ghost"
+          aria-label="Rename {balloon.name}"
+          on.click={(@new_name, @remark) = (balloon.name, "")}
+        >
+          "Rename"
+        </button>
+        <button class="small ghost" aria-label="Delete {balloon.name}" on.click={delete(balloon)}>
+          "Delete"
+        </button>
       </div>
     </div>
+    if @new_name is some(typed) {
+      <form class="naming" on.submit={rename(typed)} on.keydown.escape.prevent={stop_renaming()}>
+        <input
+          aria-label="New name"
+          autocomplete="off"
+          autofocus
+          value={typed}
+          on.input={@new_name = value}
+        />
+        <button>"Save"</button>
+        <button type="button" class="ghost" aria-label="Cancel renaming" on.click={stop_renaming()}>
+          "Cancel"
+        </button>
+      </form>
+    }
+    <p role="status">{@remark}</p>
   </li>
 }

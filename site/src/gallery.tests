@@ -238,3 +238,89 @@ test "a kept balloon that's flying at a reload doesn't become Your drawing by wa
   tab.press("ctrl+z")
   expect saved_in(tab) == before and before.flying != before.own
 }
+
+fn rename(tab: BrowserTab, name: Str, to: Str) {
+  tab.click("Rename {name}")
+  tab.type("New name", to)
+  tab.press("enter")
+}
+
+fn remarks_in(tab: BrowserTab) -> Text { tab.texts(css(".hangar li > p")).join("") }
+
+test "the hangar holds 24, the latest kept first, and is the same in a tab that was open all along" {
+  set_time_limit(480s)
+  (tab, other) = (open_tab("/"), open_tab("/"))
+  open_hangar(other)
+  open_hangar(tab)
+  for number in 1..=24 { keep_as(tab, "No. {number}") }
+  var names: List<Text> = List.filled_by(24, index => "No. {24 - index}")
+  keep_as(tab, "Spare")
+  expect outcome_in(tab)
+    == "The hangar is full, with 24 balloons. Delete one, or replace one by keeping under its name."
+  expect names_in(tab) == names
+  keep_as(tab, "No. 7")
+  tab.click("Replace")
+  names.insert(0, names.remove(17))
+  expect names_in(tab) == names
+  rename(tab, "No. 22", "Renamed")
+  names[3] = "Renamed"
+  expect names_in(tab) == names
+  tab.click("Delete No. 24")
+  tab.click("Delete")
+  keep_as(tab, "Spare")
+  _ = names.remove(1)
+  names.insert(0, "Spare")
+  expect names_in(tab) == names and names_in(other) == names and names.size == 24
+}
+
+test "renaming to another's name or to none is refused, but a name's own case can change" {
+  tab = open_tab("/")
+  open_hangar(tab)
+  for name in ["Moby", "Dick"] { keep_as(tab, name) }
+  rename(tab, "Dick", " moby")
+  expect remarks_in(tab) == "Another balloon is called “Moby”."
+  rename(tab, "Dick", " ")
+  expect remarks_in(tab) == "A name needs 1 to 30 characters."
+
+  // Escape only ends the renaming.
+  tab.press("escape")
+  expect names_in(tab) == ["Dick", "Moby"] and tab.is_focused("Rename Dick")
+  rename(tab, "Moby", "MOBY ")
+  expect names_in(tab) == ["Dick", "MOBY"] and tab.is_focused("Rename MOBY")
+  tab.set_storage_full(true)
+  rename(tab, "Dick", "Richard")
+  expect remarks_in(tab) == "This browser wouldn't save that, so the hangar is as it was."
+  expect names_in(tab) == ["Dick", "MOBY"]
+}
+
+test "deleting asks first, and spares a drawing that another tab kept while the question was up" {
+  (tab, other) = (open_tab("/"), open_tab("/"))
+  keep_flying_as(tab, "Moby")
+  open_hangar(tab)
+  tab.click("Delete Moby")
+  expect tab.is_visible("Delete “Moby”?")
+  tab.click("Cancel")
+  tab.click("Delete Moby")
+  choose(other, "Fox")
+  open_hangar(other)
+  keep_as(other, "Moby")
+  other.click("Replace")
+  tab.click("Delete")
+  expect remarks_in(tab) == "Another tab has just changed that balloon, so it was left alone."
+  expect names_in(tab) == ["Moby"]
+  tab.click("Delete Moby")
+  tab.click("Delete")
+  expect names_in(tab) == [] and names_in(other) == []
+}
+
+test "a tab that missed another's Keep doesn't lose it, or take its name unasked" {
+  tab = open_tab("/")
+  open_hangar(tab)
+  keep_as(tab, "Moby")
+  saved = tab.stored(:local, tab.stored_keys(:local)[0]) else panic("nothing was saved")
+  tab.store(:local, "hangar/unheard", saved.replace("Moby", "Dick"), is_heard: false)
+  keep_as(tab, "dick")
+  tab.click("Cancel")
+  keep_as(tab, "Ahab")
+  expect names_in(tab).sorted() == ["Ahab", "Dick", "Moby"]
+}
