@@ -23,6 +23,12 @@ const commands = [
 var listener = Listener()
 
 fn press_key(event: KeyEvent) {
+  if gallery.owns_key(event) {
+    // Enter or Space would otherwise press the button that has got the focus back.
+    if event.repeat { event.prevent_default() }
+    return
+  }
+
   match @listener.press(event, commands) {
     some(:switch_mode) => if not event.repeat { session.switch_mode() }
     some(:undo) => drawing.go_back()

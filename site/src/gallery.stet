@@ -32,6 +32,21 @@ fn close() {
   if @open_door.take() == some(:menu) { Window.focus("festival") }
 }
 
+// Only the latest key to go down repeats, so it's enough to know whether that went down here.
+var has_latest_key = false
+
+fn take_key(event: KeyEvent) {
+  @has_latest_key = true
+  event.stop_propagation()
+}
+
+// Whether a key that has reached the page is really the hangar's. It may have been held since the
+// hangar closed, or pressed in it while nothing had the focus.
+pub fn owns_key(event: KeyEvent) -> Bool {
+  @has_latest_key = @open_door is not none or (@has_latest_key and event.repeat)
+  @has_latest_key
+}
+
 fn reason_for(refusal: Refusal) -> Text {
   match refusal {
     :full => "The hangar is full, with {hangar.capacity} balloons. Delete one, or replace one by keeping under its name."
@@ -91,7 +106,12 @@ fn fly(drawn: Pattern) {
 
 pub view HangarDialog() {
   if @open_door is some(door) {
-    <dialog.Dialog class="hangar" aria-label="Hangar" on.close={close()}>
+    <dialog.Dialog
+      class="hangar"
+      aria-label="Hangar"
+      on.close={close()}
+      on.keydown={take_key(event)}
+    >
       <header>
         <h2>"Hangar"</h2>
         <span class="muted">"{keeper.balloons.size} of {hangar.capacity}"</span>
