@@ -33,7 +33,7 @@ aside p { min-height: 3em; color: #ffdca8; }
 aside .ledger { margin-top: 0.4rem; padding-top: 0.4rem; border-top: 1px solid #fff2; }
 
 dialog { user-select: text; -webkit-user-select: text; overflow-wrap: anywhere; }
-.hangar { width: 46rem; background: #0d1128f0; }
+.hangar { width: 46rem; background: #0d1128; }
 .hangar::backdrop { background: #0004; backdrop-filter: none; }
 .hangar > header { display: flex; align-items: center; gap: 0.75rem; }
 .hangar h2 { margin: 0; font: italic 400 1.45rem Georgia, serif; color: #ffdca8; }
@@ -44,11 +44,22 @@ dialog { user-select: text; -webkit-user-select: text; overflow-wrap: anywhere; 
 .hangar .vents { fill: #fff8; }
 .hangar h3 { margin: 0; font-size: 1rem; white-space: pre-wrap; }
 .hangar li .row { --gap: 0.15rem; margin-top: 0.3rem; }
+.hangar li .row button { padding-inline: 0.5rem; }
 .hangar li > :nth-child(n + 3) { grid-column: 1 / -1; margin-top: 0.4rem; }
 .naming { display: flex; flex-flow: row wrap; gap: 0 0.4rem; }
 .naming input { flex: 1 1 6rem; width: 0; }
 .naming p, .hangar li > p { flex: 0 0 100%; margin: 0.3rem 0 0; font-size: 0.85rem; color: #ffdca8; white-space: pre-wrap; }
 .naming p:empty, .hangar li > p:empty { margin: 0; }
+.offer { position: fixed; top: 6.2rem; left: 1.25rem; display: grid; grid-template-columns: 1fr auto; align-items: center; gap: 0.4rem; width: 17rem; padding: 0.6rem 0.8rem; border-radius: 0.8rem; background: #0a0d20d0; overflow-wrap: anywhere; }
+.offer > p { margin: 0; white-space: pre-wrap; }
+.offer form { grid-column: 1 / -1; }
+.toasts { --toasts-inset: auto 1rem 9rem auto; }
+main:has(.hangar) .toasts { --toasts-inset: auto 1rem 1rem auto; }
+
+/* On a second row, the table's bar would cover the basket. */
+@media (640px < width <= 880px) {
+  .drawing .bar button:not(.plain) { padding-inline: 0.4rem; }
+}
 
 @media (max-width: 640px) {
   main > header { top: 0.6rem; left: 0.7rem; }
@@ -56,4 +67,7 @@ dialog { user-select: text; -webkit-user-select: text; overflow-wrap: anywhere; 
   aside { top: 0.5rem; right: 0.5rem; width: 9.5rem; padding: 0.4rem 0.6rem; font-size: 0.7rem; }
   main > footer { inset-inline: 0.3rem; justify-content: center; text-align: center; }
   .bar button { padding-inline: 0.55rem; }
+  .hangar { padding: 0.75rem; }
+  .offer { inset: auto 0.3rem 9rem; width: auto; }
+  .drawing .offer { inset: 9rem 0.3rem auto; }
 }

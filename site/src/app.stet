@@ -3,6 +3,7 @@ import browser
 import icons { Icon }
 import widgets/menus
 import widgets/shortcuts { Command, Listener }
+import widgets/toasts
 import ./cockpit
 import ./drawing
 import ./gallery
@@ -73,11 +74,13 @@ view Page() {
       on.blur={drawing.leave_paper()}
     ></canvas>
     <Heading/>
+    <gallery.Offer/>
     <Instruments/>
     <footer>
       if session.is_drawing { <drawing.Toolbar/> } else { <cockpit.Levers/> }
     </footer>
     <gallery.HangarDialog/>
+    <toasts.ToastList/>
     if session.has_gpu == false { <p class="alert no-gpu">"This page needs WebGPU."</p> }
   </main>
 }

@@ -1,10 +1,14 @@
 // The hangar as the player sees it: a dialog with a form to keep a balloon, and a card for each.
+import browser
 import icons { Icon }
 import page
+import router
 import widgets/dialog
+import widgets/toasts
 import ./drawing
 import ./hangar { Hangar, Kept, Refusal }
 import ./keeper { Unsaved }
+import ./link { Parcel }
 import ./names { Name, longest_name, name_from }
 import ./pattern { Pattern }
 import ./session
@@ -19,12 +23,17 @@ var typed_name = ""
 // What came of the latest Keep.
 var outcome = ""
 
+// The balloon that a link brought, until it's kept or turned down.
+var offer: Parcel? = none
+
+// The kept balloon whose link is showing.
+var sending: Text? = none
+
 const name_rule = "A name needs 1 to {longest_name} characters."
 
 pub fn open(door: Door) {
   keeper.look_again()
-  @open_door = door
-  @outcome = ""
+  (@open_door, @outcome, @sending) = (door, "", none)
 }
 
 // If the focus went back to the menu's button, the flying keys would open it again.
@@ -95,6 +104,8 @@ fn try_to_keep(name: Name, drawn: Pattern, doomed: Kept?) -> Kept? {
 
   @outcome = "Kept as “{name}”."
   @typed_name = ""
+  if @offer?.drawn == drawn { @offer = none }
+  if @open_door is none { toasts.show(@outcome, kind: :success) }
   none
 }
 
@@ -102,6 +113,41 @@ fn fly(drawn: Pattern) {
   drawing.start_from(drawn, is_borrowed: true)
   @open_door = none
   Window.focus("festival")
+}
+
+task open_link {
+  restart on router.fragment()
+
+  fragment = router.fragment()
+  if fragment.is_empty() { return }
+  if link.read(fragment) is some(parcel) {
+    fly(parcel.drawn)
+    (@offer, @typed_name, @outcome) = (parcel, parcel.name, "")
+  } else {
+    toasts.show(
+      "This page couldn't read the link, which may have been cut short.",
+      kind: :error,
+      duration: 0s,
+    )
+  }
+
+  // Or else a reload would launch it again, in place of what's flying by then.
+  router.replace("/")
+}
+
+// Keep takes the present drawing, so it's only offered while that's the one that was sent.
+pub view Offer() {
+  live is_showing = @open_door is none and @offer?.drawn == session.current_pattern()
+
+  if @is_showing and @offer is some(parcel) {
+    <section class="offer" aria-label="Sent balloon" on.keydown={take_key(event)}>
+      <p role="status">"You've been sent “{parcel.name}”."</p>
+      <button class="ghost icon small" aria-label="Don't keep it" on.click={@offer = none}>
+        <Icon name={icons.x}/>
+      </button>
+      <KeepForm autofocus={false}/>
+    </section>
+  }
 }
 
 pub view HangarDialog() {
@@ -179,6 +225,20 @@ view Card(balloon: Kept) {
     Window.focus("rename-{balloon.id}")
   }
 
+  live address =
+    "{window.origin}/#{link.write(Parcel { name: balloon.name, drawn: balloon.drawn })}"
+
+  action send() {
+    restart if running
+
+    (@sending, @remark) = (balloon.id, "")
+    @remark = if await Clipboard.write(@address) {
+      "The link is copied."
+    } else {
+      "This browser wouldn't copy the link, so copy it from here."
+    }
+  }
+
   action delete(seen: Kept) {
     skip if running
 
@@ -208,6 +268,9 @@ view Card(balloon: Kept) {
         >
           "Rename"
         </button>
+        <button class="small ghost" aria-label="Send {balloon.name}" on.click={send()}>
+          "Send"
+        </button>
         <button class="small ghost" aria-label="Delete {balloon.name}" on.click={delete(balloon)}>
           "Delete"
         </button>
@@ -227,6 +290,9 @@ view Card(balloon: Kept) {
           "Cancel"
         </button>
       </form>
+    }
+    if @sending == balloon.id {
+      <input readonly aria-label="Link" value={@address} autofocus on.mount={element.select()}/>
     }
     <p role="status">{@remark}</p>
   </li>

@@ -400,3 +400,110 @@ test "a key that was held before the hangar opened is let go in it" {
   tab.key_up("a")
   expect hands_in(tab) == Controls {}.summary()
 }
+
+// Sends a kept balloon, and gives the link without the site's own address.
+fn link_to(tab: BrowserTab, name: Str) -> Text {
+  open_hangar(tab)
+  tab.click("Send {name}")
+  address = tab.value("Link")
+  expect tab.copied() == address and remarks_in(tab) == "The link is copied."
+  expect address.starts_with("http") and address.size <= 4000 and tab.is_focused("Link")
+  close_hangar(tab)
+  "/#{address.cut_text("/#").1 else panic("the link is {address}")}"
+}
+
+// A link that a friend has made, in another browser.
+fn link_from_friend(drawn: Pattern, name: Str) -> Text {
+  tab = open_blank_tab(browser: "sender")
+  tab.store(:local, "sketchbook", json.encode(Saved { flying: drawn, own: drawn }))
+  tab.visit("/")
+  keep_flying_as(tab, name)
+  link_to(tab, name)
+}
+
+test "a link launches any drawing in a new browser, keeps nothing, and gives way to later strokes" {
+  set_time_limit(240s)
+  name = each("🎈".repeat(30), "<b>Zoë & 月?</b>")
+  drawn = helpers.jumble(7)
+  tab = open_tab(link_from_friend(drawn, name))
+  expect tab.is_visible("You've been sent “{name}”.") and tab.value("Name") == name
+  expect saved_in(tab) == Saved { flying: drawn } and tab.stored_keys(:local) == ["sketchbook"]
+  load = figures_in(tab)[1]
+  stroke(tab, "Cloth", [], along: ["shift+up", "shift+up", "shift+left"])
+  (redrawn, heavier) = (saved_in(tab), figures_in(tab)[1])
+  expect redrawn.flying != drawn and redrawn.own == redrawn.flying and heavier != load
+  tab.reload()
+  expect saved_in(tab) == redrawn and figures_in(tab)[1] == heavier and tab.address() == "/"
+  open_hangar(tab)
+  expect names_in(tab) == []
+}
+
+test "a sent balloon can be kept as it's offered, and then comes back patch for patch" {
+  drawn = helpers.jumble(8)
+  tab = open_tab(link_from_friend(drawn, "Jumble"))
+  tab.focus("Name")
+  type_keys(tab, "end space a d e left right ctrl+shift+z")
+  expect is_pilot_flying(tab) and not tab.is_visible("Fly it")
+  tab.click("Keep")
+  expect tab.is_visible("Kept as “Jumble ade”.") and not tab.is_visible("Keep")
+  choose(tab, "Fox")
+  tab.reload()
+  fly_kept(tab, "Jumble ade")
+  expect saved_in(tab) == Saved { flying: drawn }
+}
+
+test "a link leaves Your drawing and the hangar alone, and Undo goes back from it" {
+  address = link_from_friend(Shape.whale.pattern(), "Moby")
+  tab = open_tab("/")
+  stroke(tab, "Cut", ["shift+up"])
+  keep_flying_as(tab, "moby")
+  before = saved_in(tab)
+  tab.visit(address)
+  expect figures_in(tab)[1] == "0 of 265 kg" and saved_in(tab).own == before.own
+  tab.press_in("Name", "enter")
+  expect tab.is_visible("Replace “moby”?")
+  tab.click("Cancel")
+  tab.press_in("Balloons", "ctrl+z")
+  expect saved_in(tab) == before and not tab.is_visible("You've been sent “Moby”.")
+  tab.press("ctrl+shift+z")
+  expect saved_in(tab).own == before.own and tab.is_visible("You've been sent “Moby”.")
+  tab.click("Don't keep it")
+  expect not tab.is_visible("You've been sent “Moby”.")
+  fly_kept(tab, "moby")
+  expect saved_in(tab) == before
+}
+
+test "a link that's cut short is refused, and the page opens as it otherwise would" {
+  address = link_from_friend(helpers.box(), "Box")
+  earlier = open_tab("/")
+  stroke(earlier, "Dye", [])
+  for name in ["One", "Two"] { keep_flying_as(earlier, name) }
+  choose(earlier, "Fox")
+  (before, fox) = (saved_in(earlier), figures_in(earlier))
+  tab = open_tab(address.first_bytes(each(address.size - 10, 4)))
+  expect tab.is_visible("This page couldn't read the link, which may have been cut short.")
+  expect figures_in(tab) == fox and saved_in(tab) == before and before.own is not none
+  open_hangar(tab)
+  expect names_in(tab) == ["Two", "One"]
+}
+
+test "on a phone, the hangar and the offer fit the window and work by touch, with the widest name" {
+  set_time_limit(240s)
+  name = "W".repeat(30)
+  tab = open_blank_tab()
+  tab.add_touch_screen()
+  tab.resize(340, 600)
+  tab.visit(link_from_friend(helpers.box(), name))
+  banner = tab.bounding_box(css(".offer"))
+  for other in ["main > header", "aside", "main > footer"] {
+    expect not banner.overlaps(tab.bounding_box(css(other)))
+  }
+
+  expect not tab.overflows_horizontally(css(".offer")) and banner.x + banner.width <= 340.0
+  for label in ["Keep", "Balloons", "Hangar", "Send {name}", "Rename {name}"] { tab.tap(label) }
+  box = tab.bounding_box(css(".hangar"))
+  expect box.x >= 0.0 and box.x + box.width <= 340.0 and box.y + box.height <= 600.0
+  expect not tab.overflows_horizontally(css(".hangar, .hangar li"))
+  for label in ["Delete {name}", "Delete"] { tab.tap(label) }
+  expect names_in(tab) == [] and is_pilot_flying(tab)
+}
