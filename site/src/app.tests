@@ -1,18 +1,8 @@
-import test_tabs { BrowserTab, becomes_true, css, open_blank_tab, open_tab, wait }
+import test_tabs { BrowserTab, becomes_true, css, open_tab, wait }
 import ./controls { Controls }
-import ./helpers { hands_in }
+import ./helpers { hands_in, open_festival }
 
 with test_tabs
-
-fn open_festival() -> BrowserTab {
-  tab = open_blank_tab()
-  tab.add_gpu()
-  tab.resize(800, 500)
-  tab.set_frame_rate(10)
-  tab.set_gpu_drawing(false)
-  tab.visit("/")
-  tab
-}
 
 // Drawing in software is slow, so it's only on for the frames that a test looks at.
 fn look_after(tab: BrowserTab, time: Duration) {

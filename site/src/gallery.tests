@@ -3,7 +3,7 @@ import random
 import test_tabs { BrowserTab, css, open_blank_tab, open_tab }
 import ./controls { Controls }
 import ./helpers {
-  hands_in, choose, close_hangar, fly_kept, keep_as, keep_flying_as, names_in, open_hangar,
+  choose, close_hangar, fly_kept, hands_in, keep_as, keep_flying_as, names_in, open_hangar, stroke,
 }
 import ./shapes { Shape }
 
@@ -131,16 +131,6 @@ fn saved_in(tab: BrowserTab) -> Saved {
 }
 
 fn figures_in(tab: BrowserTab) -> List<Text> { tab.texts(css("dd")) }
-
-// Draws a stroke with the keyboard's pen, which stays where each key leaves it.
-fn stroke(tab: BrowserTab, tool: Str, to_start: [Str], along: [Str] = []) {
-  if not tab.is_visible("Fly it") { tab.click("Draw") }
-  tab.click(tool)
-  for key in to_start { tab.press_in(css("canvas"), key) }
-  tab.press_in(css("canvas"), "enter")
-  for key in along { tab.press(key) }
-  tab.press("enter")
-}
 
 test "a kept balloon flies as a ready-made one does, and strokes change only the one that's flying" {
   set_time_limit(240s)

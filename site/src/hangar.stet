@@ -1,4 +1,5 @@
 // The balloons that the player has kept, and what may be done with them.
+import ./grid { Cell }
 import ./names { Name, is_same_name }
 import ./pattern { Pattern }
 
@@ -129,4 +130,18 @@ pub fn Hangar.delete(edit self, seen: Kept) {
 
   if not @holds(seen) { fail Refusal.changed }
   _ = @kept.swap_remove(seen.id)
+}
+
+// The player has scored this many hovers in one flight of `flown`.
+pub fn Hangar.record(edit self, flown: Pattern, hovers: Size) {
+  claim @kept.size == old @kept.size
+  claim every id, was in old @kept {
+    is_alike = every cell: Cell { was.drawn.part(cell) == flown.part(cell) }
+    @kept.get(id)
+      == (if is_alike and hovers > was.best { Kept { ..was, best: hovers } } else { was })
+  }
+
+  for _, edit balloon in @kept {
+    if balloon.drawn.parts() == flown.parts() { balloon.best = max(balloon.best, hovers) }
+  }
 }

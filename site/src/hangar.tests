@@ -50,3 +50,17 @@ test "a replaced balloon keeps its best only if nothing but its dye has changed"
   _ = hangar.keep("Twin", box(), "b", none)
   expect hangar.named("Box").best == best and hangar.named("Twin").best == 0
 }
+
+test "a flight raises the best of each balloon with its cloth, walls and vents, and lowers none" {
+  var dyed = box(), with_scrap = box()
+  paint_box(edit dyed, :dye(:blue), 0, 0, 28, 48)
+  paint_box(edit with_scrap, :cloth(:red), 3, 3, 4, 4)
+  var hangar = Hangar([
+    Kept { id: "a", name: "Dyed", drawn: dyed, best: 1, turn: 4 },
+    Kept { id: "b", name: "Champion", drawn: box(), best: 5, turn: 3 },
+    Kept { id: "c", name: "Walled", drawn: box_with_pocket(), best: 0, turn: 2 },
+    Kept { id: "d", name: "Scrappy", drawn: with_scrap, best: 0, turn: 1 },
+  ])
+  hangar.record(box(), 2)
+  expect hangar.latest_first().map(balloon => balloon.best) == [2, 5, 0, 0]
+}

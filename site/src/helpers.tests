@@ -1,6 +1,6 @@
 // Plain balloons and questions that several modules' tests use.
 import random
-import test_tabs { BrowserTab, css }
+import test_tabs { BrowserTab, css, open_blank_tab }
 import ./cloth { Cloth }
 import ./grid
 import ./pattern { Brush, Dye, Part, Patch, Pattern }
@@ -35,6 +35,17 @@ pub fn jumble(seed: u64) -> Pattern {
   drawn
 }
 
+// The world only steps where there's a GPU.
+pub fn open_festival() -> BrowserTab {
+  tab = open_blank_tab()
+  tab.add_gpu()
+  tab.resize(800, 500)
+  tab.set_frame_rate(10)
+  tab.set_gpu_drawing(false)
+  tab.visit("/")
+  tab
+}
+
 // The summary of the controls that the player is holding.
 pub fn hands_in(tab: BrowserTab) -> Text {
   tab.attribute(css("main"), "data-hands") else panic("the autopilot is flying")
@@ -65,6 +76,16 @@ pub fn keep_flying_as(tab: BrowserTab, name: Str) {
 pub fn fly_kept(tab: BrowserTab, name: Str) {
   open_hangar(tab)
   tab.click("Fly {name}")
+}
+
+// Draws a stroke with the keyboard's pen, which stays where each key leaves it.
+pub fn stroke(tab: BrowserTab, tool: Str, to_start: [Str], along: [Str] = []) {
+  if not tab.is_visible("Fly it") { tab.click("Draw") }
+  tab.click(tool)
+  for key in to_start { tab.press_in(css("canvas"), key) }
+  tab.press_in(css("canvas"), "enter")
+  for key in along { tab.press(key) }
+  tab.press("enter")
 }
 
 // How far the highest cloth is above the highest knot of the collar.

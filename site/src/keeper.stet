@@ -2,9 +2,11 @@
 // tab's change to it, can't touch the others.
 import json { Json }
 import storage
+import widgets/toasts
 import ./chart
 import ./hangar { Hangar, Kept }
 import ./names { Name }
+import ./pattern { Pattern }
 
 const prefix = "hangar/"
 
@@ -47,6 +49,12 @@ pub fn change<E>(make_change: fn(edit Hangar) fails E) fails E | Unsaved {
 
   look_again()
   if not is_saved { fail Unsaved {} }
+}
+
+pub fn record(flown: Pattern, hovers: Size) {
+  change((edit it) => it.record(flown, hovers)) catch _ {
+    toasts.show("This browser wouldn't save your best flight.", kind: :warning)
+  }
 }
 
 fn save(id: Str, balloon: Kept?) -> Bool {

@@ -6,6 +6,7 @@ import shading { Vec2, vec2 }
 import ./cockpit
 import ./controls { step_seconds }
 import ./drawing
+import ./keeper
 import ./painter { Painter }
 import ./pattern { Pattern }
 import ./readings { Readings }
@@ -48,6 +49,12 @@ task find_gpu {
   }
 }
 
+fn step() {
+  counted = @festival.streak.hovers
+  @festival.step(cockpit.hands, @is_drawing)
+  if @festival.streak.hovers > counted { keeper.record(current_pattern(), @festival.streak.hovers) }
+}
+
 task play {
   run while @has_gpu == true and @screen is some(canvas)
 
@@ -60,7 +67,7 @@ task play {
     unspent = min(unspent + (now - last_frame) / 1000.0, 6.25 * step_seconds)
     last_frame = now
     while unspent >= step_seconds {
-      @festival.step(cockpit.hands, @is_drawing)
+      step()
       unspent -= step_seconds
     }
 

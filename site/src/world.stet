@@ -6,12 +6,14 @@ import ./contest { Contest }
 import ./controls { Controls, step_seconds }
 import ./currents { flows_on }
 import ./flight { Flight }
+import ./grid { Cell }
 import ./interior { cools_its_pockets, is_fresh, is_resewn, pockets_tend_to_cold }
 import ./motes { Motes }
 import ./pattern { Pattern }
 import ./pilot
 import ./pose { Pose }
 import ./stage { Framing, Stage }
+import ./streak { Streak }
 
 // The ground crew hand over a balloon that's nearly ready to lift.
 const first_warmth = 0.24
@@ -23,6 +25,7 @@ pub type World {
   pub readonly cloth: Cloth,
   pub readonly motes: Motes = Motes(),
   pub readonly game: Contest = Contest(),
+  pub readonly streak: Streak = Streak(Contest()),
   pub readonly close_up: F32 = 0,
   pub readonly since_hover: F32 = 100,
   time: F64 = 0.0,
@@ -34,6 +37,9 @@ pub type World {
   // Drawing never moves the balloon, and neither that nor a launch changes the contest.
   claim every method except [step, launch] { @craft.flight == old @craft.flight }
   claim every pub method except [step] { @game == old @game }
+  // A flight's count has only hovers that the player scored, and is 0 on the raft.
+  claim @streak.hovers <= @game.score
+  claim if @craft.flight.height == 0 { @streak.hovers == 0 }
 
 pub fn World.new(take drawn: Pattern) -> World {
   claim is_fresh(result.craft.inside, drawn) and result.craft.steps_stuck == 0
@@ -44,7 +50,9 @@ pub fn World.new(take drawn: Pattern) -> World {
 
 pub fn World.launch(edit self, take drawn: Pattern) {
   claim is_fresh(@craft.inside, drawn) and @craft.steps_stuck == 0
+  claim @streak == Streak(@game)
 
+  @streak = Streak(@game)
   @craft = Balloon(drawn, warmth: first_warmth)
   @cloth = Cloth(@craft.inside.bag)
 }
@@ -53,11 +61,17 @@ pub fn World.resew(edit self, take drawn: Pattern) {
   claim @craft.inside.bag.pattern == drawn and is_resewn(old @craft.inside.air, @craft.inside)
   claim flows_on(old @craft.inside.flow, @craft.inside.flow, @craft.inside.bag)
   claim @craft.steps_stuck == stuck_after_redrawing(old @craft, drawn)
+  claim if every cell: Cell { drawn.part(cell) == (old @craft.inside.bag.pattern).part(cell) } {
+    @streak == old @streak
+  } else {
+    @streak == Streak(@game)
+  }
 
   // No stroke moves or stiffens the cloth that was already there.
   claim every cell in old @cloth.tied { identical(@cloth.knots[cell], (old @cloth.knots)[cell]) }
 
   if drawn == @craft.inside.bag.pattern { return }
+  if drawn.parts() != @craft.inside.bag.pattern.parts() { @streak = Streak(@game) }
   @craft.resew(drawn)
   @cloth.resew(@craft.inside.bag, @flying_pose())
 }
@@ -67,6 +81,14 @@ pub fn World.step(edit self, player: Controls?, is_drawing: Bool) {
   // It flies and scores the same whatever the cloth, the motes, the clock and the drawing table do.
   claim identical(@craft, flown(old @craft, old @game, player))
   claim @game == judged(old @game, @craft.flight, player is not none)
+
+  // In the air, the count rises just with the score, but for a hover that began before it did.
+  claim if @craft.flight.height == 0 {
+    @streak == Streak(@game)
+  } else {
+    @streak.hovers == old @streak.hovers + (if old @streak.is_spoiled { 0 } else { @game.score - old @game.score })
+      and @streak.is_spoiled == (old @streak.is_spoiled and @game.held > 0)
+  }
 
   claim @craft.inside.bag == old @craft.inside.bag
   claim cools_its_pockets(old @craft.inside.air, @craft.inside)
@@ -95,9 +117,10 @@ spec fn judged(before: Contest, flying: Flight, is_player: Bool) -> Contest {
 }
 
 fn World.judge(edit self, is_player: Bool) {
-  round = @game.round
+  before = copy @game
   @game.step(@game.standing(@craft.flight.meters(), @craft.flight.degrees()), is_player)
-  @since_hover = if @game.round > round { 0 } else { @since_hover + F32(step_seconds) }
+  @streak.step(before, @game, @craft.flight.height == 0)
+  @since_hover = if @game.round > before.round { 0 } else { @since_hover + F32(step_seconds) }
 }
 
 fn World.flying_pose(self) -> Pose {

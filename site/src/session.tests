@@ -1,0 +1,137 @@
+import test_tabs { BrowserTab, becomes_true, css, wait }
+import ./helpers {
+  choose, close_hangar, fly_kept, keep_as, keep_flying_as, open_festival, open_hangar, stroke,
+}
+
+with test_tabs
+
+data Dials { meters: F64, mark: F64, spare_lift: F64, hovers: F64 }
+
+fn dials_in(tab: BrowserTab) -> Dials {
+  shown = tab.texts(css(".flight dd"))
+    .map(text => text.words().list().filter_map(word => word.to_float()))
+  Dials {
+    meters: shown[0][0],
+    mark: shown[0][1],
+    spare_lift: shown[1][0] / shown[1][1] - 1.0,
+    hovers: shown[3][0],
+  }
+}
+
+// Flies to the mark with Space and the down arrow, going only by what the instruments say.
+fn fly_until(tab: BrowserTab, is_done: fn(Dials) -> Bool) {
+  var heights = [dials_in(tab).meters; 3], held: Text? = none
+  tab.focus(css("main"))
+  tab.press("left")
+  for _ in 0..400 {
+    dials = dials_in(tab)
+    if is_done(dials) {
+      if held is some(key) { tab.key_up(key) }
+      return
+    }
+
+    climb = ((dials.mark - dials.meters) * 0.3).clamp(-1.3, 1.3)
+    excess = dials.spare_lift - climb * 0.17 - (climb - (dials.meters - heights[0]) / 0.9) * 0.25
+    wanted: Text? = if excess < 0.0 { "space" } else if excess > 0.2 { "down" } else { none }
+    if wanted != held {
+      if held is some(key) { tab.key_up(key) }
+      if wanted is some(key) { tab.key_down(key) }
+    }
+
+    (heights, held) = ([heights[1], heights[2], dials.meters], wanted)
+    wait(300ms)
+  }
+
+  panic("two minutes' flying wasn't enough")
+}
+
+fn score_a_hover(tab: BrowserTab) {
+  before = dials_in(tab).hovers
+  fly_until(tab, dials => dials.hovers > before)
+}
+
+// Each kept balloon's name and best flight.
+fn bests_in(tab: BrowserTab) -> Text {
+  open_hangar(tab)
+  bests = tab.texts(css(".hangar h3, .hangar small")).join(" ")
+  close_hangar(tab)
+  bests.replace("Best flight: ", "")
+}
+
+test "a best flight goes on through dye and the pilot's hover, ends on the raft, and is shared" {
+  set_time_limit(720s)
+  tab = open_festival()
+  choose(tab, "Teardrop")
+  keep_flying_as(tab, "Plain")
+  stroke(tab, "Dye", ["shift+up"])
+  keep_flying_as(tab, "Spotted")
+  tab.click("Fly it")
+  choose(tab, "Fox")
+  keep_flying_as(tab, "Fox")
+  fly_kept(tab, "Plain")
+  score_a_hover(tab)
+  tab.click("Autopilot")
+
+  // The balloon flies on behind the hangar.
+  open_hangar(tab)
+  expect becomes_true(60s, () => dials_in(tab).mark == 3.0)
+  close_hangar(tab)
+  stroke(tab, "Dye", ["shift+up"])
+  tab.click("Fly it")
+  keep_flying_as(tab, "Late")
+  expect bests_in(tab) == "Late 0 hovers Fox 0 hovers Spotted 1 hover Plain 1 hover"
+  score_a_hover(tab)
+  bests = "Late 2 hovers Fox 0 hovers Spotted 2 hovers Plain 2 hovers"
+  expect bests_in(tab) == bests
+  tab.key_down("down")
+  wait(10s)
+  expect dials_in(tab).meters == 0.0
+  tab.key_up("down")
+  score_a_hover(tab)
+  expect dials_in(tab).hovers == 3.0 and bests_in(tab) == bests
+  tab.reload()
+  expect bests_in(tab) == bests
+}
+
+fn replace_kept(tab: BrowserTab, name: Str) {
+  open_hangar(tab)
+  keep_as(tab, name)
+  tab.click("Replace")
+  close_hangar(tab)
+}
+
+test "a wall that's undone still ends the count and its hover, and only dye keeps a best" {
+  set_time_limit(720s)
+  tab = open_festival()
+  choose(tab, "Teardrop")
+  keep_flying_as(tab, "Drop")
+  fly_kept(tab, "Drop")
+  score_a_hover(tab)
+  fly_until(
+    tab,
+    _ => tab.attribute(css("progress"), "value")?.to_float() is some(held) and held >= 0.5,
+  )
+  stroke(tab, "Wall", ["shift+up"])
+  tab.click("Undo")
+  tab.click("Fly it")
+  score_a_hover(tab)
+  score_a_hover(tab)
+  expect dials_in(tab).hovers == 3.0 and bests_in(tab) == "Drop 1 hover"
+  stroke(tab, "Dye", [])
+  replace_kept(tab, "Drop")
+  expect bests_in(tab) == "Drop 1 hover"
+  stroke(tab, "Vent", [])
+  replace_kept(tab, "Drop")
+  expect bests_in(tab) == "Drop 0 hovers"
+}
+
+test "a best flight that the browser won't save is owned up to" {
+  set_time_limit(720s)
+  tab = open_festival()
+  choose(tab, "Teardrop")
+  keep_flying_as(tab, "Drop")
+  tab.set_storage_full(true)
+  score_a_hover(tab)
+  expect tab.is_visible("This browser wouldn't save your best flight.")
+  expect bests_in(tab) == "Drop 0 hovers"
+}
