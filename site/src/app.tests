@@ -1,6 +1,6 @@
 import test_tabs { BrowserTab, becomes_true, css, open_tab, wait }
 import ./controls { Controls }
-import ./helpers { hands_in, open_festival }
+import ./helpers { close_hangar, hands_in, keep_flying_as, open_festival, open_hangar }
 
 with test_tabs
 
@@ -485,6 +485,45 @@ test "Dye colors the cloth that it crosses, and adds none beyond it" {
     (tab.color_at(css("canvas"), 360.0, 165.0), tab.color_at(css("canvas"), 440.0, 165.0))
   expect dyed.b > dyed.r and plain.r > plain.b + 40
   expect tab.color_at(css("canvas"), 240.0, 165.0).b < 80
+}
+
+// The strongest color in the middle of each of the three places for a kept balloon.
+fn colors_on_shore(tab: BrowserTab) -> List<Text> {
+  look_after(tab, 100ms)
+  [(516.0, 259.0), (279.0, 275.0), (232.0, 174.0)].map(((x, y)) => {
+    color = tab.color_at(css("canvas"), x, y)
+    if max(color.r, color.b) < 125 {
+      "dark"
+    } else if color.b > color.r and color.g > color.r {
+      "blue"
+    } else if color.b > color.g {
+      "violet"
+    } else {
+      "warm"
+    }
+  })
+}
+
+test "the three latest kept glow on the far shore in their own colors, for as long as they're kept" {
+  set_time_limit(720s)
+  tab = open_festival()
+  expect colors_on_shore(tab) == ["dark", "dark", "dark"]
+  for name in ["Heart", "Octopus", "Fox", "Whale"] {
+    helpers.choose(tab, name)
+    keep_flying_as(tab, name)
+  }
+
+  helpers.choose(tab, "Rabbit")
+  tab.reload()
+  expect colors_on_shore(tab) == ["blue", "warm", "violet"]
+  open_hangar(tab)
+  for name in ["Whale", "Heart"] {
+    tab.click("Delete {name}")
+    tab.click("Delete")
+  }
+
+  close_hangar(tab)
+  expect colors_on_shore(tab) == ["warm", "violet", "dark"]
 }
 
 test "a browser with no GPU is told so" {

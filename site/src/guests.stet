@@ -11,7 +11,7 @@ import ./stage { Stage }
 import ./tailor { Fabric }
 
 // `across` runs from -1 to 1 over the picture, and the rest are in the far camera's units.
-data Pitch { shape: Shape, across: F32, altitude: F32, size: F32 }
+pub data Pitch { shape: Shape? = none, across: F32, altitude: F32, size: F32 }
 
 const pitches = [
   Pitch { shape: :teardrop, across: -0.9, altitude: 9, size: 3.2 },
@@ -24,12 +24,27 @@ const pitches = [
   Pitch { shape: :fox, across: 0.78, altitude: 1.6, size: 8.5 },
 ]
 
+// These are for the latest kept, and are near enough to the middle to show on a phone.
+pub const kept_pitches = [
+  Pitch { across: 0.28, altitude: 1.4, size: 6 },
+  Pitch { across: -0.28, altitude: 1.3, size: 5.5 },
+  Pitch { across: -0.4, altitude: 11, size: 5 },
+]
+
 data Guest { quad: Quad, flame: F32 }
 
 // Draws those of one shape. They all burn together when `cheer` is 1.
 pub fn draw(edit pass: RenderPass, shape: Shape, fabric: Fabric, cheer: F32, stage: Stage) {
   guests = pitches.filter(pitch => pitch.shape == shape).map(pitch => guest_at(pitch, cheer, stage))
-  if guests.is_empty() { return }
+  if not guests.is_empty() { draw_all(edit pass, guests, fabric) }
+}
+
+// A kept balloon's flame is never quite out, so that its colors always show.
+pub fn draw_kept(edit pass: RenderPass, pitch: Pitch, fabric: Fabric, cheer: F32, stage: Stage) {
+  draw_all(edit pass, [guest_at(pitch, max(cheer, 0.6), stage)], fabric)
+}
+
+fn draw_all(edit pass: RenderPass, guests: [Guest], fabric: Fabric) {
   pass.draw_quads(
     gpu.Buffer.of(guests),
     :premultiplied,

@@ -19,10 +19,13 @@ var present = load()
 live other_tabs = storage.watch(prefix, on.outside_change: look_again())
 
 pub live balloons = @present.latest_first()
+pub live on_shore = @balloons[..min(@balloons.size, 3)].map(balloon => balloon.drawn)
 
 pub fn look_again() { @present = load() }
 
-fn load() -> Hangar { Hangar(Storage.keys(:local).filter_map(key => load_one(key))) }
+fn load() -> Hangar {
+  Hangar(Storage.keys(:local).filter_map(key => load_one(key)))
+}
 
 fn load_one(key: Str) -> Kept? {
   id = try key.strip_prefix(prefix)

@@ -21,12 +21,29 @@ import ./tailor { Fabric }
 import ./world { World }
 
 // `fabric` was sewn from the pattern `sewn`, and there's a guest's fabric for each Shape.
-pub type Painter { sewn: Pattern, fabric: Fabric, guest_fabrics: List<Fabric> }
+// `kept_fabrics` were sewn from `kept_sewn`, which are the hangar's balloons on the far shore.
+pub type Painter {
+  sewn: Pattern,
+  fabric: Fabric,
+  guest_fabrics: List<Fabric>,
+  kept_sewn: List<Pattern> = [],
+  kept_fabrics: List<Fabric> = [],
+}
 
 pub fn Painter.new(festival: World) -> Painter {
   bag = festival.craft.inside.bag
-  guest_fabrics = Shape.all.map(shape => tailor.sew(Envelope(shape.pattern()), sharpness: 4))
+  guest_fabrics = Shape.all.map(shape => sew_guest(shape.pattern()))
   Painter { sewn: bag.pattern, fabric: tailor.sew(bag), guest_fabrics }
+}
+
+fn sew_guest(drawn: Pattern) -> Fabric { tailor.sew(Envelope(drawn), sharpness: 4) }
+
+// Puts these kept drawings on the far shore, in place of those that were there.
+pub fn Painter.invite(edit self, drawings: [Pattern]) {
+  require drawings.size <= guests.kept_pitches.size
+
+  if drawings == @kept_sewn { return }
+  (@kept_sewn, @kept_fabrics) = (drawings, drawings.map(drawn => sew_guest(drawn)))
 }
 
 // `nib` is where the keyboard's pen is on the paper.
@@ -65,6 +82,10 @@ fn Painter.draw_far(self, edit pass: RenderPass, festival: World, stage: Stage) 
   cheer = smoothstep(4, 3.6, festival.since_hover)
   for index, shape in Shape.all {
     guests.draw(edit pass, shape, @guest_fabrics[index], cheer, stage)
+  }
+
+  for index, fabric in @kept_fabrics {
+    guests.draw_kept(edit pass, guests.kept_pitches[index], fabric, cheer, stage)
   }
 
   pass.fill_with_alpha(:premultiplied, pixel => shore.color_at(pixel.position_2d(), stage))

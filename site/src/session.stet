@@ -72,6 +72,7 @@ task play {
     }
 
     graphics.resize_to_display(canvas, most_pixels: 2_600_000)
+    artist.invite(keeper.on_shore)
     artist.draw(@festival, drawing.nib, canvas)
   }
 }

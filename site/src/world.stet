@@ -61,7 +61,9 @@ pub fn World.resew(edit self, take drawn: Pattern) {
   claim @craft.inside.bag.pattern == drawn and is_resewn(old @craft.inside.air, @craft.inside)
   claim flows_on(old @craft.inside.flow, @craft.inside.flow, @craft.inside.bag)
   claim @craft.steps_stuck == stuck_after_redrawing(old @craft, drawn)
-  claim if every cell: Cell { drawn.part(cell) == (old @craft.inside.bag.pattern).part(cell) } {
+  claim if every cell: Cell {
+    drawn.part(cell) == (old @craft.inside.bag.pattern).part(cell)
+  } {
     @streak == old @streak
   } else {
     @streak == Streak(@game)
@@ -86,7 +88,9 @@ pub fn World.step(edit self, player: Controls?, is_drawing: Bool) {
   claim if @craft.flight.height == 0 {
     @streak == Streak(@game)
   } else {
-    @streak.hovers == old @streak.hovers + (if old @streak.is_spoiled { 0 } else { @game.score - old @game.score })
+    @streak.hovers
+        == old @streak.hovers
+          + (if old @streak.is_spoiled { 0 } else { @game.score - old @game.score })
       and @streak.is_spoiled == (old @streak.is_spoiled and @game.held > 0)
   }
 
