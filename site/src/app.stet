@@ -1,17 +1,22 @@
 // The page: a canvas that fills the window, with the controls laid over it.
 import browser
 import icons { Icon }
+import widgets/dialog
 import widgets/menus
 import widgets/shortcuts { Command, Listener }
 import widgets/toasts
 import ./cockpit
 import ./drawing
 import ./gallery
+import ./hangar
 import ./pattern { Pattern }
 import ./readings { Reading }
 import ./session
 import ./shapes { Shape }
 import ./sketchbook
+
+// Whatever is added to the page, a kept balloon is only deleted after a yes.
+claim before hangar.Hangar.delete(_, _) { dialog.confirm returned true }
 
 type Shortcut = switch_mode | undo | redo
 

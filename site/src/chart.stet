@@ -4,7 +4,7 @@ import ./grid { cell_count }
 import ./pattern { Dye, Part, Patch, Pattern }
 
 pub fn write(drawn: Pattern) -> Text {
-  claim result.size == cell_count
+  claim is_chart_of(result, drawn)
 
   var symbols = ""
   for patch in drawn.patches { symbols.push(symbol_of(patch)) }
@@ -13,10 +13,22 @@ pub fn write(drawn: Pattern) -> Text {
 
 // It's none unless the chart is whole, with a clear collar and no cloth off the paper.
 pub fn read(symbols: Str) -> Pattern? {
+  claim if result is some(drawn) { is_chart_of(symbols, drawn) }
+  claim every drawn: Pattern {
+    if is_chart_of(symbols, drawn) { result == drawn }
+  }
+
   var patches = List<Patch>()
   for symbol in symbols.bytes { patches.push(try patch_of(symbol)) }
   Pattern.from_patches(patches)
 }
+
+pub spec fn is_chart_of(symbols: [u8], drawn: Pattern) -> Bool {
+  symbols.size == cell_count
+    and every cell in 0..cell_count { patch_of(symbols[cell]) == drawn.patches[cell] }
+}
+
+pub proof fn reads_back(drawn: Pattern) { claim read(write(drawn)) == drawn }
 
 // A hole has a dye too, which is that of the cloth that was cut from it.
 fn symbol_of(patch: Patch) -> Ascii {

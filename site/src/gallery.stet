@@ -69,6 +69,9 @@ const unsaved = "This browser wouldn't save that, so the hangar is as it was."
 action keep() {
   skip if running
 
+  claim never uses session.launch
+  claim never uses session.resew
+
   name = name_from(@typed_name) else {
     @outcome = name_rule
     return
@@ -192,6 +195,10 @@ view KeepForm(autofocus: Bool) {
 }
 
 view Card(balloon: Kept) {
+  // Only Fly touches the balloon that's flying.
+  claim never uses session.launch except [fly]
+  claim never uses session.resew except [fly]
+
   // This is none unless it's being renamed.
   var new_name: Text? = none
   var remark = ""

@@ -14,6 +14,18 @@ pub type Refusal = full | taken(by: Kept) | changed
 // their number and names are claims on the methods, and no balloon is dropped for breaking one.
 pub type Hangar { pub readonly kept: Map<Text, Kept> }
   claim every id, balloon in @kept { balloon.id == id }
+  claim every method {
+    if old @kept.size <= 24 { @kept.size <= 24 }
+  }
+  claim every method {
+    if has_no_namesakes(old @kept) { has_no_namesakes(@kept) }
+  }
+
+spec fn has_no_namesakes(kept: Map<Text, Kept>) -> Bool {
+  every i, a in kept {
+    every j, b in kept { i == j or not is_same_name(a.name, b.name) }
+  }
+}
 
 pub fn Hangar.new(found: [Kept]) -> Hangar {
   var kept = Map<Text, Kept>()
@@ -61,6 +73,12 @@ pub fn Hangar.keep(edit self, name: Name, drawn: Pattern, new_id: Str, doomed: K
   spec is_new = every _, other in old @kept { not is_same_name(other.name, name) }
   claim if is_new { succeeds == (old @kept.size < 24) } else { @kept.size == old @kept.size }
 
+  // A yes is enough, even when it's full.
+  claim if doomed is some(seen) and old @holds(seen) and is_same_name(seen.name, name) {
+    succeeds or not has_no_namesakes(old @kept)
+  }
+
+  // It starts with no best, unless it replaces one that differs only in dye.
   claim if succeeds and @kept.get(result) is some(latest) {
     if old @kept.get(result) is some(was) and was.drawn.parts() == drawn.parts() {
       latest.best == was.best

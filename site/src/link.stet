@@ -20,3 +20,14 @@ pub fn read(fragment: Str) -> Parcel? {
   bytes = try codec.from_hex(digits)
   Parcel { name: try Name.of(try bytes.utf8()), drawn: try chart.read(symbols) }
 }
+
+pub proof fn reads_back(parcel: Parcel) {
+  claim read(write(parcel)) == parcel
+
+  chart.reads_back(parcel.drawn)
+}
+
+pub proof fn is_refused_if_cut_short(parcel: Parcel, part: Str) {
+  require write(parcel).starts_with(part) and part.size < write(parcel).size
+  claim read(part) is none
+}

@@ -65,6 +65,9 @@ pub fn Pattern.new() -> Pattern {
 
 // It's none unless these are a whole paper's patches, with a clear collar and a bare margin.
 pub fn Pattern.from_patches(take patches: List<Patch>) -> Pattern? {
+  claim if result is some(drawn) { drawn.patches == patches }
+  claim every drawn: Pattern { drawn.patches != patches or result is not none }
+
   if patches.size != cell_count { return none }
   for cell in 0..cell_count {
     if is_collar(cell) and patches[cell].part != :cloth { return none }

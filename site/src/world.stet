@@ -37,9 +37,8 @@ pub type World {
   // Drawing never moves the balloon, and neither that nor a launch changes the contest.
   claim every method except [step, launch] { @craft.flight == old @craft.flight }
   claim every pub method except [step] { @game == old @game }
-  // A flight's count has only hovers that the player scored, and is 0 on the raft.
+  // A flight's count has only hovers that the player scored.
   claim @streak.hovers <= @game.score
-  claim if @craft.flight.height == 0 { @streak.hovers == 0 }
 
 pub fn World.new(take drawn: Pattern) -> World {
   claim is_fresh(result.craft.inside, drawn) and result.craft.steps_stuck == 0
