@@ -1,6 +1,7 @@
 import json { Json }
 import random
 import test_tabs { BrowserTab, css, open_blank_tab, open_tab }
+import ./chart
 import ./controls { Controls }
 import ./helpers {
   choose, close_hangar, fly_kept, hands_in, keep_as, keep_flying_as, names_in, open_hangar, stroke,
@@ -496,4 +497,22 @@ test "on a phone, the hangar and the offer fit the window and work by touch, wit
   expect not tab.overflows_horizontally(css(".hangar, .hangar li"))
   for label in ["Delete {name}", "Delete"] { tab.tap(label) }
   expect names_in(tab) == [] and is_pilot_flying(tab)
+}
+
+test "a hangar that's full of the busiest drawings and longest names can be used in any way" {
+  set_time_limit(480s)
+  tab = open_blank_tab()
+  for number in 0..24 {
+    (name, symbols) =
+      ("🎈".repeat(28) + number.zero_pad(2), chart.write(helpers.jumble(u64(number))))
+    entry = `{"name":"` + name + `","chart":"` + symbols + `","best":3,"turn":` + "{number}}"
+    tab.store(:local, "hangar/{number}", entry)
+  }
+
+  tab.visit("/")
+  fly_kept(tab, "{"🎈".repeat(28)}05")
+  expect saved_in(tab).flying == helpers.jumble(5)
+  open_hangar(tab)
+  expect names_in(tab).size == 24
+  tab.run_random_steps(40)
 }
