@@ -34,6 +34,12 @@ These are proved:
 - The advice says that a balloon isn't lifting just when it has sat on the raft for 30 seconds on end, with the burner lit and no working vent open, whoever is flying. So it never says that of one that's off the raft. A launch starts the count again, and so does a redrawing that changes anything but dye (readings.stet, balloon.stet and world.stet). That no ready-made balloon is told so, even from quite cold, is only tested.
 - Taking hold or letting go with one key or pointer changes what no other is holding. The burner is lit just while something holds it, and so for each cord. Taking the buttons away lets go of those that held a button, and no others. Letting go of all the keys changes nothing that a pointer holds (grips.stet). That the page reports each press and release, that it lets go of all the keys when Cmd comes up, and where the flame leans, are only tested.
 - In the order that cloth is drawn in, no panel is left out, and every limp one comes in front of every taut one (cloth.stet). That cold cloth goes limp, where it falls, and the picture itself are only tested.
+- Any drawing reads back patch for patch from the chart that the hangar and links hold it in, and any name with it from a link. The part after a link's `#` has at most 2,929 characters, and no shorter beginning of it can be read. Nothing that's read has a blocked collar or cloth off the paper (chart.stet, link.stet and pattern.stet).
+- Keeping puts the drawing under its name as the latest, and changes no other balloon but the one that it's told to replace. A new name is refused just when there are 24. Renaming changes only that name, and is refused if another has it. Deleting removes only that balloon. None of the three touches one whose drawing has changed since the player saw it, or makes a 25th or a namesake. A balloon starts with a best of 0, unless it replaces one that differs only in dye (hangar.stet). The page only deletes after a yes (app.stet). That it asks before replacing, and which names count as the same, are only tested.
+- A flight's count is 0 after a launch, a step on the raft, or a redrawing that changes anything but dye. Otherwise it rises just as the score does, but for a hover that was under way then (world.stet). Recording a count raises just the lower bests of the balloons with the same cloth, walls and vents, and changes nothing else (hangar.stet). That the page records each rise is only tested.
+- Keep, Rename, Send and Delete never launch or redraw the balloon that's flying (gallery.stet).
+
+The proofs about the hangar stop at Hangar's methods. Saving it and reading it back are only tested.
 
 The proofs about the balloon stop at World's methods. That the page steps it 60 times a second with the player's controls, and draws and reads out what it holds, is only tested. Nor do they cover a call that panics: an index, a sum or a `require` that the compiler can't prove safe is checked as the page runs.
 
@@ -44,6 +50,7 @@ These are only tested:
 - No cloth is ever under the water. Cold cloth settles no more than a meter above the collar, in a low heap with its ears and tails lying down, and stands up again when it's heated.
 - The pilot makes at least eight hovers in 150 seconds with each ready-made balloon. On each of them, holding open the vent that the advice names raises the low side, on average over a flight.
 - The drawing comes back after Undo and Redo, a reload, or a look at other balloons. A saved one that's damaged is passed over.
+- The hangar outlasts a reload, is the same in a second tab, passes over a damaged entry, and says when it can't save. No key in it works the balloon, and only a stroke makes a kept or sent balloon Your drawing. What Send says when the browser refuses to copy isn't tested, since the test browser never refuses.
 - The droop, the drawing tools by pointer and by keyboard, and all that the page shows, including the balloon's tilt, the flame's lean, and the lights at the edges of the band.
 
 ## Limits
@@ -51,6 +58,7 @@ These are only tested:
 - "It isn't lifting" comes after 30 seconds of unbroken burning on the raft, and foretells nothing. A balloon that would fly after a longer burn is told so too, until it leaves. One that can never fly isn't told while its burner keeps going out or a working vent keeps opening, as when the pilot vents to level it.
 - Open vents can choke the flame. When many draw through a narrow neck, the currents are slowed to what the neck can carry, and the flame's heat with them. The cloth cools at its full rate.
 - Outside the hangar, only one drawing is saved. The first stroke on another balloon, in any tab, takes the place of Your drawing. Undo brings the earlier one back, but not after a reload.
+- A browser has no lock on its storage. If two tabs change the same kept balloon within a few milliseconds, the later one wins, and two that keep at that same moment could make a 25th or a namesake. All of them are then listed.
 
 ## What the brief left open
 
@@ -79,6 +87,6 @@ These are only tested:
 
 ## The code
 
-It's in site/src. Start with world.stet, then balloon.stet and interior.stet for the rules, painter.stet for the picture, and app.stet for the page.
+It's in site/src. Start with world.stet, then balloon.stet and interior.stet for the rules, painter.stet for the picture, and app.stet for the page. The hangar's rules are in hangar.stet, its storage in keeper.stet, and its dialog in gallery.stet.
 
-The page uses Stet's look, icons, menus, shortcuts, storage and undo. The flying keys don't use shortcuts, which hears presses but not how long a key is held. Tooltips and toasts are left out, since hints and advice stay on the screen, where a finger can't miss them. There's no dialog, since Undo brings back a drawing that was cleared.
+The page uses Stet's look, icons, menus, dialog, toasts, shortcuts, storage and undo. The flying keys don't use shortcuts, which hears presses but not how long a key is held. Tooltips are left out, since hints and advice stay on the screen, where a finger can't miss them. The offer to keep a sent balloon has a field and mustn't hide the balloon, so it's neither a toast nor a dialog. The hangar is a list of cards in one fixed order, with no columns to sort or filter, so it doesn't use data_table. It doesn't use storage's records either, since it has to know at once whether a save worked. Clear doesn't ask, since Undo brings the drawing back.
