@@ -124,6 +124,7 @@ pub fn Hangar.rename(edit self, seen: Kept, name: Name) {
   }
 
   claim succeeds == (old @holds(seen) and is_free)
+  claim if succeeds { @kept.get(seen.id)?.drawn == seen.drawn }
   claim if fails { identical(self, old self) }
   claim @kept.size == old @kept.size
   claim every id, was in old @kept {
