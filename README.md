@@ -3,7 +3,7 @@
 A tethered hot-air balloon at a night festival, drawn in the browser by WebGPU. Warm air glows, so you can watch each burn rise, pool under the crown and creep into the lobes, some seconds before the balloon answers. Ears and tails that stay cold droop.
 
 - **Fly.** Hold the sky, or Space, to burn. The flame leans toward the pointer, or with ← and →. A and D open the vents on each side, and ↓ opens them all. Keys, buttons and fingers can all be held at once. To raise a low side, open the vent on the other. Keep the basket level between the two rows of lights for six seconds, and they move on, to a salute of fireworks. The festival's pilot flies until you take over.
-- **Draw.** Press Draw, or E, to add cloth, inner walls, vents and dye, or to cut. A closed outline fills itself in, even if it strays off the paper. With no pointer, Tab to the paper, move the pen with the arrows (Shift goes faster), and press Enter to put it down or lift it. The air keeps moving while you work. Balloons has six to start from.
+- **Draw.** Press Draw, or E, to add cloth, inner walls, vents and dye, or to cut. A closed outline fills itself in, even if it strays off the paper. With no pointer, Tab to the paper, move the pen with the arrows (Shift goes faster), and press Enter to put it down or lift it. Mirror copies the left half onto the right. The air keeps moving while you work. Balloons has six to start from.
 - **Keep.** Press Keep at the drawing table, or open Hangar from Balloons, to keep the present drawing under a name. The hangar holds 24, the latest kept first, each with its best flight. Each can be flown, renamed, deleted, or sent as a link that holds the drawing and its name. The three latest glow on the far shore.
 
 ```
@@ -62,18 +62,25 @@ These are only tested:
 
 ## What the brief left open
 
-- Sewing counts as an opening: a new cell's cold air has entered, and the air of a cell that's cut away or walled over has left. Choosing another balloon, or Clear, begins a new ledger.
+- Sewing counts as an opening: a new cell's air has entered, and the air of a cell that's cut away or walled over has left. Choosing another balloon, or Clear, begins a new ledger.
 - A sealed pocket cools through its cloth as other air does, but has no currents, so each cell cools by itself. Night air seeps in at its seams, which are an opening for that alone. Its glow, lift and firmness fade with its warmth. A vent in a sealed pocket does nothing.
 - Cloth adds to the load, but only air tilts the balloon. Drooping is for the eye, and doesn't move a cell's arm. Limp cloth resists only stretching, and a cold lobe hangs from where it's sewn on. The collar always stands, so an unlit balloon drapes from it. Cloth that reaches the lake spreads to each side in a heap about 3 m deep at most, behind the basket and the flame, and takes no weight off the balloon. Redrawing leaves the old cloth hanging as it was.
 - The raft takes about four seconds to settle a balloon. It gives no help at all to one that lifts a quarter of its load or more, so a lopsided one that has just landed stays tilted until it cools.
 - The pilot and the advice level a balloon by its vents, so the pilot can't level one that has none, and the advice asks for one to be drawn. A vent that's level with the mouth has no height to draw by, so it counts as none. Leaning the flame warms that side at first, but in a round balloon the heat can roll over the crown and lift the other.
-- With both arrows held, or two fingers on the sky, the flame leans by the latest. Keys and a finger on the sky stay held at the drawing table, until they're let go. Only the mouse's main button holds anything, and a stroke follows only the pointer that began it. Undo, Redo, Clear, another balloon or leaving the table ends the stroke first.
+- With both arrows held, or two fingers on the sky, the flame leans by the latest. Keys and a finger on the sky stay held at the drawing table, until they're let go. Only the mouse's main button holds anything, and a stroke follows only the pointer that began it. Undo, Redo, Mirror, Clear, another balloon or leaving the table ends the stroke first.
 - Letting go of Cmd lets go of every flying key, and of any button that Enter is holding, since a Mac doesn't report a key that comes up under it. It doesn't take over from the pilot. A flying key that's really still down takes hold again if it repeats.
 - While the paper has the focus, as it does after any stroke, the arrows move the pen, and only Space, A and D fly the balloon. While the Balloons menu has it, Space and the up and down arrows are the menu's.
 - A loop fills only what was open sky, so a hole that was cut stays a hole, even if a loop is drawn in it.
 - The collar round the flame can't be cut or walled. Cloth that isn't joined to it doesn't fly.
 - The balloons on the far shore are scenery, with no air of their own. The reflection is foreshortened so that it stays in the picture.
 - The browser keeps the balloon through a reload, and launches it afresh. It also keeps the latest one that the player drew on, which Balloons lists as Your drawing. Undo goes back 60 steps, and neither its steps nor the score outlast a reload.
+
+## Mirror
+
+- Mirror makes the right half of the paper the mirror image of the left, about the middle of the collar: cloth, walls, vents, holes and dye, loose scraps too. It's one step for Undo, and counts as a stroke wherever this page speaks of one.
+- If the halves already match, it does nothing, and Redo keeps its steps. Bare paper matches bare paper, whatever color was once cut from it.
+- Each cell that it adds to the balloon gets air just as warm as the same place on the left, even in a sealed pocket. That includes a cell that was a wall, or part of a loose scrap. The ledger goes on, and has that air as entering, at its warm weight. Strokes, Undo and Redo bring their cloth in cold.
+- Air that was already there stays as it is, so a cold cell on the right stays cold, even if the left is warm. Cloth on the left that was only joined on by way of the right comes loose, and its air leaves, as after a cut.
 
 ## The hangar
 
