@@ -15,6 +15,10 @@ pub fn cell_at(column: Column, row: Row) -> Cell { row * columns + column }
 pub fn column_of(cell: Cell) -> Column { cell % columns }
 pub fn row_of(cell: Cell) -> Row { cell / columns }
 
+// The cell at the same place in the other half of the paper.
+pub fn twin_of(cell: Cell) -> Cell { cell_at(columns - 1 - column_of(cell), row_of(cell)) }
+pub fn is_on_left(cell: Cell) -> Bool { column_of(cell) < columns / 2 }
+
 pub fn cells_where(is_wanted: fn(Cell) -> Bool) -> List<Cell> {
   List.filled_by(cell_count, cell => Cell(cell)).filter(cell => is_wanted(cell))
 }

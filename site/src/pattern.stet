@@ -1,7 +1,7 @@
 // A balloon as the player draws it: what each cell is made of, and its color.
 import json { Json }
 import shading { Vec2, mix, saturate, vec2 }
-import ./grid { Cell, cell_count, center_of, column_of, row_of }
+import ./grid { Cell, cell_count, center_of, column_of, is_on_left, row_of, twin_of }
 
 // Cloth and vents are hollow, and a wall is solid.
 pub type Part = empty | cloth | wall | vent
@@ -87,6 +87,25 @@ pub fn Pattern.fabric(self) -> List<Bool> { @patches.map(patch => patch.part != 
 pub fn Pattern.set(edit self, cell: Cell, patch: Patch) {
   if is_margin(cell) { return }
   @patches[cell] = if is_collar(cell) { Patch { ..patch, part: :cloth } } else { patch }
+}
+
+// Makes the right half the mirror image of the left.
+pub fn Pattern.mirror(edit self) {
+  if @halves_match() { return }
+  for cell in 0..cell_count {
+    if is_on_left(cell) { @set(twin_of(cell), @patches[cell]) }
+  }
+}
+
+// A hole keeps the dye of the cloth that was cut from it, but that never shows, so it doesn't
+// count.
+fn Pattern.halves_match(self) -> Bool {
+  for cell, patch in @patches {
+    twin = @patches[twin_of(cell)]
+    if patch.part != twin.part or (patch.part != :empty and patch.dye != twin.dye) { return false }
+  }
+
+  true
 }
 
 pub type Brush = cloth(Dye) | dye(Dye) | wall | vent | cut
