@@ -83,16 +83,17 @@ pub spec fn Passage.touches(self, cell: Int) -> Bool {
 }
 
 // Follows a change of shape. The seam is an opening while it's being sewn, so a new cell fills with
-// night air that counts as entering, and the air of a cell that's cut away counts as leaving.
-pub fn Air.refit(edit self, cell: Cell, is_inside: Bool) {
+// `new_weight` of air that counts as entering, and the air of a cell that's cut away counts as leaving.
+pub fn Air.refit(edit self, cell: Cell, is_inside: Bool, new_weight: Int = cold_weight) {
+  require new_weight >= 0
   spec is_new = is_inside and not old @is_inside[cell]
 
   claim @is_inside[cell] == is_inside and @at_first == old @at_first
   claim if is_inside {
-    @weights[cell] == (if is_new { cold_weight } else { old @weights[cell] })
+    @weights[cell] == (if is_new { new_weight } else { old @weights[cell] })
   }
 
-  claim @entered == old @entered + (if is_new { cold_weight } else { 0 })
+  claim @entered == old @entered + (if is_new { new_weight } else { 0 })
   claim @left == old @left + (if is_inside { 0 } else { old @weights[cell] })
   claim every other in 0..cell_count {
     other == cell
@@ -100,7 +101,7 @@ pub fn Air.refit(edit self, cell: Cell, is_inside: Bool) {
   }
 
   if is_inside == @is_inside[cell] { return }
-  weight = if is_inside { cold_weight } else { 0 }
+  weight = if is_inside { new_weight } else { 0 }
   @entered += weight
   @left += @weights[cell]
   @weights[cell] = weight

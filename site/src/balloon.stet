@@ -4,7 +4,7 @@ import ./currents { flows_on }
 import ./flight { Flight, Load, is_between_level_and, is_resting, turns_with_the_lift }
 import ./grid { Cell }
 import ./interior {
-  Interior, cools_its_pockets, has_working_vent, is_fresh, is_resewn, pockets_tend_to_cold,
+  Filling, Interior, cools_its_pockets, has_working_vent, is_fresh, is_resewn, pockets_tend_to_cold,
 }
 import ./lift { Lift, lift_of }
 import ./pattern { Pattern }
@@ -13,7 +13,8 @@ import ./pattern { Pattern }
 const basket_weight = 40_000_000
 const patch_weight = 230_000
 
-// `flame` fades between 0.0 and 1.0 as the burner goes out and lights. `lift` is the last step's.
+// `flame` fades between 0.0 and 1.0 as the burner goes out and lights. `lift` is the last step's,
+// unless the crew have warmed new cloth since.
 // `steps_stuck` is how long it has sat on the raft with the burner lit and no working vent open.
 pub type Balloon {
   pub readonly inside: Interior,
@@ -41,14 +42,15 @@ fn load_of(inside: Interior) -> Load {
   basket_weight + patch_weight * inside.bag.is_attached.count(is_attached => is_attached)
 }
 
-pub fn Balloon.resew(edit self, take drawn: Pattern) {
-  claim @inside.bag.pattern == drawn and is_resewn(old @inside.air, @inside)
+pub fn Balloon.resew(edit self, take drawn: Pattern, filling: Filling = :cold) {
+  claim @inside.bag.pattern == drawn and is_resewn(old @inside.air, @inside, filling)
   claim flows_on(old @inside.flow, @inside.flow, @inside.bag)
   claim @steps_stuck == stuck_after_redrawing(old self, drawn)
 
   if drawn.parts() != @inside.bag.pattern.parts() { @steps_stuck = 0 }
-  @inside.resew(drawn)
+  @inside.resew(drawn, filling: filling)
   @load = load_of(@inside)
+  if filling == :like_twin { @lift = lift_of(@inside.air).total }
 }
 
 // A change to anything but dye starts the count again.

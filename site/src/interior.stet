@@ -5,7 +5,7 @@ import ./controls { Controls, step_seconds, steps_a_second }
 import ./currents { Currents, flows_on, zeros }
 import ./drafts { Sources }
 import ./envelope { Envelope, doorstep }
-import ./grid { Cell, cell_count, column_of, columns, row_of }
+import ./grid { Cell, cell_count, column_of, columns, row_of, twin_of }
 import ./pattern { Pattern }
 
 // The flame is all inside the collar, so no wall can be drawn through it.
@@ -50,9 +50,21 @@ pub spec fn is_fresh(inside: Interior, drawn: Pattern) -> Bool {
     and has_cold_pockets
 }
 
+// What a new cell fills with: the night's air, or air that the crew have warmed to match its twin's.
+pub type Filling = cold | like_twin
+
+fn Filling.weight_for(self, cell: Cell, before: Air) -> Int {
+  claim result == new_weight(before, cell, self)
+
+  match self {
+    :cold => cold_weight
+    :like_twin => cold_weight - before.lightness(twin_of(cell))
+  }
+}
+
 // Changes the balloon's shape in flight. The cells that it keeps keep their air.
-pub fn Interior.resew(edit self, take drawn: Pattern) {
-  claim @bag.pattern == drawn and is_resewn(old @air, self)
+pub fn Interior.resew(edit self, take drawn: Pattern, filling: Filling = :cold) {
+  claim @bag.pattern == drawn and is_resewn(old @air, self, filling)
   claim @air.at_first == old @air.at_first
   claim flows_on(old @flow, @flow, @bag)
 
@@ -66,40 +78,46 @@ pub fn Interior.resew(edit self, take drawn: Pattern) {
   sewn = Envelope(drawn)
   if sewn.is_room != @bag.is_room { @flow.resew(sewn) }
   @bag = sewn
+  before = copy @air
   for cell in 0..cell_count {
-    invariant @air.entered == old @air.entered + sewn_in(old @air, @bag, cell)
+    invariant @air.entered == old @air.entered + sewn_in(old @air, @bag, filling, cell)
     invariant @air.left == old @air.left + cut_away(old @air, @bag, cell)
     invariant every other: Cell {
       if other < cell {
-        @air.is_inside[other] == @bag.holds_air(other) and keeps_or_is_cold(old @air, @air, other)
+        @air.is_inside[other] == @bag.holds_air(other) and keeps_or_is_filled(old @air, @air, other, filling)
       } else {
         @air.is_inside[other] == (old @air.is_inside)[other]
           and @air.weights[other] == (old @air.weights)[other]
       }
     }
 
-    @air.refit(cell, @bag.holds_air(cell))
+    @air.refit(cell, @bag.holds_air(cell), new_weight: filling.weight_for(cell, before))
   }
 }
 
-// After a change of shape, all that has entered is the cold air of the new cells, and all that has
+// After a change of shape, all that has entered is the air of the new cells, and all that has
 // left is the air of those that were lost.
-pub spec fn is_resewn(before: Air, after: Interior) -> Bool {
-  after.air.entered == before.entered + sewn_in(before, after.bag, cell_count)
+pub spec fn is_resewn(before: Air, after: Interior, filling: Filling) -> Bool {
+  after.air.entered == before.entered + sewn_in(before, after.bag, filling, cell_count)
     and after.air.left == before.left + cut_away(before, after.bag, cell_count)
-    and every cell: Cell { keeps_or_is_cold(before, after.air, cell) }
+    and every cell: Cell { keeps_or_is_filled(before, after.air, cell, filling) }
 }
 
-spec fn keeps_or_is_cold(before: Air, after: Air, cell: Cell) -> Bool {
+spec fn keeps_or_is_filled(before: Air, after: Air, cell: Cell, filling: Filling) -> Bool {
   if after.is_inside[cell] {
-    after.weights[cell] == (if before.is_inside[cell] { before.weights[cell] } else { cold_weight })
+    after.weights[cell] == (if before.is_inside[cell] { before.weights[cell] } else { new_weight(before, cell, filling) })
   }
 }
 
-spec fn sewn_in(before: Air, bag: Envelope, end: Int) -> Int {
+spec fn new_weight(before: Air, cell: Cell, filling: Filling) -> Int {
+  twin = twin_of(cell)
+  if filling == :like_twin and before.is_inside[twin] { before.weights[twin] } else { cold_weight }
+}
+
+spec fn sewn_in(before: Air, bag: Envelope, filling: Filling, end: Int) -> Int {
   range_list(0, end).sum(cell => {
     if 0 <= cell < cell_count and bag.holds_air(cell) and not before.is_inside[cell] {
-      cold_weight
+      new_weight(before, cell, filling)
     } else {
       0
     }

@@ -7,7 +7,7 @@ import ./controls { Controls, step_seconds }
 import ./currents { flows_on }
 import ./flight { Flight }
 import ./grid { Cell }
-import ./interior { cools_its_pockets, is_fresh, is_resewn, pockets_tend_to_cold }
+import ./interior { Filling, cools_its_pockets, is_fresh, is_resewn, pockets_tend_to_cold }
 import ./motes { Motes }
 import ./pattern { Pattern }
 import ./pilot
@@ -56,8 +56,9 @@ pub fn World.launch(edit self, take drawn: Pattern) {
   @cloth = Cloth(@craft.inside.bag)
 }
 
-pub fn World.resew(edit self, take drawn: Pattern) {
-  claim @craft.inside.bag.pattern == drawn and is_resewn(old @craft.inside.air, @craft.inside)
+pub fn World.resew(edit self, take drawn: Pattern, filling: Filling = :cold) {
+  claim @craft.inside.bag.pattern == drawn
+    and is_resewn(old @craft.inside.air, @craft.inside, filling)
   claim flows_on(old @craft.inside.flow, @craft.inside.flow, @craft.inside.bag)
   claim @craft.steps_stuck == stuck_after_redrawing(old @craft, drawn)
   claim if every cell: Cell {
@@ -73,8 +74,15 @@ pub fn World.resew(edit self, take drawn: Pattern) {
 
   if drawn == @craft.inside.bag.pattern { return }
   if drawn.parts() != @craft.inside.bag.pattern.parts() { @streak = Streak(@game) }
-  @craft.resew(drawn)
+  @craft.resew(drawn, filling: filling)
   @cloth.resew(@craft.inside.bag, @flying_pose())
+}
+
+// Copies the left half onto the right, and has the crew warm what that adds.
+pub fn World.mirror(edit self) {
+  var drawn = @craft.inside.bag.pattern
+  drawn.mirror()
+  @resew(drawn, filling: :like_twin)
 }
 
 // With no `player`, the festival's pilot flies.

@@ -1,3 +1,4 @@
+import random
 import shading { vec2 }
 import ./grid { Cell }
 import ./helpers { box, meters_above_collar, paint_box }
@@ -147,5 +148,112 @@ test "however a balloon is drawn and flown, none of its cloth is ever under the 
       expect festival.depth_of_cloth() < 0.001
       festival.step(Controls { is_burning: spell.burns }, spell.is_drawing and step > 7 * 60)
     }
+  }
+}
+
+fn World.cut_right_half(edit self) {
+  var drawn = @craft.inside.bag.pattern
+  paint_box(edit drawn, :cut, 28, 0, 56, 48)
+  @resew(drawn)
+}
+
+test "half a Teardrop that's mirrored in flight stands and lifts at once, and doesn't sink" {
+  set_time_limit(240s)
+  var festival = World(Shape.teardrop.pattern())
+  festival.cut_right_half()
+  festival.fly(none, 20)
+  half = copy festival.craft
+  expect (half.flight.degrees().abs() - 11.0).abs() < 1.0
+    and (half.flight.meters() - 5.0).abs() < 0.5
+  expect (half.lift - 170_000_000).abs() < 10_000_000
+  festival.mirror()
+  expect festival.craft.inside.bag.pattern == Shape.teardrop.pattern()
+  expect (festival.craft.lift - 320_000_000).abs() < 15_000_000
+    and festival.craft.flight == half.flight
+
+  // The same cloth, sewn on cold, falls and takes the balloon down with it.
+  var cold = copy festival
+  cold.cut_right_half()
+  cold.resew(Shape.teardrop.pattern())
+  var lowest = 5.0, lowest_when_cold = 5.0
+  for step in 0..10 * 60 {
+    festival.step(none, false)
+    cold.step(none, false)
+    lowest = min(lowest, festival.craft.flight.meters())
+    lowest_when_cold = min(lowest_when_cold, cold.craft.flight.meters())
+    shoulder = vec2(42.5, 14.5)
+    expect (festival.cloth.place_of(shoulder) - shoulder).length() < 0.5
+    if step == 2 * 60 {
+      expect cold.cloth.knots[grid.cell_nearest(shoulder)].firmness < 0.5
+    }
+  }
+
+  expect lowest > 4.5 and lowest_when_cold < 3.0
+}
+
+test "Mirror warms a sealed pocket, a wall's place and a scrap, but not cold air that was there" {
+  var drawn = box()
+  var festival = World(drawn)
+  paint_box(edit drawn, :wall, 20, 10, 21, 39)
+  paint_box(edit drawn, :cut, 28, 0, 56, 39)
+  festival.resew(drawn)
+  paint_box(edit drawn, :cloth(:blue), 28, 10, 32, 39)
+  paint_box(edit drawn, :wall, 31, 10, 32, 39)
+  paint_box(edit drawn, :cloth(:blue), 33, 10, 35, 39)
+  festival.resew(drawn)
+  festival.mirror()
+  row = festival.craft.inside.air.weights[grid.cell_at(28, 15)..grid.cell_at(43, 15)]
+
+  // At a launch, row 15 is 16% lighter than the night.
+  (cold, warm) = (2_400_000, 2_016_000)
+  expect row == [cold, cold, cold, warm, warm, warm, warm, 0, warm, warm, warm, warm, warm, warm, 0]
+}
+
+test "mirroring loosens cloth that hung by way of the right, and gives its twin no air" {
+  var drawn = box()
+  paint_box(edit drawn, :cut, 0, 20, 28, 21)
+  var festival = World(drawn)
+  before = copy festival.craft.inside.air
+  festival.mirror()
+  (after, crown) = (festival.craft.inside.air, grid.cells_where(cell => grid.row_of(cell) <= 20))
+  expect crown.all(cell => not after.is_inside[cell])
+  expect after.entered == 0 and after.left == crown.sum(cell => before.weights[cell])
+}
+
+test "a maze that's mirrored in flight keeps its old air, matches its new, and stays within bounds" {
+  set_time_limit(240s)
+  var chance = random.new(u64(each(0..8))), drawn = Pattern()
+  paint_box(edit drawn, :cloth(:red), 0, 0, 56, 48)
+  var festival = World(drawn)
+  for cell in 0..grid.cell_count {
+    if chance.below(3) > 0 { continue }
+    drawn.set(cell, pattern.Patch {
+      part: [pattern.Part.wall, :empty, :empty, :vent][chance.below(4)],
+    })
+  }
+
+  festival.resew(drawn)
+  festival.fly(Controls { is_burning: true, lean: -1.0 }, 2)
+  before = copy festival.craft.inside.air
+  festival.mirror()
+  after = copy festival.craft.inside.air
+  var entered = 0
+  for cell in grid.cells_where(cell => after.is_inside[cell]) {
+    if before.is_inside[cell] {
+      expect after.weights[cell] == before.weights[cell]
+    } else {
+      expect cell % 56 >= 28 and after.weights[cell] == after.weights[cell + 55 - 2 * (cell % 56)]
+      entered += after.weights[cell]
+    }
+  }
+
+  expect entered > 0
+    and after.entered == before.entered + entered
+    and after.at_first == before.at_first
+  for _ in 0..2 * 60 {
+    festival.step(Controls { is_burning: true, pulls_right: true }, false)
+    expect festival.craft.inside.air.weights.all(
+      weight => weight == 0 or 720_000 <= weight <= 2_400_000
+    )
   }
 }
