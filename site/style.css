@@ -21,6 +21,8 @@ main > footer { position: fixed; inset: auto 1rem 0.8rem; display: flex; flex-wr
 .dyes button { width: 1.5rem; height: 1.5rem; min-height: 0; border: 1px solid #fff4; border-radius: 50%; }
 .dyes [aria-pressed=true] { box-shadow: 0 0 0 2px #0a0d20, 0 0 0 4px #fff; }
 .bar button { touch-action: none; }
+.bar .mirror { flex-direction: column; gap: 0; padding-block: 0; line-height: 1.1; }
+.mirror small { font-size: 0.7rem; }
 .bar > [aria-pressed=true] { color: #ffdca8; box-shadow: inset 0 0 0 1px #ffa63d; }
 
 aside { position: fixed; top: 1rem; right: 1rem; width: 11.5rem; padding: 0.7rem 0.8rem; border-radius: 0.8rem; background: #0a0d2080; font-size: 0.8rem; font-variant-numeric: tabular-nums; pointer-events: none; }
@@ -56,9 +58,15 @@ dialog { user-select: text; -webkit-user-select: text; overflow-wrap: anywhere; 
 .toasts { --toasts-inset: auto 1rem 9rem auto; }
 main:has(.hangar) .toasts { --toasts-inset: auto 1rem 1rem auto; }
 
-/* On a second row, the table's bar would cover the basket. */
-@media (640px < width <= 880px) {
+/* On one more row, the table's bar would cover the basket. */
+@media (width <= 340px), (640px < width <= 1040px) {
   .drawing .bar button:not(.plain) { padding-inline: 0.4rem; }
+}
+
+@media (640px < width <= 900px) {
+  .drawing > footer { inset-inline: 0.3rem; }
+  .drawing .bar button:not([aria-label]) svg { display: none; }
+  .dyes { gap: 0.3rem; padding-inline: 0.2rem; }
 }
 
 @media (max-width: 640px) {

@@ -83,7 +83,8 @@ pub spec fn Passage.touches(self, cell: Int) -> Bool {
 }
 
 // Follows a change of shape. The seam is an opening while it's being sewn, so a new cell fills with
-// `new_weight` of air that counts as entering, and the air of a cell that's cut away counts as leaving.
+// `new_weight` of air that counts as entering, and the air of a cell that's cut away counts as
+// leaving.
 pub fn Air.refit(edit self, cell: Cell, is_inside: Bool, new_weight: Int = cold_weight) {
   require new_weight >= 0
   spec is_new = is_inside and not old @is_inside[cell]

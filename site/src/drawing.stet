@@ -124,6 +124,17 @@ pub fn start_from(drawn: Pattern, is_borrowed: Bool = false) {
   remember(Sheet { drawn, is_borrowed })
 }
 
+// Counts as a stroke, and so as nothing if it changes nothing.
+fn mirror() {
+  end_stroke()
+  before = present_sheet()
+  session.mirror()
+  drawn = session.current_pattern()
+  if drawn == before.drawn { return }
+  @history.record(before)
+  remember(Sheet { drawn, is_borrowed: false })
+}
+
 pub fn go_back() {
   end_stroke()
   var sheet = present_sheet()
@@ -171,6 +182,9 @@ pub view Toolbar() {
       on.click={go_forward()}
     >
       <Icon name={icons.redo_2}/>
+    </button>
+    <button class="ghost mirror" title="Copy the left half onto the right" on.click={mirror()}>
+      "Mirror " <small>"left → right"</small>
     </button>
     <button class="ghost" on.click={start_from(Pattern())}>
       <Icon name={icons.eraser}/>"Clear"

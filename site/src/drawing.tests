@@ -1,8 +1,9 @@
+import json
 import random
 import shading { vec2 }
-import test_tabs { BoundingBox, BrowserTab, css, open_tab }
+import test_tabs { BoundingBox, BrowserTab, css, open_blank_tab, open_tab }
 import ./controls { Controls }
-import ./helpers { choose, hands_in }
+import ./helpers { choose, fly_kept, hands_in, keep_flying_as, mirror_button, saved_in }
 import ./shapes { Shape }
 import ./stage { Framing, Stage }
 import ./world { World }
@@ -143,11 +144,12 @@ test "through any drawing, undoing, browsing and reloading, the player's latest 
   expect load_in(tab) == own
 }
 
-type Interruption = undo | clear | another_balloon | fly_key | fly_button
+type Interruption = undo | mirror | clear | another_balloon | fly_key | fly_button
 
 fn Interruption.happen(self, tab: BrowserTab) {
   match self {
     :undo => tab.press("ctrl+z")
+    :mirror => tab.press_in(mirror_button, "enter")
     :clear => tab.press_in("Clear", "enter")
     :another_balloon => choose(tab, "Heart")
     :fly_key => tab.press("e")
@@ -181,7 +183,7 @@ fn story_of(tool_name: Str, interruption: Interruption, lifts_first: Bool) -> Li
 
 test "whatever interrupts a stroke, it's as if the pen had been lifted first" {
   set_time_limit(720s)
-  (tool_name, interruption) = (each("Cloth", "Cut"), Interruption.all[each(0..5)])
+  (tool_name, interruption) = (each("Cloth", "Cut"), Interruption.all[each(0..6)])
   expect story_of(tool_name, interruption, false) == story_of(tool_name, interruption, true)
 }
 
@@ -263,4 +265,148 @@ test "each tool's hint is in the window and clear of the basket, whatever the wi
       }
     }
   }
+}
+
+fn drawing_in(tab: BrowserTab) -> Pattern { saved_in(tab).flying else panic("nothing was saved") }
+fn kilograms_in(tab: BrowserTab) -> Text { load_in(tab).cut_text(" of ").1 else panic("no load") }
+
+fn patch_in(tab: BrowserTab, column: grid.Column, row: grid.Row) -> pattern.Patch {
+  drawing_in(tab).patches[grid.cell_at(column, row)]
+}
+
+fn dab(tab: BrowserTab, tool_name: Str, column: F32, row: F32) {
+  tab.click(tool_name)
+  touch(tab, column, row)
+  tab.finger_up()
+}
+
+test "Mirror gives the Whale two spouts and takes its tail and the Fox's, as one step for Undo" {
+  (shape, before, after) = each((Shape.whale, "265 kg", "282 kg"), (Shape.fox, "271 kg", "236 kg"))
+  tab = open_table()
+  choose(tab, shape.label)
+  expect kilograms_in(tab) == before and patch_in(tab, 48, 14).part == :cloth
+  tab.click(mirror_button)
+  mirrored = drawing_in(tab)
+  expect kilograms_in(tab) == after and patch_in(tab, 48, 14).part == :empty
+  if shape == :whale {
+    expect [20, 35].all(
+      column => patch_in(tab, column, 8) == pattern.Patch { part: :cloth, dye: :green }
+    )
+  }
+
+  tab.click("Undo")
+  expect kilograms_in(tab) == before and drawing_in(tab) == shape.pattern()
+  tab.click("Redo")
+  expect kilograms_in(tab) == after and drawing_in(tab) == mirrored
+}
+
+test "Mirror copies a cheek's vent and spot over the other's, and moves no air" {
+  tab = open_table()
+  dab(tab, "Vent", 20.5, 34.5)
+  tab.click("Green")
+  dab(tab, "Dye", 18.5, 28.5)
+  tab.click("Blue")
+  dab(tab, "Dye", 35.5, 33.5)
+  ledger = tab.texts(css(".ledger dd"))
+  expect patch_in(tab, 35, 33).dye == :blue and patch_in(tab, 35, 34).part == :cloth
+  tab.click(mirror_button)
+  expect [20, 35].all(column => patch_in(tab, column, 34).part == :vent)
+  expect [18, 37].all(column => patch_in(tab, column, 28).dye == :green)
+  expect drawing_in(tab).patches.all(patch => patch.dye != :blue)
+  expect tab.texts(css(".ledger dd")) == ledger
+}
+
+test "on halves that match, Mirror leaves Your drawing, Undo and Redo as they were" {
+  tab = open_table()
+  draw_to(tab, 4, 42)
+  own = drawing_in(tab)
+  tab.reload()
+  tab.click("Draw")
+  choose(tab, "Heart")
+  choose(tab, "Fox")
+  tab.click("Undo")
+  before = figures_in(tab)
+  tab.click(mirror_button)
+  expect figures_in(tab) == before and drawing_in(tab) == Shape.heart.pattern()
+  expect saved_in(tab).own == own and tab.is_enabled("Redo")
+  tab.click("Undo")
+  expect drawing_in(tab) == own and tab.is_disabled("Undo")
+}
+
+test "a kept balloon that Mirror changes becomes Your drawing, and is still kept as it was" {
+  set_time_limit(240s)
+  tab = open_table()
+  choose(tab, "Whale")
+  keep_flying_as(tab, "Moby")
+  fly_kept(tab, "Moby")
+  tab.click(mirror_button)
+  tab.reload()
+  expect kilograms_in(tab) == "282 kg" and saved_in(tab).own == drawing_in(tab)
+  keep_flying_as(tab, "Twin")
+  fly_kept(tab, "Moby")
+  expect drawing_in(tab) == Shape.whale.pattern()
+
+  // One whose halves match already is still only borrowed.
+  helpers.stroke(tab, "Dye", ["shift+up", "shift+left"])
+  dyed = drawing_in(tab)
+  fly_kept(tab, "Twin")
+  tab.click(mirror_button)
+  expect kilograms_in(tab) == "282 kg" and saved_in(tab).own == dyed
+}
+
+test "Mirror copies a loose scrap, which adds nothing to the load" {
+  tab = open_table()
+  tab.click("Clear")
+  dab(tab, "Cloth", 4.5, 4.5)
+  expect kilograms_in(tab) == "50 kg" and patch_in(tab, 51, 4).part == :empty
+  tab.click(mirror_button)
+  expect kilograms_in(tab) == "50 kg"
+    and [4, 51].all(column => patch_in(tab, column, 4).part == :cloth)
+}
+
+test "one Undo takes Mirror back from the busiest drawing, and a second press adds no step" {
+  set_time_limit(240s)
+  before = helpers.jumble(each(1, 2, 3))
+  tab = open_table()
+  tab.store(:local, "sketchbook", json.encode(helpers.Saved { flying: before, own: before }))
+  tab.reload()
+  tab.click("Draw")
+  for _ in 0..2 { tab.click(mirror_button) }
+  expect drawing_in(tab) != before
+  tab.click("Undo")
+  expect drawing_in(tab) == before and saved_in(tab).own == before and tab.is_disabled("Undo")
+}
+
+test "Tab reaches Mirror, and Enter presses it without taking over from the pilot" {
+  tab = open_table()
+  choose(tab, "Whale")
+  tab.focus("Undo")
+  tab.press("tab")
+  tab.press("enter")
+  expect kilograms_in(tab) == "282 kg" and tab.is_focused(mirror_button)
+  expect tab.attribute(css("main"), "data-hands") is none
+}
+
+test "Mirror is in the window and adds no row to the bar, on a phone either way up, and can be tapped" {
+  set_time_limit(240s)
+  tab = open_blank_tab()
+  tab.add_touch_screen()
+  tab.visit("/")
+  tab.tap("Draw")
+  choose(tab, "Whale")
+  for (width, height, rows) in [
+    (1280, 800, 1), (1000, 700, 1), (932, 430, 1), (844, 390, 1), (740, 360, 2), (667, 375, 2),
+    (390, 800, 3), (320, 568, 3),
+  ] {
+    tab.resize(width, height)
+    (bar, button) = (tab.bounding_box(css(".bar")), tab.bounding_box(mirror_button))
+    expect bar.height < F64(rows + 1) * button.height
+      and not tab.overflows_horizontally(css(".bar, .mirror"))
+    expect button.x >= 0.0
+      and button.x + button.width <= F64(width)
+      and button.y + button.height <= F64(height)
+  }
+
+  tab.tap(mirror_button)
+  expect kilograms_in(tab) == "282 kg"
 }

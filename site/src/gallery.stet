@@ -71,6 +71,7 @@ action keep() {
 
   claim never uses session.launch
   claim never uses session.resew
+  claim never uses session.mirror
 
   name = name_from(@typed_name) else {
     @outcome = name_rule
@@ -198,6 +199,7 @@ view Card(balloon: Kept) {
   // Only Fly touches the balloon that's flying.
   claim never uses session.launch except [fly]
   claim never uses session.resew except [fly]
+  claim never uses session.mirror
 
   // This is none unless it's being renamed.
   var new_name: Text? = none

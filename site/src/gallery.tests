@@ -4,7 +4,8 @@ import test_tabs { BrowserTab, css, open_blank_tab, open_tab }
 import ./chart
 import ./controls { Controls }
 import ./helpers {
-  choose, close_hangar, fly_kept, hands_in, keep_as, keep_flying_as, names_in, open_hangar, stroke,
+  Saved, choose, close_hangar, fly_kept, hands_in, keep_as, keep_flying_as, names_in, open_hangar,
+  saved_in, stroke,
 }
 import ./shapes { Shape }
 
@@ -121,14 +122,6 @@ test "a yes doesn't replace a drawing that another tab kept while the question w
   expect tab.is_visible("Replace “MOBY”?")
   tab.click("Cancel")
   expect names_in(tab) == ["MOBY"] and picture_of(tab, "MOBY") == fox
-}
-
-// This is the shape of what the page has always saved.
-data Saved { flying: Pattern? = none, own: Pattern? = none }
-Saved is Json
-
-fn saved_in(tab: BrowserTab) -> Saved {
-  json.try_decode<Saved>(tab.stored(:local, "sketchbook") else "\{}") else panic("it's damaged")
 }
 
 fn figures_in(tab: BrowserTab) -> List<Text> { tab.texts(css("dd")) }

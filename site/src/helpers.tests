@@ -1,4 +1,5 @@
 // Plain balloons and questions that several modules' tests use.
+import json { Json }
 import random
 import test_tabs { BrowserTab, css, open_blank_tab }
 import ./cloth { Cloth }
@@ -51,6 +52,14 @@ pub fn hands_in(tab: BrowserTab) -> Text {
   tab.attribute(css("main"), "data-hands") else panic("the autopilot is flying")
 }
 
+// This is the shape of what the page has always saved.
+pub data Saved { flying: Pattern? = none, own: Pattern? = none }
+pub Saved is Json
+
+pub fn saved_in(tab: BrowserTab) -> Saved {
+  json.try_decode<Saved>(tab.stored(:local, "sketchbook") else "\{}") else panic("it's damaged")
+}
+
 // Picks an item of the Balloons menu.
 pub fn choose(tab: BrowserTab, item: Str) {
   tab.press_in("Balloons", "enter")
@@ -77,6 +86,8 @@ pub fn fly_kept(tab: BrowserTab, name: Str) {
   open_hangar(tab)
   tab.click("Fly {name}")
 }
+
+pub const mirror_button = "Mirror left → right"
 
 // Draws a stroke with the keyboard's pen, which stays where each key leaves it.
 pub fn stroke(tab: BrowserTab, tool: Str, to_start: [Str], along: [Str] = []) {

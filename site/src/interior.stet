@@ -50,7 +50,8 @@ pub spec fn is_fresh(inside: Interior, drawn: Pattern) -> Bool {
     and has_cold_pockets
 }
 
-// What a new cell fills with: the night's air, or air that the crew have warmed to match its twin's.
+// What a new cell fills with: the night's air, or air that the crew have warmed to match its
+// twin's.
 pub type Filling = cold | like_twin
 
 fn Filling.weight_for(self, cell: Cell, before: Air) -> Int {
@@ -84,7 +85,8 @@ pub fn Interior.resew(edit self, take drawn: Pattern, filling: Filling = :cold) 
     invariant @air.left == old @air.left + cut_away(old @air, @bag, cell)
     invariant every other: Cell {
       if other < cell {
-        @air.is_inside[other] == @bag.holds_air(other) and keeps_or_is_filled(old @air, @air, other, filling)
+        @air.is_inside[other] == @bag.holds_air(other)
+          and keeps_or_is_filled(old @air, @air, other, filling)
       } else {
         @air.is_inside[other] == (old @air.is_inside)[other]
           and @air.weights[other] == (old @air.weights)[other]
@@ -105,7 +107,12 @@ pub spec fn is_resewn(before: Air, after: Interior, filling: Filling) -> Bool {
 
 spec fn keeps_or_is_filled(before: Air, after: Air, cell: Cell, filling: Filling) -> Bool {
   if after.is_inside[cell] {
-    after.weights[cell] == (if before.is_inside[cell] { before.weights[cell] } else { new_weight(before, cell, filling) })
+    after.weights[cell]
+      == (if before.is_inside[cell] {
+        before.weights[cell]
+      } else {
+        new_weight(before, cell, filling)
+      })
   }
 }
 

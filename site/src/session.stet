@@ -23,6 +23,7 @@ pub live readings = Readings.of(@festival.craft, @festival.game)
 pub fn show_on(canvas: HTMLCanvasElement) { @screen = canvas }
 pub fn current_pattern() -> Pattern { @festival.craft.inside.bag.pattern }
 pub fn resew(drawn: Pattern) { @festival.resew(drawn) }
+pub fn mirror() { @festival.mirror() }
 pub fn launch(drawn: Pattern) { @festival.launch(drawn) }
 
 pub fn switch_mode() {
