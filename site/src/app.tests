@@ -1,6 +1,7 @@
 import test_tabs { BrowserTab, becomes_true, css, open_tab, wait }
 import ./controls { Controls }
 import ./helpers { close_hangar, hands_in, keep_flying_as, open_festival, open_hangar }
+import ./shapes
 
 with test_tabs
 
@@ -528,4 +529,49 @@ test "the three latest kept glow on the far shore in their own colors, for as lo
 
 test "a browser with no GPU is told so" {
   expect open_tab("/").is_visible("This page needs WebGPU.")
+}
+
+// The numbers in the instruments: the height and its mark, the lift and the load, and the tilt.
+fn flight_figures(tab: BrowserTab) -> List<F64> {
+  tab.texts(css(".flight dd"))[..3]
+    .join(" ")
+    .replace("°", "")
+    .words()
+    .list()
+    .filter_map(word => word.to_float())
+}
+
+// How much brighter the left is than the same place on the right, where the Teardrop's heat is.
+// It goes by green, since the flame's light takes red to the top of its range.
+fn glow_gap(tab: BrowserTab) -> Int {
+  look_after(tab, 0s)
+  tab.color_at(css("canvas"), 350.0, 175.0).g - tab.color_at(css("canvas"), 449.0, 175.0).g
+}
+
+test "half a Teardrop that's mirrored glows and lifts on both sides, but Redo brings that back cold" {
+  set_time_limit(720s)
+  tab = open_festival()
+  helpers.choose(tab, "Teardrop")
+  tab.click("Draw")
+  tab.click("Cut")
+  wait(1s)
+
+  // All that's right of this cut comes loose.
+  stroke_through(tab, [(416.0, 20.0), (416.0, 380.0)])
+  wait(20s)
+  [height, mark, lift, _, tilt] = flight_figures(tab) else panic("it's tilted")
+  expect (height - 5.0).abs() < 0.5 and (lift - 170.0).abs() < 10.0 and (tilt - 11.0).abs() < 1.0
+  (entered, left) = ledger_change(tab, () => tab.click(helpers.mirror_button))
+  warm = flight_figures(tab)
+  expect warm == [height, mark, warm[2], 282.0, tilt] and (warm[2] - 320.0).abs() < 10.0
+  expect helpers.saved_in(tab).flying == shapes.Shape.teardrop.pattern()
+  expect tab.attribute(css("main"), "data-hands") is none
+
+  // Cold, the 504 new cells' air would weigh 1,210 kg.
+  expect (entered - (1210.0 - (warm[2] - lift))).abs() < 3.0 and left == 0.0
+  expect glow_gap(tab).abs() < 15
+  tab.click("Undo")
+  (entered_cold, _) = ledger_change(tab, () => tab.click("Redo"))
+  expect (entered_cold - 1210.0).abs() < 2.0 and glow_gap(tab) > 50
+  expect load_in(tab) == "282 kg" and flight_figures(tab)[2] < 190.0
 }

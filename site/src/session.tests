@@ -1,6 +1,7 @@
 import test_tabs { BrowserTab, becomes_true, css, wait }
 import ./helpers {
-  choose, close_hangar, fly_kept, keep_as, keep_flying_as, open_festival, open_hangar, stroke,
+  choose, close_hangar, fly_kept, keep_as, keep_flying_as, mirror_button, open_festival,
+  open_hangar, stroke,
 }
 
 with test_tabs
@@ -134,4 +135,29 @@ test "a best flight that the browser won't save is owned up to" {
   score_a_hover(tab)
   expect tab.is_visible("This browser wouldn't save your best flight.")
   expect bests_in(tab) == "Drop 0 hovers"
+}
+
+test "a best flight goes on through a Mirror that copies only dye, and not one that copies a vent" {
+  set_time_limit(720s)
+  tab = open_festival()
+  choose(tab, "Teardrop")
+  keep_flying_as(tab, "Drop")
+  score_a_hover(tab)
+  stroke(tab, "Dye", ["shift+up", "shift+left"])
+  tab.click(mirror_button)
+  tab.click("Fly it")
+  score_a_hover(tab)
+  expect bests_in(tab) == "Drop 2 hovers"
+
+  // The stroke's own count has reached 1 by the time of the Mirror.
+  stroke(tab, "Vent", ["shift+up"])
+  tab.click("Fly it")
+  keep_flying_as(tab, "One")
+  score_a_hover(tab)
+  tab.click("Draw")
+  tab.click(mirror_button)
+  tab.click("Fly it")
+  keep_flying_as(tab, "Two")
+  score_a_hover(tab)
+  expect bests_in(tab) == "Two 1 hover One 1 hover Drop 2 hovers"
 }

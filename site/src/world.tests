@@ -257,3 +257,19 @@ test "a maze that's mirrored in flight keeps its old air, matches its new, and s
     )
   }
 }
+
+test "a vent that's mirrored opens with the right cord, and copying it changes no cell's air" {
+  var drawn = Shape.rabbit.pattern()
+  var festival = World(drawn)
+  paint_box(edit drawn, :vent, 19, 31, 21, 33)
+  paint_box(edit drawn, :dye(:green), 16, 27, 19, 30)
+  paint_box(edit drawn, :dye(:blue), 34, 32, 37, 35)
+  festival.resew(drawn)
+  festival.fly(none, 2)
+  before = copy festival.craft.inside.air
+  festival.mirror()
+  (inside, new_vent) = (festival.craft.inside, grid.cell_at(35, 31))
+  expect inside.air == before
+  expect inside.venting(new_vent, Controls { pulls_right: true }) > 0.0
+  expect inside.venting(new_vent, Controls { pulls_left: true }) == 0.0
+}
