@@ -46,6 +46,7 @@ pub fn Balloon.resew(edit self, take drawn: Pattern, filling: Filling = :cold) {
   claim @inside.bag.pattern == drawn and is_resewn(old @inside.air, @inside, filling)
   claim flows_on(old @inside.flow, @inside.flow, @inside.bag)
   claim @steps_stuck == stuck_after_redrawing(old self, drawn)
+  claim if filling == :like_twin { @lift == lift_of(@inside.air).total }
 
   if drawn.parts() != @inside.bag.pattern.parts() { @steps_stuck = 0 }
   @inside.resew(drawn, filling: filling)

@@ -1,7 +1,7 @@
 // What a pattern means for the air: which cells belong to the balloon, and where air can pass.
 import ./air { Air, Passage }
 import ./flood { Step, flood, is_all_within_reach, is_sealed, stay_within }
-import ./grid { Cell, Side, cell_count }
+import ./grid { Cell, Side, cell_count, folded }
 import ./pattern { Pattern, is_mouth }
 
 // The cell of the mouth from which the rest of the envelope is found.
@@ -69,6 +69,45 @@ fn passages_between(is_room: [Bool], drawn: Pattern) -> List<Passage> {
   }
 
   passages
+}
+
+// Any way to the collar across a mirrored drawing can be folded onto the left half, so mirroring
+// joins nothing on whose place on the left wasn't joined on already.
+pub proof fn joins_on_by_the_left(before: Envelope, after: Envelope) {
+  require every cell: Cell {
+    after.pattern.part(cell) == before.pattern.part(folded(cell))
+  }
+
+  claim every cell: Cell {
+    if after.is_attached[cell] { before.is_attached[folded(cell)] }
+  }
+
+  // The cloth whose place on the left was loose makes a pocket that's sealed off from the collar.
+  spec loose = loose_on_left(before)
+  prove before.is_attached[doorstep - 1]
+  prove is_sealed(loose, after.pattern.fabric())
+}
+
+// The cells whose place on the left has cloth that isn't joined on. Only the proof above calls
+// this, but it takes a loop to show that the set has room for them.
+fn loose_on_left(bag: Envelope) -> Set<Int> {
+  claim every cell: Cell { result.has(cell) == is_loose(bag, folded(cell)) }
+
+  var loose = Set<Int>()
+  for cell in 0..cell_count {
+    invariant loose.size <= cell
+    invariant every other: Cell {
+      loose.has(other) == (other < cell and is_loose(bag, folded(other)))
+    }
+
+    if is_loose(bag, folded(cell)) { loose.add(cell) }
+  }
+
+  loose
+}
+
+fn is_loose(bag: Envelope, cell: Cell) -> Bool {
+  bag.pattern.part(cell) != :empty and not bag.is_attached[cell]
 }
 
 // Sealed pockets hold air too, though they aren't rooms.

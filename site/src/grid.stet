@@ -16,8 +16,18 @@ pub fn column_of(cell: Cell) -> Column { cell % columns }
 pub fn row_of(cell: Cell) -> Row { cell / columns }
 
 // The cell at the same place in the other half of the paper.
-pub fn twin_of(cell: Cell) -> Cell { cell_at(columns - 1 - column_of(cell), row_of(cell)) }
+pub fn twin_of(cell: Cell) -> Cell {
+  claim row_of(result) == row_of(cell) and column_of(result) + column_of(cell) == 55
+
+  cell_at(columns - 1 - column_of(cell), row_of(cell))
+}
+
 pub fn is_on_left(cell: Cell) -> Bool { column_of(cell) < columns / 2 }
+
+// Where a cell lands when the paper is folded onto its left half.
+pub fn folded(cell: Cell) -> Cell {
+  if column_of(cell) < 28 { cell } else { twin_of(cell) }
+}
 
 pub fn cells_where(is_wanted: fn(Cell) -> Bool) -> List<Cell> {
   List.filled_by(cell_count, cell => Cell(cell)).filter(cell => is_wanted(cell))

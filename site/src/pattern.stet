@@ -36,6 +36,9 @@ claim every cell: Cell {
   is_mouth(cell) == (grid.cell_at(25, 45) <= cell <= grid.cell_at(30, 45))
 }
 
+// So the paper's halves meet in the middle of the collar.
+claim every cell: Cell { is_collar(twin_of(cell)) == is_collar(cell) }
+
 pub fn is_margin(cell: Cell) -> Bool {
   not (2 <= column_of(cell) < grid.columns - 2 and 2 <= row_of(cell) <= mouth_row)
 }
@@ -91,6 +94,8 @@ pub fn Pattern.set(edit self, cell: Cell, patch: Patch) {
 
 // Makes the right half the mirror image of the left.
 pub fn Pattern.mirror(edit self) {
+  claim is_mirrored(old self, self)
+
   if @halves_match() { return }
   for cell in 0..cell_count {
     if is_on_left(cell) { @set(twin_of(cell), @patches[cell]) }
@@ -100,12 +105,30 @@ pub fn Pattern.mirror(edit self) {
 // A hole keeps the dye of the cloth that was cut from it, but that never shows, so it doesn't
 // count.
 fn Pattern.halves_match(self) -> Bool {
+  claim result == is_symmetric(self)
+
   for cell, patch in @patches {
     twin = @patches[twin_of(cell)]
     if patch.part != twin.part or (patch.part != :empty and patch.dye != twin.dye) { return false }
   }
 
   true
+}
+
+// The halves match and the left is as it was. If they matched before, so is the right.
+pub spec fn is_mirrored(before: Pattern, after: Pattern) -> Bool {
+  keeps_left = every cell: Cell {
+    if column_of(cell) < 28 { after.patches[cell] == before.patches[cell] }
+  }
+
+  is_symmetric(after) and keeps_left and (if is_symmetric(before) { after == before })
+}
+
+pub spec fn is_symmetric(drawn: Pattern) -> Bool {
+  every cell: Cell {
+    drawn.part(cell) == drawn.part(twin_of(cell))
+      and (drawn.part(cell) == :empty or drawn.patches[cell] == drawn.patches[twin_of(cell)])
+  }
 }
 
 pub type Brush = cloth(Dye) | dye(Dye) | wall | vent | cut

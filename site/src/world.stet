@@ -5,11 +5,13 @@ import ./cloth { Cloth }
 import ./contest { Contest }
 import ./controls { Controls, step_seconds }
 import ./currents { flows_on }
+import ./envelope { joins_on_by_the_left }
 import ./flight { Flight }
-import ./grid { Cell }
+import ./grid { Cell, column_of, twin_of }
 import ./interior { Filling, cools_its_pockets, is_fresh, is_resewn, pockets_tend_to_cold }
+import ./lift { lift_of }
 import ./motes { Motes }
-import ./pattern { Pattern }
+import ./pattern { Pattern, is_mirrored, is_symmetric }
 import ./pilot
 import ./pose { Pose }
 import ./stage { Framing, Stage }
@@ -80,9 +82,33 @@ pub fn World.resew(edit self, take drawn: Pattern, filling: Filling = :cold) {
 
 // Copies the left half onto the right, and has the crew warm what that adds.
 pub fn World.mirror(edit self) {
+  spec before = old @craft.inside
+  claim is_mirrored(before.bag.pattern, @craft.inside.bag.pattern)
+  claim if is_symmetric(before.bag.pattern) { identical(self, old self) }
+  claim identical(self, resewn(old self, @craft.inside.bag.pattern, :like_twin))
+  claim is_symmetric(before.bag.pattern) or @craft.lift == lift_of(@craft.inside.air).total
+
+  // All that it adds is on the right, and is no warmer and no colder than the same place on the
+  // left.
+  claim every cell: Cell {
+    if @craft.inside.air.is_inside[cell] and not before.air.is_inside[cell] {
+      column_of(cell) >= 28
+        and @craft.inside.air.is_inside[twin_of(cell)]
+        and @craft.inside.air.weights[cell] == @craft.inside.air.weights[twin_of(cell)]
+    }
+  }
+
   var drawn = @craft.inside.bag.pattern
   drawn.mirror()
   @resew(drawn, filling: :like_twin)
+  proof joins_on_by_the_left(before.bag, @craft.inside.bag)
+  proof joins_on_by_the_left(@craft.inside.bag, @craft.inside.bag)
+}
+
+spec fn resewn(before: World, drawn: Pattern, filling: Filling) -> World {
+  var after = before
+  after.resew(drawn, filling: filling)
+  after
 }
 
 // With no `player`, the festival's pilot flies.
