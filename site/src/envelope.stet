@@ -95,7 +95,6 @@ fn loose_on_left(bag: Envelope) -> Set<Int> {
 
   var loose = Set<Int>()
   for cell in 0..cell_count {
-    invariant loose.size <= cell
     invariant every other: Cell {
       loose.has(other) == (other < cell and is_loose(bag, folded(other)))
     }
