@@ -20,7 +20,8 @@ These are proved:
 
 - The air inside equals what was there, plus what entered, minus what left, and no cell holds less than nothing. A move between two cells changes neither count (air.stet).
 - The ledger's four figures, in whole kilograms, add up exactly. The air inside is within 1.5 kg of what the cells hold, and the others within half a kilogram (readings.stet). That each is shown in its own row is only tested.
-- After a launch and after any redrawing, the cells that hold air are just the hollow ones that are sewn to the collar, and all those that are open to the mouth are found. A launch begins a new ledger, and nothing else does. A redrawing enters just the cold air of its new cells, lets out just the air of those that it loses, and changes no other cell's. Between cells that are open to the mouth, it leaves the currents as they were (flood.stet, envelope.stet, interior.stet, and up to world.stet).
+- After a launch and after any redrawing, the cells that hold air are just the hollow ones that are sewn to the collar, and all those that are open to the mouth are found. A launch begins a new ledger, and nothing else does. A redrawing enters just the air of its new cells, which is cold unless the crew are told to warm it, lets out just the air of those that it loses, and changes no other cell's. Between cells that are open to the mouth, it leaves the currents as they were (flood.stet, envelope.stet, interior.stet, and up to world.stet).
+- After Mirror, the halves match patch for patch, but for the unseen color of bare paper, and the left half is as it was. If they matched already, nothing in the world changes. Otherwise it's a redrawing like any other, but that each cell it adds to the balloon is on the right and holds exactly as much air as the same place on the left, and the lift counts that air at once (pattern.stet, envelope.stet and world.stet). That it's one step for Undo and counts as a stroke for Your drawing, that the new half glows and stands, and that strokes, Undo and Redo never have their cloth warmed, are only tested.
 - In a step, whatever the controls and the currents, air only moves between cells that are side by side and open to the mouth, through the mouth, through a vent whose own cord is pulled, or in at the seams of a sealed pocket (interior.stet). How much goes, and which way through the mouth or a vent, are only tested.
 - A sealed pocket is cold at a launch. At each step, each of its warm cells loses its share of its own warmth, rounded up to a milligram. So it gets heavier at every step until it's exactly as cold as the night, and then never changes (interior.stet, and up to world.stet). The share is 3% a second, and 20% more for each side that faces the night. That open air loses the same share, whatever its neck and its vents, is only tested.
 - Lift is the sum, over the cells, of the night air that each displaces less its own air, and the turning moments are those terms times each cell's arm. So a cold cell adds nothing to either (lift.stet).
@@ -37,7 +38,7 @@ These are proved:
 - Any drawing reads back patch for patch from the chart that the hangar and links hold it in, and any name with it from a link. The part after a link's `#` has at most 2,929 characters, and no shorter beginning of it can be read. Nothing that's read has a blocked collar or cloth off the paper (chart.stet, link.stet and pattern.stet).
 - Keeping puts the drawing under its name as the latest, and changes no other balloon but the one that it's told to replace. A new name is refused just when there are 24. Renaming changes only that name, and is refused if another has it. Deleting removes only that balloon. None of the three touches one whose drawing has changed since the player saw it, or makes a 25th or a namesake. A balloon starts with a best of 0, unless it replaces one that differs only in dye (hangar.stet). The page only deletes after a yes (app.stet). That it asks before replacing, and which names count as the same, are only tested.
 - A flight's count is 0 after a launch, a step on the raft, or a redrawing that changes anything but dye. Otherwise it rises just as the score does, but for a hover that was under way then (world.stet). Recording a count raises just the lower bests of the balloons with the same cloth, walls and vents, and changes nothing else (hangar.stet). That the page records each rise is only tested.
-- Keep, Rename, Send and Delete never launch or redraw the balloon that's flying (gallery.stet).
+- Keep, Rename, Send and Delete never launch, redraw or mirror the balloon that's flying (gallery.stet).
 
 The proofs about the hangar stop at Hangar's methods. Saving it and reading it back are only tested.
 
@@ -46,18 +47,18 @@ The proofs about the balloon stop at World's methods. That the page steps it 60 
 These are only tested:
 
 - Hot air rises, pools, pushes cold air out of the mouth, cools through the cloth, and leaves by an open vent. Open air that the heat hasn't reached stays exactly cold, and a side with a cold pocket hangs low.
-- No air gets colder than the night or hotter than the flame. That's tried at every step of a minute's burn and of hard leaning, venting and tilting after it, on balloons from the bare collar to the largest, and on random mazes that are redrawn in flight.
+- No air gets colder than the night or hotter than the flame. That's tried at every step of a minute's burn and of hard leaning, venting and tilting after it, on balloons from the bare collar to the largest, and on random mazes that are redrawn or mirrored in flight.
 - No cloth is ever under the water. Cold cloth settles no more than a meter above the collar, in a low heap with its ears and tails lying down, and stands up again when it's heated.
 - The pilot makes at least eight hovers in 150 seconds with each ready-made balloon. On each of them, holding open the vent that the advice names raises the low side, on average over a flight.
-- The drawing comes back after Undo and Redo, a reload, or a look at other balloons. A saved one that's damaged is passed over.
-- The hangar outlasts a reload, is the same in a second tab, passes over a damaged entry, and says when it can't save. No key in it works the balloon, and only a stroke makes a kept or sent balloon Your drawing. What Send says when the browser refuses to copy isn't tested, since the test browser never refuses.
+- The drawing comes back after Undo and Redo, whether of a stroke or of Mirror, a reload, or a look at other balloons. A saved one that's damaged is passed over.
+- The hangar outlasts a reload, is the same in a second tab, passes over a damaged entry, and says when it can't save. No key in it works the balloon, and only a stroke or Mirror makes a kept or sent balloon Your drawing. What Send says when the browser refuses to copy isn't tested, since the test browser never refuses.
 - The droop, the drawing tools by pointer and by keyboard, and all that the page shows, including the balloon's tilt, the flame's lean, and the lights at the edges of the band.
 
 ## Limits
 
 - "It isn't lifting" comes after 30 seconds of unbroken burning on the raft, and foretells nothing. A balloon that would fly after a longer burn is told so too, until it leaves. One that can never fly isn't told while its burner keeps going out or a working vent keeps opening, as when the pilot vents to level it.
 - Open vents can choke the flame. When many draw through a narrow neck, the currents are slowed to what the neck can carry, and the flame's heat with them. The cloth cools at its full rate.
-- Outside the hangar, only one drawing is saved. The first stroke on another balloon, in any tab, takes the place of Your drawing. Undo brings the earlier one back, but not after a reload.
+- Outside the hangar, only one drawing is saved. The first stroke or Mirror that changes another balloon, in any tab, takes the place of Your drawing. Undo brings the earlier one back, but not after a reload.
 - A browser has no lock on its storage. If two tabs change the same kept balloon within a few milliseconds, the later one wins, and two that keep at that same moment could make a 25th or a namesake. All of them are then listed.
 
 ## What the brief left open
@@ -77,7 +78,7 @@ These are only tested:
 
 ## Mirror
 
-- Mirror makes the right half of the paper the mirror image of the left, about the middle of the collar: cloth, walls, vents, holes and dye, loose scraps too. It's one step for Undo, and counts as a stroke wherever this page speaks of one.
+- Mirror makes the right half of the paper the mirror image of the left, about the middle of the collar: cloth, walls, vents, holes and dye, loose scraps too. It's one step for Undo, and counts as a stroke does for Your drawing, a reload and the best flight.
 - If the halves already match, it does nothing, and Redo keeps its steps. Bare paper matches bare paper, whatever color was once cut from it.
 - Each cell that it adds to the balloon gets air just as warm as the same place on the left, even in a sealed pocket. That includes a cell that was a wall, or part of a loose scrap. The ledger goes on, and has that air as entering, at its warm weight. Strokes, Undo and Redo bring their cloth in cold.
 - Air that was already there stays as it is, so a cold cell on the right stays cold, even if the left is warm. Cloth on the left that was only joined on by way of the right comes loose, and its air leaves, as after a cut.
@@ -88,7 +89,7 @@ These are only tested:
 - Keeping under a name that's taken asks first, and so does deleting. If another tab changes that balloon while the question is up, the yes doesn't count for the changed one. A replaced balloon takes the new spelling and goes first. Renaming doesn't move one, and another's name is refused.
 - If the browser won't save, the page says so and the hangar stays as it was. A damaged entry is passed over, takes none of the 24 places, and is left in the browser's storage.
 - A best flight is the most hovers that the player has scored in one flight, with the same cloth, walls and vents, loose scraps included. The count goes back to 0 on the raft, at a launch, and at a redrawing that changes anything but dye. A hover that was under way then isn't counted, unless all of it slips away and it's begun afresh. Bests change only as the count rises, so a balloon that's kept in mid-flight has 0 until the next hover, and then the whole count. A replaced one keeps its best only if nothing but its dye has changed.
-- A kept balloon, or one from a link, is launched as a ready-made one is, and Undo goes back. It doesn't become Your drawing until a stroke changes it, even by way of Undo, Redo or a reload.
+- A kept balloon, or one from a link, is launched as a ready-made one is, and Undo goes back. It doesn't become Your drawing until a stroke or Mirror changes it, even by way of Undo, Redo or a reload.
 - A link has the name and the drawing after its `#`, so they reach no server. Opening one takes that part out of the address, so a reload brings back what's flying. Anything else after a `#` is refused as a link that can't be read. The offer to keep shows while the balloon that's flying is the one that was sent, and after a stroke, Keep still has its name filled in.
 - No key that's pressed in the hangar or in a name reaches the balloon or the drawing table, even if it's still down when the hangar closes.
 
