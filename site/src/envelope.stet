@@ -88,8 +88,7 @@ pub proof fn joins_on_by_the_left(before: Envelope, after: Envelope) {
   prove is_sealed(loose, after.pattern.fabric())
 }
 
-// The cells whose place on the left has cloth that isn't joined on. Only the proof above calls
-// this, but it takes a loop to show that the set has room for them.
+// The cells whose place on the left has cloth that isn't joined on. Only the proof above calls it.
 fn loose_on_left(bag: Envelope) -> Set<Int> {
   claim every cell: Cell { result.has(cell) == is_loose(bag, folded(cell)) }
 
