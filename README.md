@@ -16,35 +16,64 @@ stet prove
 
 The envelope is a grid of cells of equal volume, and each holds a whole number of milligrams of air. A warm cell is simply one that holds less. Floating-point currents propose how much should move, and a small proved ledger moves it.
 
-These are proved:
+### What's proved
 
-- The air inside equals what was there, plus what entered, minus what left, and no cell holds less than nothing. A move between two cells changes neither count (air.stet).
-- The ledger's four figures, in whole kilograms, add up exactly. The air inside is within 1.5 kg of what the cells hold, and the others within half a kilogram (readings.stet). That each is shown in its own row is only tested.
-- After a launch and after any redrawing, the cells that hold air are just the hollow ones that are sewn to the collar, and all those that are open to the mouth are found. A launch begins a new ledger, and nothing else does. A redrawing enters just the air of its new cells, which is cold unless the crew are told to warm it, lets out just the air of those that it loses, and changes no other cell's. Between cells that are open to the mouth, it leaves the currents as they were (flood.stet, envelope.stet, interior.stet, and up to world.stet).
-- After Mirror, the halves match patch for patch, but for the unseen color of bare paper, and the left half is as it was. If they matched already, nothing in the world changes. Otherwise it's a redrawing like any other, but that each cell it adds to the balloon is on the right and holds exactly as much air as the same place on the left, and the lift counts that air at once (pattern.stet, envelope.stet and world.stet). That it's one step for Undo and counts as a stroke for Your drawing, that the new half glows and stands, and that strokes, Undo and Redo never have their cloth warmed, are only tested.
-- In a step, whatever the controls and the currents, air only moves between cells that are side by side and open to the mouth, through the mouth, through a vent whose own cord is pulled, or in at the seams of a sealed pocket (interior.stet). How much goes, and which way through the mouth or a vent, are only tested.
-- A sealed pocket is cold at a launch. At each step, each of its warm cells loses its share of its own warmth, rounded up to a milligram. So it gets heavier at every step until it's exactly as cold as the night, and then never changes (interior.stet, and up to world.stet). The share is 3% a second, and 20% more for each side that faces the night. That open air loses the same share, whatever its neck and its vents, is only tested.
-- Lift is the sum, over the cells, of the night air that each displaces less its own air, and the turning moments are those terms times each cell's arm. So a cold cell adds nothing to either (lift.stet).
-- A balloon's next height and tilt depend on nothing but its motion, how long it has rested on the raft, that lift, those moments and its load, which is the basket and the cloth that's sewn on. So the flame and the cords move it only by way of the air, and redrawing doesn't move it at all (balloon.stet).
-- It doesn't start upward unless its lift is more than its load, and a hundredth more or less than the load does move it. It stays between the raft and the end of its tether. Unless the raft is settling it, only the air turns it, and from any tilt it gathers no spin toward the side that its lift overhangs. A load's worth of lift that overhangs by an eighth of a meter does turn it the other way, once any swing has stopped, and up to about 31° (flight.stet). How fast it climbs and turns, and where it settles, are only tested.
-- The raft settles a balloon just while it sits there with a lift of less than a quarter of its load. Whatever its air does, it's then exactly level within five seconds, and stays so. The raft only takes away from the tilt and the spin that the air would give, never tips it past level, and turns it by under a quarter of a degree in a step (flight.stet and balloon.stet). That it starts and ends gently is only tested.
-- The air, the flight and the score are the same whatever the cloth, the motes and the shaders' clock do, and whether or not the drawing table is open (world.stet).
-- A hover takes six seconds on the mark, and each step off it takes one step back. Nobody hovers on the raft, at the end of the tether or more than 2.5° from level, and the band is always over a meter deep. The score only rises by one, as the player finishes a hover (contest.stet). The band's exact edges, its narrowing, and that a hover scores just when the pilot had no part in it, are only tested.
-- The Dye tool changes no cell's part, and no tool but Cloth changes anything as it's lifted (workshop.stet). That a dyed balloon flies exactly as it would have is only tested.
-- The advice only says to open a vent where there's one that's open to the mouth and higher than it, and only says to draw one on a side that has none (readings.stet). That those are just the vents that let air out, and that the advice names the high side, are only tested.
-- The advice says that a balloon isn't lifting just when it has sat on the raft for 30 seconds on end, with the burner lit and no working vent open, whoever is flying. So it never says that of one that's off the raft. A launch starts the count again, and so does a redrawing that changes anything but dye (readings.stet, balloon.stet and world.stet). That no ready-made balloon is told so, even from quite cold, is only tested.
-- Taking hold or letting go with one key or pointer changes what no other is holding. The burner is lit just while something holds it, and so for each cord. Taking the buttons away lets go of those that held a button, and no others. Letting go of all the keys changes nothing that a pointer holds (grips.stet). That the page reports each press and release, that it lets go of all the keys when Cmd comes up, and where the flame leans, are only tested.
-- In the order that cloth is drawn in, no panel is left out, and every limp one comes in front of every taut one (cloth.stet). That cold cloth goes limp, where it falls, and the picture itself are only tested.
-- Any drawing reads back patch for patch from the chart that the hangar and links hold it in, and any name with it from a link. The part after a link's `#` has at most 2,929 characters, and no shorter beginning of it can be read. Nothing that's read has a blocked collar or cloth off the paper (chart.stet, link.stet and pattern.stet).
-- Keeping puts the drawing under its name as the latest, and changes no other balloon but the one that it's told to replace. A new name is refused just when there are 24. Renaming changes only that name, and is refused if another has it. Deleting removes only that balloon. None of the three touches one whose drawing has changed since the player saw it, or makes a 25th or a namesake. A balloon starts with a best of 0, unless it replaces one that differs only in dye (hangar.stet). The page only deletes after a yes (app.stet). That it asks before replacing, and which names count as the same, are only tested.
-- A flight's count is 0 after a launch, a step on the raft, or a redrawing that changes anything but dye. Otherwise it rises just as the score does, but for a hover that was under way then (world.stet). Recording a count raises just the lower bests of the balloons with the same cloth, walls and vents, and changes nothing else (hangar.stet). That the page records each rise is only tested.
-- Keep, Rename, Send and Delete never launch, redraw or mirror the balloon that's flying (gallery.stet).
+The proofs share three limits:
 
-The proofs about the hangar stop at Hangar's methods. Saving it and reading it back are only tested.
+- They're about the rules, and say little of the page around them. That the page steps the balloon 60 times a second, passes on each press and release, shows the right figures and picture, and saves and sends what it should, is only tested.
+- Heights and tilts are proved in the flight's own units. Turning those into the meters and degrees that are shown, and that a hover is judged by, is only tested.
+- They say nothing of a call that panics. An index, a sum or a `require` that the compiler can't prove safe is checked as the page runs.
 
-The proofs about the balloon stop at World's methods. That the page steps it 60 times a second with the player's controls, and draws and reads out what it holds, is only tested. Nor do they cover a call that panics: an index, a sum or a `require` that the compiler can't prove safe is checked as the page runs.
+A *launch* puts a fresh balloon on the raft, as Balloons and Clear do. A *redrawing* changes the one that's flying, as a stroke, Mirror, Undo and Redo do. The *collar* is the sleeve round the flame, and the *mouth* is its open end. The *load* is the basket and the cloth that's sewn on. A *working vent* is one that's open to the mouth and higher than it.
 
-These are only tested:
+**The air** (air.stet, flood.stet, envelope.stet, interior.stet, readings.stet)
+
+- The air inside equals what was there, plus what entered, minus what left, and no cell holds less than nothing. A move between cells counts as neither entering nor leaving. Only a launch begins a new ledger.
+- The ledger's four figures, in whole kilograms, add up exactly. The air inside is within 1.5 kg of the truth, and the others within half a kilogram.
+- The cells that hold air are just the cloth and vents that are joined to the collar. A cell counts as open to the mouth just when air has a way there.
+- In flight, air only moves between neighboring cells that are open to the mouth, through the mouth, through a vent whose own cord is pulled, or in at the seams of a sealed pocket. How much goes, and which way through the mouth or a vent, are only tested.
+- A sealed pocket is cold at a launch. A warm one gets heavier at every step, until it's exactly as cold as the night. Each of its cells loses 3% of its warmth a second, plus 20% for each side that faces the night. That open air cools at the same rate is only tested.
+
+**Drawing** (pattern.stet, workshop.stet, interior.stet, world.stet)
+
+- In a redrawing, the air of new cells enters, and the air of lost cells leaves. No other cell's air changes, nor any current between cells that are open to the mouth. The balloon doesn't move.
+- New cells are cold, unless the crew warm them, as they do for Mirror. That they never do for a stroke, Undo or Redo is only tested.
+- After Mirror, the halves match patch for patch, but for the unseen color of bare paper, and the left half is as it was. If they matched already, nothing changes.
+- Each cell that Mirror adds is on the right, is exactly as warm as the same place on the left, and lifts at once. That the new half glows and stands, and that Mirror counts as one stroke for Undo and Your drawing, are only tested.
+- Dye changes only color, and no tool but Cloth changes anything as it's lifted. That a dyed balloon flies exactly as it would have is only tested.
+
+**Flying** (lift.stet, flight.stet, balloon.stet, world.stet, grips.stet, cloth.stet)
+
+- Each cell lifts by the weight of the night air that it displaces, less its own air. It turns the balloon by that lift times its leverage about the basket. So a cold cell does neither.
+- A balloon's next height and tilt depend only on that lift and turning, its load, its motion, and how long it has rested on the raft. So the flame and the cords move it only by way of the air.
+- It doesn't start upward unless its lift is more than its load. A hundredth more or less than the load is enough to move it. It stays between the raft and the end of its tether. How fast it climbs is only tested.
+- Unless the raft is settling it, only the air turns it, and it never picks up speed in tipping toward the side that its lift is on. A load's worth of lift, an eighth of a meter to one side of the basket, does raise that side, once any swing has stopped, and up to about 31°. How fast it turns, and where it ends up, are only tested.
+- The raft settles a balloon just while it sits there with a lift of less than a quarter of its load. It's then exactly level within five seconds, and stays so. The raft only lessens the tilt and the spin, never tips it past level, and turns it by under a quarter of a degree in a step. That it starts and ends gently is only tested.
+- Drooping cloth, the drifting specks and having the drawing table open make no difference to the air, the flight or the score.
+- The burner is lit just while some key or pointer holds it, and so for each cord. Pressing or letting go of one changes no other. When the flying buttons go away, only what held them lets go. When all the keys are let go at once, the pointers keep their hold. That Cmd does that, and where the flame leans, are only tested.
+- Limp cloth is drawn in front of taut cloth, and putting it in that order drops none. That all the cloth shows, that cold cloth goes limp, and where it falls, are only tested.
+
+**Hovers and advice** (contest.stet, readings.stet, balloon.stet, world.stet)
+
+- A hover takes six seconds on the mark, and time off the mark is taken away again. Nobody hovers at 0 m, at the tether's 36 m, or more than 2.5° from level, and the band is always over a meter deep. Its exact edges and its narrowing are only tested.
+- The score rises only by one, and only as the player finishes a hover. That a hover does score, just when the pilot had no part in it, is only tested.
+- The advice only says to open a working vent, and only says to draw one on a side that has no working vent. That those are just the vents that let air out, and that it names the high side, are only tested.
+- It says that a balloon isn't lifting just when that has sat on the raft for 30 seconds on end, with the burner lit and no working vent open, whoever is flying. That no ready-made balloon is told so, even from quite cold, is only tested.
+- Those 30 seconds start again at a launch, and at a redrawing that changes anything but dye. So does a flight's count of hovers, which also goes back to 0 on the raft. Otherwise the count rises with the score, but for a hover that was already under way when it started again.
+
+**The hangar and links** (hangar.stet, chart.stet, link.stet, gallery.stet, app.stet)
+
+These are proved of one tab's change at a time. Limits, below, has what two at once can do. Which names count as the same is only tested.
+
+- Any drawing reads back patch for patch from the text that the hangar and links hold, and so does the name in a link. Nothing that's read has a blocked collar or cloth off the paper.
+- The part after a link's `#` has at most 2,929 characters, and is refused if it's cut short.
+- Keeping puts the drawing under its name as the latest, and changes no other balloon but the one that it's told to replace. A new name is refused just when the hangar is full, with 24. That the page asks before replacing is only tested.
+- Renaming changes only that name, and is refused if another balloon has it. Deleting removes only that balloon, and only after a yes. That it's the balloon that the question named is only tested.
+- None of the three makes a 25th balloon or two of one name, or touches one whose drawing has changed since the player saw it.
+- A kept balloon's best flight starts at 0, unless it replaces one that differs only in dye. A flight's count raises just the lower bests of balloons with the same cloth, walls and vents. That the page records each new count is only tested.
+- Keep never launches or redraws the balloon that's flying. That Rename, Send and Delete don't launch one isn't proved.
+
+### What's only tested
 
 - Hot air rises, pools, pushes cold air out of the mouth, cools through the cloth, and leaves by an open vent. Open air that the heat hasn't reached stays exactly cold, and a side with a cold pocket hangs low.
 - No air gets colder than the night or hotter than the flame. That's tried at every step of a minute's burn and of hard leaning, venting and tilting after it, on balloons from the bare collar to the largest, and on random mazes that are redrawn or mirrored in flight.
