@@ -38,3 +38,40 @@ README allows each of these, but they could hurt a player.
 - The keys after a focused button is disabled or removed, and in the Replace question. A mouse that's let go after the hangar opens. Pictures at desktop and phone sizes.
 
 Not tried: a real GPU, a real phone, or any browser but Chromium.
+
+## 2027-01-09, again, at 23c6a2b
+
+The code hasn't changed since the review above, so its bugs still stand. Here are three more, each seen in the built page, in Chromium.
+
+### Bugs, worst first
+
+**1. A double click on Fly draws on the balloon, and that takes the place of Your drawing.**
+- Input: press Draw, choose the Whale, and keep it as "Moby". Choose the Fox and press Mirror, so that it's Your drawing (236 kg). Press Keep, and double-click Moby's Fly, with 120 ms between the clicks, in a window of 1280 × 800. Reload, and choose Your drawing.
+- At 390 × 800, a double tap on Fly does the same, and so does one on Whale, Octopus or Heart in the Balloons menu.
+- Right answer: Moby flies as it was kept (265 kg), and Your drawing is still the Fox, as after a single click. README says that a kept balloon "doesn't become Your drawing until a stroke or Mirror changes it", and the player only pressed a button.
+- What it did: Moby flew with a gold lump on its chin (268 kg), and that became Your drawing, with no warning. Two Undos bring the Fox back, but after the reload it's lost. In flight, the same double click takes over from the pilot, and leaves the burner out.
+
+**2. A wide, low balloon whose halves match exactly hangs to the right, too far to hover.**
+- Input: press Clear. With Cloth, draw through the cells (28, 40), (4, 40), (4, 35), (28, 35) and back to (28, 40). Press Mirror, which gives a load of 152 kg, and let the pilot fly it for two minutes. It has no vents, and the flame never leans.
+- Right answer: level, or near enough to hover. Nothing in the drawing or the controls favors a side, and the ticket asks for Mirror because a balloon "that's a little lopsided may never hang level".
+- What it did: it hung 4.3° right after 20 seconds and 5.0° after two minutes, where a hover allows 2.5°. The advice was "The right side is low. Draw a vent high on the left." With 44 in place of 40, it hangs about 6° right.
+- It isn't a chance swirl. In a test, the same shape was tipped 5° left by leaning the flame, and with the flame straight it came back through level to 4.7° right. Taller boxes hang 1° to 2° off, some of them to the left. The ready-made balloons, mirrored, stay within about 1°. A vent on each side lets the pilot make up for it.
+
+**3. On a phone that's held sideways, the drawing table's bar covers the collar.**
+- Input: in a touch window of 667 × 331, press Draw and Clear. Then draw a loop from the collar, as the hint says.
+- Right answer: the collar is in sight and can be drawn from. After Clear it's all that there is of the balloon, and cloth that isn't joined to it doesn't fly.
+- What it did: the bar takes two rows, and lies over the whole collar and the basket, so the paper looks empty. A stroke that starts on the collar lands on the bar and draws nothing, though one that starts just above the bar does join on. The bar covers the paper from row 37 down at 740 × 304 and 800 × 304, and from row 40 at 640 × 360 and 780 × 360. The collar is rows 39 to 45. It's clear at 844 × 340, and upright.
+
+### For the owner to decide
+
+- **Should a reload bring back this tab's balloon?** Open one link in tab A and another in tab B, and reload A. It now flies B's balloon, and its own is gone from the address too, so the player has to find the link again. README says both that "a reload brings back what's flying" and that only one drawing is saved.
+- **Should "This page couldn't read the link" go when a good link is opened?** Open one that's cut short, and then the whole one in the same tab. The balloon arrives, but the message stays until it's closed. At 390 × 700 it covers the offer's name and its Keep button.
+
+### Also tried, and found sound
+
+- Three-minute flights of some 50 balloons whose halves match: boxes, ovals, two chambers and the ready-made ones. Bug 2 is all that they showed.
+- Memory over 480 frames of dyeing, which stayed level. A GPU that's lost in flight, and windows from 1 × 1 to 2000 × 40.
+- A browser that blocks all storage, and one that refuses the clipboard. The page says so each time, and goes on.
+- Escape in Rename and in the Delete question, keys in the Replace question that a sent balloon's offer asks, and a press on the paper to close the Balloons menu.
+
+Not tried: a real GPU, a real phone, or any browser but Chromium.
