@@ -1,4 +1,5 @@
-import test_tabs { BrowserTab, css, open_blank_tab, wait }
+import test_tabs { BoundingBox, BrowserTab, css, open_blank_tab, wait }
+import ./link { Parcel }
 import ./helpers { Saved, choose, keep_flying_as, mirror_button, saved_in }
 import ./shapes { Shape }
 
@@ -27,23 +28,27 @@ fn Device.press_twice(self, tab: BrowserTab, spot: Spot) {
   @press(tab, spot)
 }
 
-fn middle_of(tab: BrowserTab, target: Str) -> Spot {
-  box = tab.bounding_box(target)
+fn middle_of(box: BoundingBox) -> Spot {
   Spot { x: box.x + box.width / 2.0, y: box.y + box.height / 2.0 }
 }
 
-// The Whale is kept as Moby, and the mirrored Fox is Your drawing. The camera only closes in on the
-// paper where there's a GPU.
-fn Device.open_table(self) -> BrowserTab {
+fn Device.blank_tab(self) -> BrowserTab {
   tab = open_blank_tab()
-  tab.add_gpu()
-  tab.set_frame_rate(10)
-  tab.set_gpu_drawing(false)
   if self == :phone {
     tab.add_touch_screen()
     tab.resize(390, 800)
   }
 
+  tab
+}
+
+// The Whale is kept as Moby, and the mirrored Fox is Your drawing. The camera only closes in on the
+// paper where there's a GPU.
+fn Device.open_table(self) -> BrowserTab {
+  tab = @blank_tab()
+  tab.add_gpu()
+  tab.set_frame_rate(10)
+  tab.set_gpu_drawing(false)
   tab.visit("/")
   tab.press_in("Draw", "enter")
   choose(tab, "Whale")
@@ -68,7 +73,7 @@ test "a double click or tap on Fly, or in the menu, launches that balloon and ke
   tab = device.open_table()
   fox = saved_in(tab).own
   tab.click(door)
-  device.press_twice(tab, middle_of(tab, item))
+  device.press_twice(tab, middle_of(tab.bounding_box(item)))
   expect saved_in(tab) == Saved { flying: shape.pattern(), own: fox }
   tab.reload()
   choose(tab, "Your drawing")
@@ -80,7 +85,7 @@ test "in flight, a double click on Fly leaves the pilot flying" {
   tab = Device.laptop.open_table()
   tab.click("Fly it")
   choose(tab, "Hangar")
-  Device.laptop.press_twice(tab, middle_of(tab, "Fly Moby"))
+  Device.laptop.press_twice(tab, middle_of(tab.bounding_box("Fly Moby")))
   expect tab.has_text(css(".flight"), " of 265 kg") and is_pilot_flying(tab)
 }
 
@@ -89,7 +94,7 @@ test "a press on that spot a second later draws, and two quick dabs on the paper
   device = Device.all[each(0..2)]
   tab = device.open_table()
   tab.click("Keep")
-  spot = middle_of(tab, "Fly Moby")
+  spot = middle_of(tab.bounding_box("Fly Moby"))
   device.press(tab, spot)
   wait(1s)
   device.press(tab, spot)
@@ -98,4 +103,116 @@ test "a press on that spot a second later draws, and two quick dabs on the paper
   wait(120ms)
   device.press(tab, Spot { ..spot, x: spot.x + 12.0 })
   expect saved_in(tab).flying != dabbed.flying
+}
+
+// All that can lie over the paper or the sky, and be closed by a click.
+type Cover = hangar | menu | message | offer | question
+
+fn Cover.selector(self) -> Text {
+  css(match self {
+    :hangar => ".hangar"
+    :menu => "[role=menu]"
+    :message => ".toast"
+    :offer => ".offer"
+    :question => ".confirm"
+  })
+}
+
+fn Cover.open(self, tab: BrowserTab) {
+  match self {
+    :hangar => choose(tab, "Hangar")
+    :menu => tab.press_in("Balloons", "enter")
+    :message => tab.visit("/#torn")
+    :offer | :question => {
+      tab.visit("/#{link.write(Parcel { name: "Moby", drawn: Shape.whale.pattern() })}")
+      if self == :offer { tab.type("Name", "Gift") } else { tab.press_in("Name", "enter") }
+    }
+  }
+}
+
+// Its own buttons that close it, and for some, any place outside it, such as the bar's buttons.
+fn Cover.ways_out(self, tab: BrowserTab) -> List<Spot> {
+  bar = tab.bounding_boxes(css(".bar > button"))
+  @open(tab)
+  box = tab.bounding_box(@selector())
+  buttons = tab.bounding_boxes(css(match self {
+    :hangar => ".hangar header button, .hangar [aria-label^=Fly]"
+    :menu => "[role=menuitem]"
+    :message => ".toast button"
+    :offer => ".offer button"
+    :question => ".confirm button"
+  }))
+
+  outside =
+    bar.filter(button => not button.overlaps(box)).map(middle_of) + [Spot { x: 5.0, y: 300.0 }]
+  buttons.map(middle_of) + (if self is :hangar | :menu { outside } else { [] })
+}
+
+// A press on the paper gives it the focus, even where it draws nothing.
+data Scene { saved: Saved, figures: List<Text>, is_piloted: Bool, is_paper_focused: Bool }
+
+fn scene_in(tab: BrowserTab) -> Scene {
+  Scene {
+    saved: saved_in(tab),
+    figures: tab.texts(css("dd")),
+    is_piloted: is_pilot_flying(tab),
+    is_paper_focused: tab.count(css("canvas:focus")) > 0,
+  }
+}
+
+test "whatever a click closes, and wherever it is, a second one there does nothing to the balloon" {
+  set_time_limit(480s)
+  (device, cover, is_drawing) = (Device.all[each(0..2)], Cover.all[each(0..5)], each(true, false))
+  tab = device.blank_tab()
+  tab.visit("/")
+  choose(tab, "Whale")
+
+  // On the phone, the second of these has its Fly just where the menu has Hangar.
+  for name in ["Moby", "Dick", "Ahab", "Pip", "Stubb"] { keep_flying_as(tab, name) }
+  if is_drawing { tab.press_in("Draw", "enter") }
+
+  // This leaves something for each of Undo, Redo, Mirror, Clear and Fly to change.
+  for name in ["Fox", "Heart"] { choose(tab, name) }
+  tab.press("ctrl+z")
+  for turn, spot in cover.ways_out(tab).reversed() {
+    if turn > 0 {
+      if tab.count(Cover.hangar.selector()) > 0 { tab.press("escape") }
+      cover.open(tab)
+    }
+
+    wait(1s)
+    device.press(tab, spot)
+    expect tab.count(cover.selector()) == 0
+    before = scene_in(tab)
+    wait([120ms, 0ms, 490ms][turn % 3])
+    device.press(tab, Spot { x: spot.x + 4.0, y: spot.y - 3.0 })
+    expect scene_in(tab) == before and before.is_piloted
+  }
+}
+
+test "the second press counts if it's over 32 pixels away, or over half a second later" {
+  set_time_limit(240s)
+  device = Device.all[each(0..2)]
+  (pause, distance, counts) =
+    each((499ms, 0.0, false), (501ms, 0.0, true), (120ms, 30.0, false), (120ms, 34.0, true))
+  tab = device.blank_tab()
+  tab.visit("/")
+  tab.click("Balloons")
+  spot = middle_of(tab.bounding_box("Heart"))
+  device.press(tab, spot)
+  wait(pause)
+  device.press(tab, Spot { ..spot, x: spot.x + distance })
+  expect is_pilot_flying(tab) != counts
+}
+
+test "a press on the sky counts just after one on the edge of a message that's still there" {
+  tab = Device.laptop.blank_tab()
+  tab.visit("/#torn")
+  box = tab.bounding_box(Cover.message.selector())
+  for inset in [5.0, -5.0] {
+    expect is_pilot_flying(tab)
+    Device.laptop.press(tab, Spot { ..middle_of(box), x: box.x + inset })
+  }
+
+  expect not is_pilot_flying(tab)
 }
