@@ -81,6 +81,7 @@ These are proved of one tab's change at a time. Limits, below, has what two at o
 - The pilot makes at least eight hovers in 150 seconds with each ready-made balloon. On each of them, holding open the vent that the advice names raises the low side, on average over a flight.
 - The drawing comes back after Undo and Redo, whether of a stroke or of Mirror, a reload, or a look at other balloons. A saved one that's damaged is passed over.
 - The hangar outlasts a reload, is the same in a second tab, passes over a damaged entry, and says when it can't save. No key in it works the balloon, and only a stroke or Mirror makes a kept or sent balloon Your drawing. What Send says when the browser refuses to copy isn't tested, since the test browser never refuses.
+- A double click or tap that closes the hangar, the menu, a message or a question does no more to the balloon than a single one, wherever its second half lands.
 - The droop, the drawing tools by pointer and by keyboard, and all that the page shows, including the balloon's tilt, the flame's lean, and the lights at the edges of the band.
 
 ## Limits
@@ -88,6 +89,7 @@ These are proved of one tab's change at a time. Limits, below, has what two at o
 - "It isn't lifting" comes after 30 seconds of unbroken burning on the raft, and foretells nothing. A balloon that would fly after a longer burn is told so too, until it leaves. One that can never fly isn't told while its burner keeps going out or a working vent keeps opening, as when the pilot vents to level it.
 - Open vents can choke the flame. When many draw through a narrow neck, the currents are slowed to what the neck can carry, and the flame's heat with them. The cloth cools at its full rate.
 - Outside the hangar, only one drawing is saved. The first stroke or Mirror that changes another balloon, in any tab, takes the place of Your drawing. Undo brings the earlier one back, but not after a reload.
+- When a click or tap closes the hangar, the menu or a message, a press within half a second and 32 pixels of it does nothing to the paper, the sky or the bar, even if it was meant. A press that's later or farther off counts. On a card's Fly it's Stet that drops the second press, and only within about 24 pixels.
 - A browser has no lock on its storage. If two tabs change the same kept balloon within a few milliseconds, the later one wins, and two that keep at that same moment could make a 25th or a namesake. All of them are then listed.
 
 ## What the brief left open

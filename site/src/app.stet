@@ -7,6 +7,7 @@ import widgets/shortcuts { Command, Listener }
 import widgets/toasts
 import ./cockpit
 import ./drawing
+import ./echo
 import ./gallery
 import ./hangar
 import ./pattern { Pattern }
@@ -57,7 +58,10 @@ view Page() {
     data-hands={cockpit.hands?.summary()}
     on.keydown={press_key(event)}
     on.keyup={cockpit.release_key(event)}
-    on.pointerup={release_pointer(event)}
+    on.pointerup={
+      echo.note_release(event)
+      release_pointer(event)
+    }
     on.pointercancel={release_pointer(event)}
     on.lostpointercapture={release_pointer(event)}
   >
@@ -67,7 +71,7 @@ view Page() {
       tabindex={if session.is_drawing { some(0) } else { none }}
       on.mount={session.show_on(element)}
       on.pointerdown={
-        if event.button != 0 { return }
+        if event.button != 0 or echo.swallow(event) { return }
         if session.is_drawing { drawing.press(event) } else { cockpit.press(event) }
       }
       on.pointermove={
@@ -81,7 +85,7 @@ view Page() {
     <Heading/>
     <gallery.Offer/>
     <Instruments/>
-    <footer>
+    <footer on.mount={echo.guard(element)} on.pointerdown={echo.swallow(event)}>
       if session.is_drawing { <drawing.Toolbar/> } else { <cockpit.Levers/> }
     </footer>
     <gallery.HangarDialog/>

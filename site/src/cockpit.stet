@@ -1,6 +1,7 @@
 // The player's hands, and the buttons for them.
 import icons { Icon }
 import ./controls { Controls }
+import ./echo
 import ./grips { Grip, Grips, Holder, Place }
 
 pub var has_autopilot = true
@@ -101,7 +102,9 @@ pub view Levers() {
 view Lever(pulls: Controls, children: view(), ...button) {
   <button
     ...
-    on.pointerdown={if event.button == 0 { hold(:pointer(event.id), :button, pulls) }}
+    on.pointerdown={
+      if event.button == 0 and not echo.swallow(event) { hold(:pointer(event.id), :button, pulls) }
+    }
     on.pointermove={if is_outside(event) { release_pointer(event) }}
     on.keydown.enter={if not event.repeat { hold(holder_of(event), :button, pulls) }}
   >

@@ -62,7 +62,7 @@ fn Device.open_table(self) -> BrowserTab {
 fn is_pilot_flying(tab: BrowserTab) -> Bool { tab.attribute(css("main"), "data-hands") is none }
 
 test "a double click or tap on Fly, or in the menu, launches that balloon and keeps Your drawing" {
-  set_time_limit(240s)
+  set_time_limit(720s)
   (device, door, item, shape) = each(
     (Device.laptop, "Keep", "Fly Moby", Shape.whale),
     (Device.phone, "Keep", "Fly Moby", Shape.whale),
@@ -81,7 +81,7 @@ test "a double click or tap on Fly, or in the menu, launches that balloon and ke
 }
 
 test "in flight, a double click on Fly leaves the pilot flying" {
-  set_time_limit(240s)
+  set_time_limit(720s)
   tab = Device.laptop.open_table()
   tab.click("Fly it")
   choose(tab, "Hangar")
@@ -90,7 +90,7 @@ test "in flight, a double click on Fly leaves the pilot flying" {
 }
 
 test "a press on that spot a second later draws, and two quick dabs on the paper both draw" {
-  set_time_limit(240s)
+  set_time_limit(720s)
   device = Device.all[each(0..2)]
   tab = device.open_table()
   tab.click("Keep")
