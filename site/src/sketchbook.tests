@@ -1,5 +1,7 @@
+import random
 import test_tabs { BrowserTab, css, open_tab }
-import ./helpers { Saved, choose, mirror_button, saved_in, stroke }
+import ./helpers { Saved, choose, fly_kept, keep_flying_as, mirror_button, saved_in, stroke }
+import ./shapes { Shape }
 
 with test_tabs
 
@@ -76,4 +78,95 @@ test "Undo and Redo in an older tab leave a newer Your drawing, until a stroke r
   expect saved_in(tab).own == saved_in(tab).flying
   tab.press_in("Undo", "enter")
   expect load_of_own(tab) == "236 kg"
+}
+
+test "Undo and Redo leave another tab's Your drawing even if it looks just like this tab's" {
+  (key, name) = each(("ctrl+z", "Whale"), ("ctrl+shift+z", "Fox"))
+  tab = open_table()
+  for shape in ["Fox", "Whale"] { mirror(tab, shape) }
+  if key == "ctrl+shift+z" { tab.press("ctrl+z") }
+  mirror_in_another_tab(name)
+  theirs = saved_in(tab).own
+  tab.press(key)
+  expect saved_in(tab).flying != theirs and saved_in(tab).own == theirs
+}
+
+// A plain model of one tab's steps. `turn` is when a stroke or Mirror made `after`.
+data Step { before: Pattern?, after: Pattern?, turn: Int? }
+data Desk { tab: BrowserTab, shown: Pattern?, behind: List<Step> = [], ahead: List<Step> = [] }
+
+type Deed = choose | choose_own | fly_kept | clear | stroke | mirror | undo | redo | reload
+
+const deeds: List<Deed> = Deed.all + [:stroke, :mirror, :undo, :undo, :undo, :redo, :redo]
+
+fn Deed.make_step(self, tab: BrowserTab, turn: Int) {
+  match self {
+    :choose => choose(tab, ["Whale", "Fox"][turn % 2])
+    :choose_own => choose(tab, "Your drawing")
+    :fly_kept => fly_kept(tab, "Kept")
+    :clear => tab.press_in("Clear", "enter")
+    :mirror => tab.press_in(mirror_button, "enter")
+    else => stroke(tab, ["Cloth", "Vent", "Cut"][turn % 3], [["up", "left"][turn % 2]])
+  }
+}
+
+test "whatever two tabs do, Your drawing changes only by a stroke or Mirror, or its Undo or Redo" {
+  set_time_limit(720s)
+  var chance = random.new(u64(each(0..4)))
+  first = open_table()
+  stroke(first, "Dye", [])
+  keep_flying_as(first, "Kept")
+  first.reload()
+  first.press_in("Draw", "enter")
+  start = saved_in(first).flying
+  var desks = [Desk { tab: first, shown: start }, Desk { tab: open_table(), shown: start }]
+
+  // Each turn that made Your drawing has what it made, and the turn whose drawing that replaced.
+  var made = Map<Int, (Pattern?, Int)>(), own_turn = 0, flying = start, at = 0
+  made[0] = (start, 0)
+  for turn in 1..80 {
+    if chance.below(5) == 0 { at = 1 - at }
+    edit desk = desks[at]
+    deed = deeds[chance.below(deeds.size)]
+    match deed {
+      :undo => {
+        desk.tab.press("ctrl+z")
+        step = desk.behind.pop() else continue
+        if step.turn == own_turn { own_turn = made[own_turn].1 }
+        (desk.shown, flying) = (step.before, step.before)
+        desk.ahead.push(step)
+      }
+      :redo => {
+        desk.tab.press("ctrl+shift+z")
+        step = desk.ahead.pop() else continue
+        if step.turn is some(maker) and made[maker].1 == own_turn { own_turn = maker }
+        (desk.shown, flying) = (step.after, step.after)
+        desk.behind.push(step)
+      }
+      :reload => {
+        desk.tab.reload()
+        desk.tab.press_in("Draw", "enter")
+        (desk.shown, desk.behind, desk.ahead) = (flying, [], [])
+      }
+      else => {
+        // A stroke or Mirror that changes nothing saves nothing, and is no step.
+        stored = desk.tab.stored(:local, "sketchbook")
+        deed.make_step(desk.tab, turn)
+        is_drawn = deed is :stroke | :mirror
+        if is_drawn and desk.tab.stored(:local, "sketchbook") == stored { continue }
+        flying = saved_in(desk.tab).flying
+        is_own = is_drawn and flying != Pattern() and Shape.all.all(it => flying != it.pattern())
+        if is_own { (made[turn], own_turn) = ((flying, own_turn), turn) }
+        desk.behind.push(Step {
+          before: desk.shown,
+          after: flying,
+          turn: if is_own { turn } else { none },
+        })
+
+        (desk.shown, desk.ahead) = (flying, [])
+      }
+    }
+
+    expect saved_in(desk.tab) == Saved { flying, own: made[own_turn].0 }
+  }
 }
