@@ -34,12 +34,13 @@ A *launch* puts a fresh balloon on the raft, as Balloons and Clear do. A *redraw
 - In flight, air only moves between neighboring cells that are open to the mouth, through the mouth, through a vent whose own cord is pulled, or in at the seams of a sealed pocket. How much goes, and which way through the mouth or a vent, are only tested.
 - A sealed pocket is cold at a launch. A warm one gets heavier at every step, until it's exactly as cold as the night. Each of its cells loses 3% of its warmth a second, plus 20% for each side that faces the night. That open air cools at the same rate is only tested.
 
-**Drawing** (pattern.stet, workshop.stet, interior.stet, world.stet)
+**Drawing** (pattern.stet, workshop.stet, interior.stet, world.stet, sketchbook.stet, app.stet)
 
 - In a redrawing, the air of new cells enters, and the air of lost cells leaves. No other cell's air changes, nor any current between cells that are open to the mouth. The balloon doesn't move.
 - New cells are cold, unless the crew warm them, as they do for Mirror. That they never do for a stroke, Undo or Redo is only tested.
 - After Mirror, the halves match patch for patch, but for the unseen color of bare paper, and the left half is as it was. If they matched already, nothing changes.
 - Each cell that Mirror adds is on the right, is exactly as warm as the same place on the left, and lifts at once. That the new half glows and stands, and that Mirror counts as one stroke for Undo and Your drawing, are only tested.
+- Only the end of a stroke, or Mirror, makes a new Your drawing. Taking back what one did puts Your drawing just as it was, and doing it again brings the new one. Neither replaces any drawing but the very one that it expects. That Undo and Redo each do so for their own step, and for no other, is only tested, with two tabs at random.
 - Dye changes only color, and no tool but Cloth changes anything as it's lifted. That a dyed balloon flies exactly as it would have is only tested.
 
 **Flying** (lift.stet, flight.stet, balloon.stet, world.stet, grips.stet, cloth.stet)
@@ -88,9 +89,9 @@ These are proved of one tab's change at a time. Limits, below, has what two at o
 
 - "It isn't lifting" comes after 30 seconds of unbroken burning on the raft, and foretells nothing. A balloon that would fly after a longer burn is told so too, until it leaves. One that can never fly isn't told while its burner keeps going out or a working vent keeps opening, as when the pilot vents to level it.
 - Open vents can choke the flame. When many draw through a narrow neck, the currents are slowed to what the neck can carry, and the flame's heat with them. The cloth cools at its full rate.
-- Outside the hangar, only one drawing is saved. The first stroke or Mirror that changes another balloon, in any tab, takes the place of Your drawing. Undo brings the earlier one back, but not after a reload.
+- Outside the hangar, only one drawing is saved. The first stroke or Mirror that changes another balloon, in any tab, takes the place of Your drawing. One Undo of that step brings the earlier one back, but not after a reload.
 - When a click or tap closes the hangar, the menu or a message, a press within half a second and 32 pixels of it does nothing to the paper, the sky or the bar, even if it was meant. A press that's later or farther off counts. On a card's Fly it's Stet that drops the second press, and only within about 24 pixels.
-- A browser has no lock on its storage. If two tabs change the same kept balloon within a few milliseconds, the later one wins, and two that keep at that same moment could make a 25th or a namesake. All of them are then listed.
+- A browser has no lock on its storage. If two tabs change Your drawing, or the same kept balloon, within a few milliseconds, the later one wins, and two that keep at that same moment could make a 25th or a namesake. All of them are then listed.
 
 ## What the brief left open
 
@@ -105,7 +106,13 @@ These are proved of one tab's change at a time. Limits, below, has what two at o
 - A loop fills only what was open sky, so a hole that was cut stays a hole, even if a loop is drawn in it.
 - The collar round the flame can't be cut or walled. Cloth that isn't joined to it doesn't fly.
 - The balloons on the far shore are scenery, with no air of their own. The reflection is foreshortened so that it stays in the picture.
-- The browser keeps the balloon through a reload, and launches it afresh. It also keeps the latest one that the player drew on, which Balloons lists as Your drawing. Undo goes back 60 steps, and neither its steps nor the score outlast a reload.
+- The browser keeps the balloon through a reload, and launches it afresh. Undo goes back 60 steps, and neither its steps nor the score outlast a reload.
+
+## Your drawing
+
+- The browser also keeps the latest balloon that the player drew on, which Balloons lists as Your drawing. It changes only by a stroke or Mirror, or by Undo or Redo of that very step. A stroke or Mirror that leaves a bare collar or a ready-made balloon doesn't change it.
+- One Undo of a stroke or Mirror puts it back as it was just before that step, even if there was none, and Redo makes it the redone drawing again. Choosing a balloon, Clear, and undoing or redoing those never change it.
+- If another tab has changed it since, even to a drawing that looks the same, Undo and Redo change only the balloon that's flying. Once that tab undoes its own step, they work as before.
 
 ## Mirror
 

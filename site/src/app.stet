@@ -19,6 +19,9 @@ import ./sketchbook
 // Whatever is added to the page, a kept balloon is only deleted after a yes.
 claim before hangar.Hangar.delete(_, _) { dialog.confirm returned true }
 
+// And only a stroke or Mirror makes a new Your drawing.
+claim never uses sketchbook.keep_as_own except [drawing.end_stroke, drawing.mirror]
+
 type Shortcut = switch_mode | undo | redo
 
 const commands = [

@@ -7,7 +7,7 @@ import ./grid
 import ./grips { Holder }
 import ./pattern { Dye, Pattern }
 import ./session
-import ./sketchbook
+import ./sketchbook { Swap }
 import ./workshop { Pen, Tool }
 
 var tool = Tool.cloth
@@ -15,11 +15,11 @@ var dye = Dye.gold
 var pen: Pen? = none
 var pen_holder = Holder.pointer(0)
 
-// Undo has to know that a balloon was borrowed, or going back to it would make it Your drawing.
-data Sheet { drawn: Pattern, is_borrowed: Bool }
+// `swap` is what the step that led to this sheet did to Your drawing, if anything.
+data Sheet { drawn: Pattern, swap: Swap? }
 
 var history = undo.History<Sheet>.new(max_steps: 60)
-var is_borrowed = sketchbook.was_borrowed()
+var latest_swap: Swap? = none
 
 // The keyboard's pen starts just over the collar, and only shows while the keyboard is in use.
 var keyboard_at = vec2(28.5, 38.5)
@@ -98,53 +98,52 @@ pub fn end_stroke() {
   var drawn = session.current_pattern()
   held.lift(edit drawn)
   if drawn == held.before { return }
-  @history.record(Sheet { drawn: held.before, is_borrowed: @is_borrowed })
-  settle_on(Sheet { drawn, is_borrowed: false })
+  session.resew(drawn)
+  record(held.before, sketchbook.keep_as_own(drawn))
 }
 
-fn present_sheet() -> Sheet {
-  Sheet { drawn: session.current_pattern(), is_borrowed: @is_borrowed }
-}
-
-fn settle_on(sheet: Sheet) {
-  session.resew(sheet.drawn)
-  remember(sheet)
-}
-
-fn remember(sheet: Sheet) {
-  @is_borrowed = sheet.is_borrowed
-  sketchbook.keep(sheet.drawn, sheet.is_borrowed)
+// Adds a step that began on `before`, and made this swap.
+fn record(before: Pattern, swap: Swap?) {
+  @history.record(Sheet { drawn: before, swap: replace(edit @latest_swap, swap) })
 }
 
 // Puts another balloon on the raft, as a step that can be undone.
-pub fn start_from(drawn: Pattern, is_borrowed: Bool = false) {
+pub fn start_from(drawn: Pattern) {
   end_stroke()
-  @history.record(present_sheet())
+  record(session.current_pattern(), none)
   session.launch(drawn)
-  remember(Sheet { drawn, is_borrowed })
+  sketchbook.keep(drawn, none)
 }
 
 // Counts as a stroke, and so as nothing if it changes nothing.
 fn mirror() {
   end_stroke()
-  before = present_sheet()
+  before = session.current_pattern()
   session.mirror()
   drawn = session.current_pattern()
-  if drawn == before.drawn { return }
-  @history.record(before)
-  remember(Sheet { drawn, is_borrowed: false })
+  if drawn != before { record(before, sketchbook.keep_as_own(drawn)) }
 }
 
 pub fn go_back() {
   end_stroke()
   var sheet = present_sheet()
-  if @history.undo(edit sheet) { settle_on(sheet) }
+  if @history.undo(edit sheet) { turn_to(sheet, @latest_swap?.reversed()) }
 }
 
 pub fn go_forward() {
   end_stroke()
   var sheet = present_sheet()
-  if @history.redo(edit sheet) { settle_on(sheet) }
+  if @history.redo(edit sheet) { turn_to(sheet, sheet.swap) }
+}
+
+fn present_sheet() -> Sheet {
+  Sheet { drawn: session.current_pattern(), swap: @latest_swap }
+}
+
+fn turn_to(sheet: Sheet, swap: Swap?) {
+  session.resew(sheet.drawn)
+  sketchbook.keep(sheet.drawn, swap)
+  @latest_swap = sheet.swap
 }
 
 pub view Toolbar() {

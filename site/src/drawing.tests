@@ -102,13 +102,13 @@ test "a stroke that's undone by mistake can be had back" {
   expect load_in(tab) == drawn and tab.is_disabled("Redo")
 }
 
-// A drawing is known here by its load. `is_own` is false for a ready-made balloon or a bare collar.
-data Version { load: Text, is_own: Bool }
+// A drawing is known here by its load. `own` is Your drawing's, as of that version.
+data Version { load: Text, own: Text? }
 
 test "through any drawing, undoing, browsing and reloading, the player's latest drawing is to hand" {
   set_time_limit(720s)
   var chance = random.new(each(1, 2)), behind = List<Version>(), ahead = List<Version>()
-  var shown = Version { load: "0 of 224 kg", is_own: false }, own: Text? = none
+  var shown = Version { load: "0 of 224 kg", own: none }
   tab = open_table()
   for turn in 0..40 {
     deed = chance.below(8)
@@ -121,7 +121,7 @@ test "through any drawing, undoing, browsing and reloading, the player's latest 
 
       behind.push(shown)
       ahead.clear()
-      shown = Version { load: load_in(tab), is_own: deed >= 2 }
+      shown = Version { load: load_in(tab), own: if deed >= 2 { load_in(tab) } else { shown.own } }
     } else if deed < 6 {
       tab.press("ctrl+z")
       if behind.pop() is some(earlier) { ahead.push(replace(edit shown, earlier)) }
@@ -135,13 +135,12 @@ test "through any drawing, undoing, browsing and reloading, the player's latest 
     }
 
     expect load_in(tab) == shown.load
-    if shown.is_own { own = shown.load }
   }
 
   choose(tab, "Whale")
   tab.reload()
   choose(tab, "Your drawing")
-  expect load_in(tab) == own
+  expect load_in(tab) == shown.own
 }
 
 type Interruption = undo | mirror | clear | another_balloon | fly_key | fly_button
@@ -223,7 +222,7 @@ test "with each tool, the arrow keys draw just what a finger does along the same
   }
 
   expect typed.stored(:local, "sketchbook") is not none
-  expect typed.stored(:local, "sketchbook") == touched.stored(:local, "sketchbook")
+  expect saved_in(typed) == saved_in(touched)
   typed.press("e")
   expect typed.attribute("Autopilot", "aria-pressed") == "true"
 }

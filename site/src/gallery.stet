@@ -114,7 +114,7 @@ fn try_to_keep(name: Name, drawn: Pattern, doomed: Kept?) -> Kept? {
 }
 
 fn fly(drawn: Pattern) {
-  drawing.start_from(drawn, is_borrowed: true)
+  drawing.start_from(drawn)
   @open_door = none
   Window.focus("festival")
 }

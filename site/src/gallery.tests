@@ -168,19 +168,16 @@ test "a drawing that was saved before there was a hangar still flies, and is sti
   expect load == "0 of 236 kg" and figures_in(tab)[1] == load
 }
 
-// `is_drawn` is whether it's a stroke that made it.
-data Step { flying: Pattern?, is_drawn: Bool }
-
 test "through any flying, undoing and reloading, only what a stroke made becomes Your drawing" {
   set_time_limit(480s)
-  var chance = random.new(each(1, 2, 3)), behind = List<Step>(), ahead = List<Step>()
+  var chance = random.new(each(1, 2, 3)), behind = List<Saved>(), ahead = List<Saved>()
   tab = open_tab("/")
   stroke(tab, "Dye", [])
   keep_flying_as(tab, "Kept")
   kept = saved_in(tab).flying
   stroke(tab, "Wall", ["up"])
   tab.reload()
-  var shown = Step { flying: saved_in(tab).flying, is_drawn: true }, own = saved_in(tab).own
+  var shown = saved_in(tab)
   for _ in 0..30 {
     deed = chance.below(8)
     if deed < 4 {
@@ -193,10 +190,8 @@ test "through any flying, undoing and reloading, only what a stroke made becomes
       if deed == 1 and saved_in(tab).flying == shown.flying { continue }
       behind.push(shown)
       ahead.clear()
-      shown = Step {
-        flying: if deed < 2 { saved_in(tab).flying } else { kept },
-        is_drawn: deed == 1,
-      }
+      shown.flying = if deed < 2 { saved_in(tab).flying } else { kept }
+      if deed == 1 { shown.own = shown.flying }
     } else if deed < 6 {
       tab.press("ctrl+z")
       if behind.pop() is some(earlier) { ahead.push(replace(edit shown, earlier)) }
@@ -208,8 +203,7 @@ test "through any flying, undoing and reloading, only what a stroke made becomes
       (behind, ahead) = ([], [])
     }
 
-    if shown.is_drawn { own = shown.flying }
-    expect saved_in(tab) == Saved { flying: shown.flying, own }
+    expect saved_in(tab) == shown
   }
 }
 

@@ -1,5 +1,6 @@
+import json
 import random
-import test_tabs { BrowserTab, css, open_tab }
+import test_tabs { BrowserTab, css, open_blank_tab, open_tab }
 import ./helpers { Saved, choose, fly_kept, keep_flying_as, mirror_button, saved_in, stroke }
 import ./shapes { Shape }
 
@@ -169,4 +170,14 @@ test "whatever two tabs do, Your drawing changes only by a stroke or Mirror, or 
 
     expect saved_in(desk.tab) == Saved { flying, own: made[own_turn].0 }
   }
+}
+
+test "Undo gives back a Your drawing that was saved before it had a stamp, even if saving fails" {
+  tab = open_blank_tab()
+  tab.store(:local, "sketchbook", json.encode(Saved { own: helpers.box() }))
+  tab.visit("/")
+  tab.set_storage_full(each(false, true))
+  stroke(tab, "Cut", ["shift+up"])
+  tab.press("ctrl+z")
+  expect load_of_own(tab) == "236 kg"
 }
