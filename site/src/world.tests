@@ -273,3 +273,39 @@ test "a vent that's mirrored opens with the right cord, and copying it changes n
   expect inside.venting(new_vent, Controls { pulls_right: true }) > 0.0
   expect inside.venting(new_vent, Controls { pulls_left: true }) == 0.0
 }
+
+const right_ear = left_ear.map(grid.twin_of)
+
+test "an ear that Mirror adds behind a wall comes in cold, goes limp and never lifts" {
+  set_time_limit(240s)
+  var festival = World(Shape.rabbit.pattern()), drawn = rabbit_with_walled_ear()
+  festival.fly(none, 10)
+  paint_box(edit drawn, :cut, 28, 0, 56, 16)
+  festival.resew(drawn)
+  var unmirrored = copy festival
+  festival.mirror()
+  (before, after) = (copy unmirrored.craft.inside.air, copy festival.craft.inside.air)
+  added = grid.cells_where(cell => after.is_inside[cell] and not before.is_inside[cell])
+  expect added.size > 80 and added.all(cell => right_ear.has(cell))
+  expect festival.lift_in(right_ear) == 0
+    and after.entered == before.entered + added.size * 2_400_000
+  expect festival.lift_in(left_ear) > 15_000_000
+  festival.fly(none, 20)
+  unmirrored.fly(none, 20)
+  expect festival.lift_in(right_ear) == 0
+    and festival.lift_in(left_ear) == unmirrored.lift_in(left_ear)
+  expect festival.cloth.place_of(vec2(41.5, 4.5)).y > 15
+}
+
+test "half a box that's mirrored lifts about twice as much, but no more if walled off first" {
+  (is_walled, kilograms) = each((true, 109), (false, 220))
+  var drawn = Pattern()
+  paint_box(edit drawn, :cloth(:red), 14, 10, 28, 39)
+  var festival = World(drawn)
+  if is_walled { paint_box(edit drawn, :wall, 14, 38, 28, 39) }
+  festival.resew(drawn)
+  half = lift_of(festival.craft.inside.air).total
+  festival.mirror()
+  expect (festival.craft.lift + 500_000) / 1_000_000 == kilograms
+  expect (festival.craft.lift == half) == is_walled
+}
