@@ -30,6 +30,12 @@ pub type Interior { pub readonly bag: Envelope, pub readonly air: Air, pub reado
   claim every cell: Cell {
     @air.is_inside[cell] == (@bag.is_attached[cell] and @bag.pattern.part(cell) is :cloth | :vent)
   }
+  // Whatever is done to a balloon, no cell gains any lift unless it's open to the mouth.
+  claim every method {
+    every cell: Cell {
+      @bag.is_room[cell] or @air.lightness(cell) <= max((old @air).lightness(cell), 0)
+    }
+  }
 
 pub fn Interior.new(take drawn: Pattern, warmth: F64 = 0.0) -> Interior {
   claim is_fresh(result, drawn)
