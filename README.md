@@ -32,14 +32,14 @@ A *launch* puts a fresh balloon on the raft, as Balloons and Clear do. A *redraw
 - The ledger's four figures, in whole kilograms, add up exactly. The air inside is within 1.5 kg of the truth, and the others within half a kilogram.
 - The cells that hold air are just the cloth and vents that are joined to the collar. A cell counts as open to the mouth just when air has a way there.
 - In flight, air only moves between neighboring cells that are open to the mouth, through the mouth, through a vent whose own cord is pulled, or in at the seams of a sealed pocket. How much goes, and which way through the mouth or a vent, are only tested.
-- A sealed pocket is cold at a launch. A warm one gets heavier at every step, until it's exactly as cold as the night. Each of its cells loses 3% of its warmth a second, plus 20% for each side that faces the night. That open air cools at the same rate is only tested.
+- A sealed pocket is cold at a launch, and no step or redrawing ever adds to the lift of any of its cells. A warm one gets heavier at every step, until it's exactly as cold as the night. Each of its cells loses 3% of its warmth a second, plus 20% for each side that faces the night. That open air cools at the same rate is only tested.
 
 **Drawing** (pattern.stet, workshop.stet, interior.stet, world.stet, sketchbook.stet, app.stet)
 
 - In a redrawing, the air of new cells enters, and the air of lost cells leaves. No other cell's air changes, nor any current between cells that are open to the mouth. The balloon doesn't move.
 - New cells are cold, unless the crew warm them, as they do for Mirror. That they never do for a stroke, Undo or Redo is only tested.
 - After Mirror, the halves match patch for patch, but for the unseen color of bare paper, and the left half is as it was. If they matched already, nothing changes.
-- Each cell that Mirror adds is on the right, is exactly as warm as the same place on the left, and lifts at once. That the new half glows and stands, and that Mirror counts as one stroke for Undo and Your drawing, are only tested.
+- Each cell that Mirror adds is on the right. If it's open to the mouth afterwards, it's exactly as warm as the same place on the left, and lifts at once. Any other is exactly cold. That the new half glows and stands, and that Mirror counts as one stroke for Undo and Your drawing, are only tested.
 - Only the end of a stroke, or Mirror, makes a new Your drawing. Taking back what one did puts Your drawing just as it was, and doing it again brings the new one. Neither replaces any drawing but the very one that it expects. That Undo and Redo each do so for their own step, and for no other, is only tested, with two tabs at random.
 - Dye changes only color, and no tool but Cloth changes anything as it's lifted. That a dyed balloon flies exactly as it would have is only tested.
 
@@ -118,7 +118,7 @@ These are proved of one tab's change at a time. Limits, below, has what two at o
 
 - Mirror makes the right half of the paper the mirror image of the left, about the middle of the collar: cloth, walls, vents, holes and dye, loose scraps too. It's one step for Undo, and counts as a stroke does for Your drawing, a reload and the best flight.
 - If the halves already match, it does nothing, and Redo keeps its steps. Bare paper matches bare paper, whatever color was once cut from it.
-- Each cell that it adds to the balloon gets air just as warm as the same place on the left, even in a sealed pocket. That includes a cell that was a wall, or part of a loose scrap. The ledger goes on, and has that air as entering, at its warm weight. Strokes, Undo and Redo bring their cloth in cold.
+- Each cell that it adds to the balloon gets air just as warm as the same place on the left, if it's open to the mouth afterwards. That includes a cell that was a wall, or part of a loose scrap. Any other comes in cold, as a sealed pocket does at a launch. The ledger goes on, and has that air as entering, at its own weight, warm or cold. Strokes, Undo and Redo bring their cloth in cold.
 - Air that was already there stays as it is, so a cold cell on the right stays cold, even if the left is warm. Cloth on the left that was only joined on by way of the right comes loose, and its air leaves, as after a cut.
 
 ## The hangar

@@ -57,15 +57,15 @@ pub spec fn is_fresh(inside: Interior, drawn: Pattern) -> Bool {
 }
 
 // What a new cell fills with: the night's air, or air that the crew have warmed to match its
-// twin's.
+// twin's. They can only warm a cell that's open to the mouth.
 pub type Filling = cold | like_twin
 
-fn Filling.weight_for(self, cell: Cell, before: Air) -> Int {
-  claim result == new_weight(before, cell, self)
+fn Filling.weight_for(self, cell: Cell, before: Air, bag: Envelope) -> Int {
+  claim result == new_weight(before, bag, cell, self)
 
   match self {
-    :cold => cold_weight
-    :like_twin => cold_weight - before.lightness(twin_of(cell))
+    :like_twin if bag.is_room[cell] => cold_weight - before.lightness(twin_of(cell))
+    else => cold_weight
   }
 }
 
@@ -92,14 +92,14 @@ pub fn Interior.resew(edit self, take drawn: Pattern, filling: Filling = :cold) 
     invariant every other: Cell {
       if other < cell {
         @air.is_inside[other] == @bag.holds_air(other)
-          and keeps_or_is_filled(old @air, @air, other, filling)
+          and keeps_or_is_filled(old @air, @air, @bag, other, filling)
       } else {
         @air.is_inside[other] == (old @air.is_inside)[other]
           and @air.weights[other] == (old @air.weights)[other]
       }
     }
 
-    @air.refit(cell, @bag.holds_air(cell), new_weight: filling.weight_for(cell, before))
+    @air.refit(cell, @bag.holds_air(cell), new_weight: filling.weight_for(cell, before, @bag))
   }
 }
 
@@ -108,29 +108,41 @@ pub fn Interior.resew(edit self, take drawn: Pattern, filling: Filling = :cold) 
 pub spec fn is_resewn(before: Air, after: Interior, filling: Filling) -> Bool {
   after.air.entered == before.entered + sewn_in(before, after.bag, filling, cell_count)
     and after.air.left == before.left + cut_away(before, after.bag, cell_count)
-    and every cell: Cell { keeps_or_is_filled(before, after.air, cell, filling) }
+    and every cell: Cell {
+      keeps_or_is_filled(before, after.air, after.bag, cell, filling)
+    }
 }
 
-spec fn keeps_or_is_filled(before: Air, after: Air, cell: Cell, filling: Filling) -> Bool {
+spec fn keeps_or_is_filled(
+  before: Air,
+  after: Air,
+  bag: Envelope,
+  cell: Cell,
+  filling: Filling,
+) -> Bool {
   if after.is_inside[cell] {
     after.weights[cell]
       == (if before.is_inside[cell] {
         before.weights[cell]
       } else {
-        new_weight(before, cell, filling)
+        new_weight(before, bag, cell, filling)
       })
   }
 }
 
-spec fn new_weight(before: Air, cell: Cell, filling: Filling) -> Int {
+spec fn new_weight(before: Air, bag: Envelope, cell: Cell, filling: Filling) -> Int {
   twin = twin_of(cell)
-  if filling == :like_twin and before.is_inside[twin] { before.weights[twin] } else { cold_weight }
+  if filling == :like_twin and bag.is_room[cell] and before.is_inside[twin] {
+    before.weights[twin]
+  } else {
+    cold_weight
+  }
 }
 
 spec fn sewn_in(before: Air, bag: Envelope, filling: Filling, end: Int) -> Int {
   range_list(0, end).sum(cell => {
     if 0 <= cell < cell_count and bag.holds_air(cell) and not before.is_inside[cell] {
-      new_weight(before, cell, filling)
+      new_weight(before, bag, cell, filling)
     } else {
       0
     }

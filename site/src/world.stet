@@ -1,5 +1,6 @@
 // Everything that changes at the festival. It holds nothing on the GPU, so it outlives a lost one.
 import shading { Vec2, mix }
+import ./air { cold_weight }
 import ./balloon { Balloon, stuck_after_redrawing }
 import ./cloth { Cloth }
 import ./contest { Contest }
@@ -80,7 +81,7 @@ pub fn World.resew(edit self, take drawn: Pattern, filling: Filling = :cold) {
   @cloth.resew(@craft.inside.bag, @flying_pose())
 }
 
-// Copies the left half onto the right, and has the crew warm what that adds.
+// Copies the left half onto the right, and has the crew warm what that adds, if they can.
 pub fn World.mirror(edit self) {
   spec before = old @craft.inside
   claim is_mirrored(before.bag.pattern, @craft.inside.bag.pattern)
@@ -88,13 +89,18 @@ pub fn World.mirror(edit self) {
   claim identical(self, resewn(old self, @craft.inside.bag.pattern, :like_twin))
   claim is_symmetric(before.bag.pattern) or @craft.lift == lift_of(@craft.inside.air).total
 
-  // All that it adds is on the right, and is no warmer and no colder than the same place on the
-  // left.
+  // All that it adds is on the right. What's open to the mouth is no warmer and no colder than the
+  // same place on the left, and the rest is cold.
   claim every cell: Cell {
     if @craft.inside.air.is_inside[cell] and not before.air.is_inside[cell] {
       column_of(cell) >= 28
         and @craft.inside.air.is_inside[twin_of(cell)]
-        and @craft.inside.air.weights[cell] == @craft.inside.air.weights[twin_of(cell)]
+        and @craft.inside.air.weights[cell]
+          == (if @craft.inside.bag.is_room[cell] {
+            @craft.inside.air.weights[twin_of(cell)]
+          } else {
+            cold_weight
+          })
     }
   }
 

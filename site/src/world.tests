@@ -191,7 +191,7 @@ test "half a Teardrop that's mirrored in flight stands and lifts at once, and do
   expect lowest > 4.5 and lowest_when_cold < 3.0
 }
 
-test "Mirror warms a sealed pocket, a wall's place and a scrap, but not cold air that was there" {
+test "Mirror warms a wall's place and a scrap, but not a sealed pocket or cold air that was there" {
   var drawn = box()
   var festival = World(drawn)
   paint_box(edit drawn, :wall, 20, 10, 21, 39)
@@ -206,7 +206,7 @@ test "Mirror warms a sealed pocket, a wall's place and a scrap, but not cold air
 
   // At a launch, row 15 is 16% lighter than the night.
   (cold, warm) = (2_400_000, 2_016_000)
-  expect row == [cold, cold, cold, warm, warm, warm, warm, 0, warm, warm, warm, warm, warm, warm, 0]
+  expect row == [cold, cold, cold, warm, warm, warm, warm, 0, cold, cold, cold, cold, cold, cold, 0]
 }
 
 test "mirroring loosens cloth that hung by way of the right, and gives its twin no air" {
@@ -220,7 +220,7 @@ test "mirroring loosens cloth that hung by way of the right, and gives its twin 
   expect after.entered == 0 and after.left == crown.sum(cell => before.weights[cell])
 }
 
-test "a maze that's mirrored in flight keeps its old air, matches its new, and stays within bounds" {
+test "a maze that's mirrored in flight keeps its old air, warms what's open, and stays within bounds" {
   set_time_limit(240s)
   var chance = random.new(u64(each(0..8))), drawn = Pattern()
   paint_box(edit drawn, :cloth(:red), 0, 0, 56, 48)
@@ -242,7 +242,9 @@ test "a maze that's mirrored in flight keeps its old air, matches its new, and s
     if before.is_inside[cell] {
       expect after.weights[cell] == before.weights[cell]
     } else {
-      expect cell % 56 >= 28 and after.weights[cell] == after.weights[cell + 55 - 2 * (cell % 56)]
+      twins = after.weights[cell + 55 - 2 * (cell % 56)]
+      is_open = festival.craft.inside.bag.is_room[cell]
+      expect cell % 56 >= 28 and after.weights[cell] == (if is_open { twins } else { 2_400_000 })
       entered += after.weights[cell]
     }
   }
