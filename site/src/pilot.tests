@@ -1,6 +1,9 @@
+import shading { vec2 }
 import ./contest { Contest }
+import ./pattern { Pattern }
 import ./readings { advice_for }
 import ./shapes { Shape }
+import ./workshop { Pen }
 
 test "the pilot brings every ready-made balloon to the mark, and keeps it there" {
   set_time_limit(120s)
@@ -62,4 +65,32 @@ test "on every ready-made balloon, the advice for a low side raises that side" {
   unadvised = degrees_when_told(shape, "")
   expect degrees_when_told(shape, advice_for(:tilted_right, true, true)) < unadvised - 0.1
   expect degrees_when_told(shape, advice_for(:tilted_left, true, true)) > unadvised + 0.1
+}
+
+// Half of it is drawn as a loop of Cloth from the collar, and then mirrored.
+fn wide_and_low(bottom: F32) -> Pattern {
+  var drawn = Pattern()
+  var pen = Pen(:cloth, :gold, vec2(28, bottom), drawn)
+  for point in [vec2(4, bottom), vec2(4, 35), vec2(28, 35), vec2(28, bottom)] {
+    pen.move(edit drawn, point)
+  }
+
+  pen.lift(edit drawn)
+  drawn.mirror()
+  drawn
+}
+
+test "a wide, low balloon whose halves match hangs level under the pilot, and hovers" {
+  set_time_limit(240s)
+  (bottom, kilograms, most_degrees) = each((F32(40), 152, 1.0), (F32(44), 194, 2.5))
+  var craft = Balloon(Pattern(), warmth: 0.24), game = Contest()
+  craft.resew(wide_and_low(bottom))
+  expect (craft.load + 500_000) / 1_000_000 == kilograms
+  for _ in 0..120 * 60 {
+    craft.step(steer(craft, game.mark_meters()))
+    game.step(game.standing(craft.flight.meters(), craft.flight.degrees()), false)
+    expect craft.flight.degrees().abs() <= most_degrees
+  }
+
+  expect game.round >= 1
 }
