@@ -316,3 +316,45 @@ test "open air ends exactly as cold as the night, and no colder" {
   _ = inside.run_within_bounds(rest, 0.0, 240 * 60)
   expect inside.air.weights == inside.bag.first_air().weights
 }
+
+fn flipped(drawn: Pattern) -> Pattern {
+  Pattern.from_patches(List.filled_by(cell_count, cell => drawn.patches[twin_of(cell)]))
+    else panic("the collar and the margin are the same on each side")
+}
+
+test "a balloon's mirror image, flown the other way about, has the mirror image of its air" {
+  set_time_limit(240s)
+  seed = each(0..12)
+  var chance = random.new(u64(seed)), drawn = Pattern()
+  paint_box(
+    edit drawn,
+    :cloth(:red),
+    F32(14 + chance.below(10)),
+    F32(22 + chance.below(12)),
+    40,
+    46,
+  )
+  for cell in grid.cells_where(cell => drawn.is_hollow(cell)) {
+    if chance.below(12) >= seed % 3 { continue }
+    drawn.set(cell, Patch { part: [pattern.Part.wall, :empty, :vent][chance.below(3)] })
+  }
+
+  var inside = Interior(drawn, warmth: 0.24), image = Interior(flipped(drawn), warmth: 0.24)
+  for lean in [0.0, chance.float() * 2.0 - 1.0, [-1.0, 0.8][seed % 2]] {
+    (pulls_left, pulls_right) = (chance.below(2) == 0, chance.below(2) == 0)
+    tilt = (chance.float() * 2.0 - 1.0) * steepest
+    for step in 0..30 {
+      is_burning = step < 20
+      inside.step(Controls { is_burning, lean, pulls_left, pulls_right }, tilt)
+      image.step(
+        Controls { is_burning, lean: -lean, pulls_left: pulls_right, pulls_right: pulls_left },
+        -tilt,
+      )
+    }
+
+    // Rounding to milligrams isn't quite even, so this allows a gram in a cell's 2.4 kg.
+    for cell in 0..cell_count {
+      expect (inside.air.weights[cell] - image.air.weights[twin_of(cell)]).abs() < 1000
+    }
+  }
+}
