@@ -77,6 +77,7 @@ These are proved of one tab's change at a time. Limits, below, has what two at o
 ### What's only tested
 
 - Hot air rises, pools, pushes cold air out of the mouth, cools through the cloth, and leaves by an open vent. Open air that the heat hasn't reached stays exactly cold, and a side with a cold pocket hangs low.
+- Nothing favors a side. A balloon's mirror image, with the lean, the cords and the tilt reversed, has the mirror image of its air, to within a gram a cell after a second and a half. A wide, low balloon whose halves match hangs level, and hovers.
 - No air gets colder than the night or hotter than the flame. That's tried at every step of a minute's burn and of hard leaning, venting and tilting after it, on balloons from the bare collar to the largest, and on random mazes that are redrawn or mirrored in flight.
 - No cloth is ever under the water. Cold cloth settles no more than a meter above the collar, in a low heap with its ears and tails lying down, and stands up again when it's heated.
 - The pilot makes at least eight hovers in 150 seconds with each ready-made balloon. On each of them, holding open the vent that the advice names raises the low side, on average over a flight.

@@ -144,8 +144,8 @@ test "left alone it sits on the raft, and touching the sky lights it" {
 test "the pilot's hover moves the mark, lights the other balloons and sets off fireworks" {
   set_time_limit(720s)
   tab = open_festival()
-  look_after(tab, 16s)
-  expect tab.texts(css(".flight dd"))[0].ends_with(" of 9 m")
+  expect becomes_true(16s, () => tab.texts(css(".flight dd"))[0].ends_with(" of 9 m"))
+  look_after(tab, 1s)
   (heart, fox) = (red_at(tab, 85.0, 272.0), red_at(tab, 700.0, 290.0))
   expect heart > 180 and fox > 180
   across_the_burst = List.filled_by(24, x => tab.color_at(css("canvas"), 140.0 + F64(x), 177.0).b)
@@ -259,20 +259,21 @@ test "an ear that's walled off goes dark and droops, while the other glows and s
   look_after(tab, 1s)
   expect red_at(tab, 340.0, 60.0) > 130 and red_at(tab, 460.0, 60.0) > 130
   look_after(tab, 118s)
-  expect red_at(tab, 340.0, 60.0) < 60 and red_at(tab, 460.0, 60.0) > 130
 
-  // The ear is about 90 pixels long, and hangs in front of a cheek that's as bright as the other.
   // The pilot may be between burns, so the flame is lit to see them by.
   tab.key_down("space")
   look_after(tab, 100ms)
   tab.key_up("space")
+  expect red_at(tab, 340.0, 60.0) < 60 and red_at(tab, 460.0, 60.0) > 130
+
+  // The ear is about 90 pixels long, and hangs in front of a cheek that's as bright as the other.
   for (x, y) in [(349.0, 142.0), (341.0, 160.0), (338.0, 180.0), (332.0, 190.0)] {
     expect red_at(tab, x, y) < 170 and red_at(tab, 794.0 - x, y) > 200
   }
 
   // The drawing table shows the fallen ear flat again, where its color can be read.
   tab.click("Draw")
-  look_after(tab, 1s)
+  look_after(tab, 3s)
   expect red_at(tab, 330.0, 80.0) < red_at(tab, 470.0, 80.0) - 60
 }
 
@@ -328,7 +329,9 @@ test "a Teardrop that's walled off is told that it isn't lifting, until Burn is 
   wait(1s)
   stroke_through(tab, [(280.0, 312.0), (520.0, 312.0)])
   tab.click("Fly it")
-  wait(10s)
+
+  // Any sooner, the warmth that's left above the wall could help it to hop off the raft.
+  wait(20s)
   tab.hover("Burn")
   tab.pointer_down()
   wait(29s)

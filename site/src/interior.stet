@@ -349,14 +349,15 @@ pub spec fn has_working_vent(bag: Envelope, cord: Controls) -> Bool {
   }
 }
 
-// The jet drags along the air in the flame and just above it.
+// The jet drags along the air in the flame and just above it. It only drags sideways between its
+// own four columns, since the last one's right side has no twin among them.
 fn Interior.blow(edit self, lean: F64) {
   for row in 35..=41 {
     shift = (lean * F64(max(39 - row, 0)) * 0.7).round().to_int_clamped(-3, 3)
     for column in 26..=29 {
       cell = grid.cell_at(column + shift, row)
       if not @bag.is_room[cell] { continue }
-      rightward = (lean * jet_speed - @flow.across[cell]) * jet_grip
+      rightward = if column < 29 { (lean * jet_speed - @flow.across[cell]) * jet_grip } else { 0.0 }
       @flow.push(@bag, cell, rightward, (-jet_speed - @flow.down[cell]) * jet_grip)
     }
   }

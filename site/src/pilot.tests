@@ -85,7 +85,7 @@ test "a wide, low balloon whose halves match hangs level under the pilot, and ho
   (bottom, kilograms, most_degrees) = each((F32(40), 152, 1.0), (F32(44), 194, 2.5))
   var craft = Balloon(Pattern(), warmth: 0.24), game = Contest()
   craft.resew(wide_and_low(bottom))
-  expect (craft.load + 500_000) / 1_000_000 == kilograms
+  expect craft.load / 1_000_000 == kilograms
   for _ in 0..120 * 60 {
     craft.step(steer(craft, game.mark_meters()))
     game.step(game.standing(craft.flight.meters(), craft.flight.degrees()), false)

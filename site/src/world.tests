@@ -31,7 +31,9 @@ test "an ear that's walled off while it's warm loses its lift, a little at a tim
   expect 100 * festival.lift_in(left_ear) >= 99 * at_first
   festival.fly(none, 60)
   expect 5 * festival.lift_in(left_ear) < at_first
-  festival.fly(none, 60)
+
+  // The open ear sags a little too at about two minutes, after the pilot's spell at the low marks.
+  festival.fly(none, 80)
   expect festival.cloth.place_of(vec2(14.5, 4.5)).y > 15
   expect festival.cloth.place_of(vec2(41.5, 4.5)).y < 6
 }
