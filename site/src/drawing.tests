@@ -1,9 +1,10 @@
 import json
 import random
-import shading { vec2 }
-import test_tabs { BoundingBox, BrowserTab, css, open_blank_tab, open_tab }
+import shading { Vec2, vec2 }
+import test_tabs { BoundingBox, BrowserTab, css, open_blank_tab, open_tab, wait }
 import ./controls { Controls }
 import ./helpers { choose, fly_kept, hands_in, keep_flying_as, mirror_button, saved_in }
+import ./pose { Pose }
 import ./shapes { Shape }
 import ./stage { Framing, Stage }
 import ./world { World }
@@ -238,13 +239,21 @@ test "leaving the paper lifts the keyboard's pen, and the arrows fly the balloon
   expect tab.stored(:local, "sketchbook") is not none
 }
 
-// Where the basket and its burner are drawn at the drawing table, in a window of this size.
-fn basket_in(width: Int, height: Int) -> BoundingBox {
+// Where a point of the paper shows at the drawing table, in a window of this size.
+fn at_table(point: Vec2, width: Int, height: Int) -> (F64, F64) {
   pixels = vec2(F32(width), F32(height))
-  view_of_table = Stage(Framing.of_paper(0), pixels, 0)
-  corner = view_of_table.uv_of_near(vec2(-1, -3.5)) * pixels
-  size = view_of_table.uv_of_near(vec2(1, -0.5)) * pixels - corner
-  BoundingBox { x: F64(corner.x), y: F64(corner.y), width: F64(size.x), height: F64(size.y) }
+  at = Stage(Framing.of_paper(0), pixels, 0).uv_of_near(Pose(0, 0).to_world(point)) * pixels
+  (F64(at.x), F64(at.y))
+}
+
+fn box_at_table(from: Vec2, to: Vec2, width: Int, height: Int) -> BoundingBox {
+  ((x, y), (right, bottom)) = (at_table(from, width, height), at_table(to, width, height))
+  BoundingBox { x, y, width: right - x, height: bottom - y }
+}
+
+// This takes in its burner too.
+fn basket_in(width: Int, height: Int) -> BoundingBox {
+  box_at_table(vec2(26, 48), vec2(30, 54), width, height)
 }
 
 test "each tool's hint is in the window and clear of the basket, whatever the window's shape" {
@@ -408,4 +417,41 @@ test "Mirror is in the window and adds no row to the bar, on a phone either way 
 
   tab.tap(mirror_button)
   expect kilograms_in(tab) == "282 kg"
+}
+
+test "on a phone held sideways, a loop can be begun anywhere on the collar, and fills in" {
+  set_time_limit(720s)
+  tab = open_blank_tab()
+  tab.add_gpu()
+  tab.add_touch_screen()
+  tab.set_frame_rate(10)
+  tab.set_gpu_drawing(false)
+  tab.visit("/")
+  tab.tap("Draw")
+  wait(2s)
+  for (width, height) in [(667, 331), (740, 304), (800, 304), (640, 360), (780, 360)] {
+    tab.resize(width, height)
+    for start in [vec2(25.1, 39.1), vec2(30.9, 45.9)] {
+      tab.tap("Clear")
+      for index, point in [start, vec2(14, 20), vec2(42, 20), start] {
+        (x, y) = at_table(point, width, height)
+        if index == 0 {
+          tab.finger_down(css("canvas"), x, y)
+        } else {
+          tab.finger_move(css("canvas"), x, y)
+        }
+      }
+
+      tab.finger_up()
+      expect patch_in(tab, 28, 28).part == :cloth and kilograms_in(tab) != "50 kg"
+    }
+
+    for label in Dye.all.map(it => it.label) + Tool.all.reversed().map(it => it.label) {
+      tab.tap(label)
+      expect tab.attribute(label, "aria-pressed") == "true"
+    }
+
+    for label in ["Undo", "Redo", mirror_button, "Keep", "Close"] { tab.tap(label) }
+    wait(1s)
+  }
 }
