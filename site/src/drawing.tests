@@ -4,6 +4,7 @@ import shading { Vec2, vec2 }
 import test_tabs { BoundingBox, BrowserTab, css, open_blank_tab, open_tab, wait }
 import ./controls { Controls }
 import ./helpers { choose, fly_kept, hands_in, keep_flying_as, mirror_button, saved_in }
+import ./link { Parcel }
 import ./pose { Pose }
 import ./shapes { Shape }
 import ./stage { Framing, Stage }
@@ -453,5 +454,35 @@ test "on a phone held sideways, a loop can be begun anywhere on the collar, and 
 
     for label in ["Undo", "Redo", mirror_button, "Keep", "Close"] { tab.tap(label) }
     wait(1s)
+  }
+}
+
+// Phones either way up, tablets and small windows, with both sides of each of the style's limits.
+fn windows() -> List<(Int, Int)> {
+  sideways = [520, 568, 640, 641, 667, 740, 800, 844, 900, 901, 932, 1041].flat_map(
+    width => [300, 331, 360, 430, 510, 511, 720, 721].map(height => (width, height))
+  )
+  sideways + [(320, 568), (360, 560), (390, 800), (430, 740), (768, 1024), (1280, 800)]
+}
+
+test "whatever the window, nothing covers the collar, and each of the table's buttons is in reach" {
+  set_time_limit(240s)
+  tab = open_blank_tab()
+  if each(true, false) { tab.add_touch_screen() }
+  tab.visit("/#{link.write(Parcel { name: "Moby", drawn: Shape.whale.pattern() })}")
+  tab.click("Draw")
+  for (width, height) in windows() {
+    tab.resize(width, height)
+    collar = box_at_table(vec2(25, 39), vec2(31, 46), width, height)
+    covers = tab.bounding_boxes(css("main > header, aside, .offer, .hint span, .bar, .bar > *"))
+    expect (width, height, covers.filter(box => box.overlaps(collar))) == (width, height, [])
+    buttons = tab.bounding_boxes(css(".bar button"))
+    others = tab.bounding_boxes(css("main > header button, .offer"))
+    expect buttons.size == 19
+    for box in buttons {
+      expect box.x >= 0.0 and box.x + box.width <= F64(width)
+      expect box.y >= 0.0 and box.y + box.height <= F64(height)
+      expect (buttons + others).count(other => other.overlaps(box)) == 1
+    }
   }
 }
