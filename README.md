@@ -84,6 +84,7 @@ These are proved of one tab's change at a time. Limits, below, has what two at o
 - The drawing comes back after Undo and Redo, whether of a stroke or of Mirror, a reload, or a look at other balloons. A saved one that's damaged is passed over.
 - The hangar outlasts a reload, is the same in a second tab, passes over a damaged entry, and says when it can't save. No key in it works the balloon, and only a stroke or Mirror makes a kept or sent balloon Your drawing. What Send says when the browser refuses to copy isn't tested, since the test browser never refuses.
 - A double click or tap that closes the hangar, the menu, a message or a question does no more to the balloon than a single one, wherever its second half lands.
+- At the drawing table no bar, hint or panel covers the collar, and every button is in reach, in some hundred windows from a phone's, either way up, to a laptop's. In a low one the bar is a single row, and the colors are beside the paper.
 - The droop, the drawing tools by pointer and by keyboard, and all that the page shows, including the balloon's tilt, the flame's lean, and the lights at the edges of the band.
 
 ## Limits
@@ -92,6 +93,7 @@ These are proved of one tab's change at a time. Limits, below, has what two at o
 - Open vents can choke the flame. When many draw through a narrow neck, the currents are slowed to what the neck can carry, and the flame's heat with them. The cloth cools at its full rate.
 - Outside the hangar, only one drawing is saved. The first stroke or Mirror that changes another balloon, in any tab, takes the place of Your drawing. One Undo of that step brings the earlier one back, but not after a reload.
 - When a click or tap closes the hangar, the menu or a message, a press within half a second and 32 pixels of it does nothing to the paper, the sky or the bar, even if it was meant. A press that's later or farther off counts. On a card's Fly it's Stet that drops the second press, and only within about 24 pixels.
+- In a window that's both low and under 520 pixels wide, as in half of a phone's screen, the bar can still cover the collar.
 - A browser has no lock on its storage. If two tabs change Your drawing, or the same kept balloon, within a few milliseconds, the later one wins, and two that keep at that same moment could make a 25th or a namesake. All of them are then listed.
 
 ## What the brief left open

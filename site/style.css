@@ -79,3 +79,14 @@ main:has(.hangar) .toasts { --toasts-inset: auto 1rem 1rem auto; }
   .offer { inset: auto 0.3rem 9rem; width: auto; }
   .drawing .offer { inset: 9rem 0.3rem auto; }
 }
+
+/* A phone held sideways has room for just one row under the collar, so the colors go beside the paper. */
+@media (520px <= width <= 900px) and (height <= 510px), (520px <= width <= 640px) and (height <= 720px) {
+  .drawing > footer { inset: auto 0.3rem 0.2rem; }
+  .drawing .bar { padding: 0.15rem; }
+  .drawing .bar button:not(.plain) { padding-inline: 0.4rem; }
+  .drawing .bar button:not([aria-label]) svg { display: none; }
+  .dyes { position: absolute; left: 0; bottom: 3.4rem; display: grid; grid-template-columns: repeat(3, auto); gap: 0.45rem; padding: 0.5rem; border-radius: 0.8rem; background: inherit; }
+  .drawing .hint { padding-left: 7rem; }
+  .drawing .offer { inset: auto 0.3rem 3.6rem auto; z-index: 1; width: min(17rem, 40vw); background: #0a0d20; }
+}

@@ -404,7 +404,7 @@ test "Mirror is in the window and adds no row to the bar, on a phone either way 
   tab.tap("Draw")
   choose(tab, "Whale")
   for (width, height, rows) in [
-    (1280, 800, 1), (1000, 700, 1), (932, 430, 1), (844, 390, 1), (740, 360, 2), (667, 375, 2),
+    (1280, 800, 1), (1000, 700, 1), (932, 430, 1), (844, 390, 1), (740, 360, 1), (667, 375, 1),
     (390, 800, 3), (320, 568, 3),
   ] {
     tab.resize(width, height)
