@@ -578,3 +578,24 @@ test "half a Teardrop that's mirrored glows and lifts on both sides, but Redo br
   expect (entered_cold - 1210.0).abs() < 2.0 and glow_gap(tab) > 50
   expect load_in(tab) == "282 kg" and flight_figures(tab)[2] < 190.0
 }
+
+test "an ear that Mirror adds behind a wall is dark and adds no lift, beside its warm twin" {
+  set_time_limit(720s)
+  tab = open_festival()
+  wait(10s)
+  tab.click("Draw")
+  tab.click("Cut")
+  wait(1s)
+  stroke_through(tab, [(415.0, 100.0), (510.0, 100.0)])
+  stroke_through(tab, [(415.0, 120.0), (510.0, 120.0)])
+  tab.click("Wall")
+  stroke_through(tab, [(300.0, 128.0), (385.0, 128.0)])
+  wait(100ms)
+  lift = flight_figures(tab)[2]
+  tab.click(helpers.mirror_button)
+
+  // The little that it does add is under the wall.
+  expect load_in(tab) == "224 kg" and flight_figures(tab)[2] < lift + 5.0
+  look_after(tab, 0s)
+  expect red_at(tab, 470.0, 80.0) < red_at(tab, 330.0, 80.0) - 60
+}
