@@ -3,7 +3,7 @@
 A tethered hot-air balloon at a night festival, drawn in the browser by WebGPU. Warm air glows, so you can watch each burn rise, pool under the crown and creep into the lobes, some seconds before the balloon answers. Ears and tails that stay cold droop.
 
 - **Fly.** Hold the sky, or Space, to burn. The flame leans toward the pointer, or with ← and →. A and D open the vents on each side, and ↓ opens them all. Keys, buttons and fingers can all be held at once. To raise a low side, open the vent on the other. Keep the basket level between the two rows of lights for six seconds, and they move on, to a salute of fireworks. The festival's pilot flies until you take over.
-- **Draw.** Press Draw, or E, to add cloth, inner walls, vents and dye, or to cut. A closed outline fills itself in, even if it strays off the paper. With no pointer, Tab to the paper, move the pen with the arrows (Shift goes faster), and press Enter to put it down or lift it. Mirror copies the left half onto the right. The air keeps moving while you work. Balloons has six to start from.
+- **Draw.** Press Draw, or E, to add cloth, inner walls, vents and dye, or to cut. A closed outline fills itself in, even if the stroke that closes it strays off the paper. With no pointer, Tab to the paper, move the pen with the arrows (Shift goes faster), and press Enter to put it down or lift it. Mirror copies the left half onto the right. The air keeps moving while you work. Balloons has six to start from.
 - **Keep.** Press Keep at the drawing table, or open Hangar from Balloons, to keep the present drawing under a name. The hangar holds 24, the latest kept first, each with its best flight. Each can be flown, renamed, deleted, or sent as a link that holds the drawing and its name. The three latest glow on the far shore.
 
 ```
@@ -40,7 +40,7 @@ A *launch* puts a fresh balloon on the raft, as Balloons and Clear do. A *redraw
 - New cells are cold, unless the crew warm them, as they do for Mirror. That they never do for a stroke, Undo or Redo is only tested.
 - After Mirror, the halves match patch for patch, but for the unseen color of bare paper, and the left half is as it was. If they matched already, nothing changes.
 - Each cell that Mirror adds is on the right. If it's open to the mouth afterwards, it's exactly as warm as the same place on the left, and lifts at once. Any other is exactly cold. That the new half glows and stands, and that Mirror counts as one stroke for Undo and Your drawing, are only tested.
-- Only the end of a stroke, or Mirror, makes a new Your drawing. Taking back what one did puts Your drawing just as it was, and doing it again brings the new one. Neither replaces any drawing but the very one that it expects. That Undo and Redo each do so for their own step, and for no other, is only tested, with two tabs at random.
+- Only the end of a stroke, or Mirror, asks for a balloon to be saved as Your drawing. Taking that back puts Your drawing just as it was, and doing it again brings the new one. Neither replaces any drawing but the very one that it expects. That Undo and Redo do those for their own step alone, and that no other saving changes Your drawing, are only tested, with two tabs at random.
 - Dye changes only color, and no tool but Cloth changes anything as it's lifted. That a dyed balloon flies exactly as it would have is only tested.
 
 **Flying** (lift.stet, flight.stet, balloon.stet, world.stet, grips.stet, cloth.stet)
@@ -91,6 +91,10 @@ These are proved of one tab's change at a time. Limits, below, has what two at o
 
 - "It isn't lifting" comes after 30 seconds of unbroken burning on the raft, and foretells nothing. A balloon that would fly after a longer burn is told so too, until it leaves. One that can never fly isn't told while its burner keeps going out or a working vent keeps opening, as when the pilot vents to level it.
 - Open vents can choke the flame. When many draw through a narrow neck, the currents are slowed to what the neck can carry, and the flame's heat with them. The cloth cools at its full rate.
+- An outline that strays off the paper may stay unfilled if a later stroke closes it.
+- An outline that Mirror closes isn't filled.
+- A reload brings back the balloon that any tab saved last, which needn't be the one that this tab was flying.
+- The message about a link that can't be read stays until it's dismissed.
 - Outside the hangar, only one drawing is saved. The first stroke or Mirror that changes another balloon, in any tab, takes the place of Your drawing. One Undo of that step brings the earlier one back, but not after a reload.
 - When a click or tap closes the hangar, the menu or a message, a press within half a second and 32 pixels of it does nothing to the paper, the sky or the bar, even if it was meant. A press that's later or farther off counts. On a card's Fly it's Stet that drops the second press, and only within about 24 pixels.
 - In a window that's both low and under 520 pixels wide, as in half of a phone's screen, the bar can still cover the collar.
@@ -131,11 +135,11 @@ These are proved of one tab's change at a time. Limits, below, has what two at o
 - If the browser won't save, the page says so and the hangar stays as it was. A damaged entry is passed over, takes none of the 24 places, and is left in the browser's storage.
 - A best flight is the most hovers that the player has scored in one flight, with the same cloth, walls and vents, loose scraps included. The count goes back to 0 on the raft, at a launch, and at a redrawing that changes anything but dye. A hover that was under way then isn't counted, unless all of it slips away and it's begun afresh. Bests change only as the count rises, so a balloon that's kept in mid-flight has 0 until the next hover, and then the whole count. A replaced one keeps its best only if nothing but its dye has changed.
 - A kept balloon, or one from a link, is launched as a ready-made one is, and Undo goes back. It doesn't become Your drawing until a stroke or Mirror changes it, even by way of Undo, Redo or a reload.
-- A link has the name and the drawing after its `#`, so they reach no server. Opening one takes that part out of the address, so a reload brings back what's flying. Anything else after a `#` is refused as a link that can't be read. The offer to keep shows while the balloon that's flying is the one that was sent, and after a stroke, Keep still has its name filled in.
+- A link has the name and the drawing after its `#`, so they reach no server. Opening one takes that part out of the address, so a reload doesn't launch it again. Anything else after a `#` is refused as a link that can't be read. The offer to keep shows while the balloon that's flying is the one that was sent, and after a stroke, Keep still has its name filled in.
 - No key that's pressed in the hangar or in a name reaches the balloon or the drawing table, even if it's still down when the hangar closes.
 
 ## The code
 
-It's in site/src. Start with world.stet, then balloon.stet and interior.stet for the rules, painter.stet for the picture, and app.stet for the page. The hangar's rules are in hangar.stet, its storage in keeper.stet, and its dialog in gallery.stet.
+It's in site/src. Start with world.stet, then balloon.stet and interior.stet for the rules, painter.stet for the picture, and app.stet for the page. Your drawing is in sketchbook.stet, and the guard against double clicks in echo.stet. The hangar's rules are in hangar.stet, its storage in keeper.stet, and its dialog in gallery.stet.
 
 The page uses Stet's look, icons, menus, dialog, toasts, shortcuts, storage and undo. The flying keys don't use shortcuts, which hears presses but not how long a key is held. Tooltips are left out, since hints and advice stay on the screen, where a finger can't miss them. The offer to keep a sent balloon has a field and mustn't hide the balloon, so it's neither a toast nor a dialog. The hangar is a list of cards in one fixed order, with no columns to sort or filter, so it doesn't use data_table. It doesn't use storage's records either, since it has to know at once whether a save worked. Clear doesn't ask, since Undo brings the drawing back.

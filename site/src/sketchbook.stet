@@ -61,7 +61,7 @@ pub fn keep(drawn: Pattern, swap: Swap?) {
   })
 }
 
-// Saves it as Your drawing too, unless it's bare or ready-made, and so can't be lost.
+// Saves it as Your drawing too, unless it's one that Clear or the menu can always bring back.
 pub fn keep_as_own(drawn: Pattern) -> Swap? {
   is_own = drawn != Pattern() and Shape.all.all(shape => shape.pattern() != drawn)
   stamp = page.uuid()
