@@ -1,6 +1,10 @@
 import test_tabs { BrowserTab, becomes_true, css, open_tab, wait }
 import ./controls { Controls }
-import ./helpers { close_hangar, hands_in, keep_flying_as, open_festival, open_hangar }
+import ./instruments { instruments_in, ledger_change, ledger_in, load_in }
+import ./player {
+  close_hangar, hands_in, is_pilot_flying, keep_flying_as, mirror_button, open_festival,
+  open_hangar, saved_in,
+}
 import ./shapes
 
 with test_tabs
@@ -66,23 +70,18 @@ test "the keyboard's pen shows as a ring where it is, until the paper loses the 
   expect red_at(tab, 228.0, 321.0) < 100
 }
 
-fn figures(tab: BrowserTab, selector: Str) -> List<F64> {
-  tab.texts(css(selector)).filter_map(text => text.cut(' ').0.to_float())
-}
-
 test "holding Space takes over from the pilot, pushes air out, and lifts the balloon later" {
   set_time_limit(720s)
   tab = open_festival()
   tab.key_down("space")
   wait(3s)
   tab.key_up("space")
-  expect tab.attribute("Autopilot", "aria-pressed") == "false"
-  [at_first, entered, left, inside] =
-    figures(tab, ".ledger dd") else panic("the ledger has four rows")
-  expect left > entered + 60.0 and at_first + entered - left == inside
-  expect figures(tab, ".flight dd")[0] < 2.0
+  expect not is_pilot_flying(tab)
+  air = ledger_in(tab)
+  expect air.left > air.entered + 60 and air.at_first + air.entered - air.left == air.inside
+  expect instruments_in(tab).meters < 2.0
   wait(5s)
-  expect figures(tab, ".flight dd")[0] > 4.0
+  expect instruments_in(tab).meters > 4.0
 }
 
 test "a vent button works beside the flame, and letting it go leaves the flame burning" {
@@ -99,7 +98,7 @@ test "a vent button works beside the flame, and letting it go leaves the flame b
   }
 
   look_after(tab, 4800ms)
-  expect figures(tab, ".flight dd")[1] > 350.0
+  expect instruments_in(tab).lift > 350
   expect hands_in(tab) == Controls { is_burning: true, pulls_left: true }.summary()
 
   // An open vent shows the bare heat, which is nearly white.
@@ -118,7 +117,7 @@ test "a mouse that only crosses a vent button lets go of nothing" {
   tab.key_down("left")
   tab.point_at(css("canvas"), 500.0, 300.0)
   wait(5s)
-  expect figures(tab, ".flight dd")[1] > 350.0
+  expect instruments_in(tab).lift > 350
   expect hands_in(tab) == Controls { is_burning: true, lean: -0.8 }.summary()
 }
 
@@ -127,9 +126,9 @@ test "left alone it sits on the raft, and touching the sky lights it" {
   tab = open_festival()
   tab.click("Autopilot")
   look_after(tab, 1s)
-  shown = tab.texts(css(".flight dd"))
-  expect (shown[0], shown[2], shown[3]) == ("0.0 of 5 m", "level", "0")
-    and shown[1].ends_with(" of 224 kg")
+  shown = instruments_in(tab)
+  expect (shown.meters, shown.mark, shown.load, shown.degrees, shown.hovers)
+    == (0.0, 5, 224, 0.0, 0)
   expect tab.is_visible("Burn, and wait: the lift comes late.")
   dark = red_at(tab, 340.0, 195.0)
   tab.point_at(css("canvas"), 400.0, 100.0)
@@ -144,7 +143,7 @@ test "left alone it sits on the raft, and touching the sky lights it" {
 test "the pilot's hover moves the mark, lights the other balloons and sets off fireworks" {
   set_time_limit(720s)
   tab = open_festival()
-  expect becomes_true(16s, () => tab.texts(css(".flight dd"))[0].ends_with(" of 9 m"))
+  expect becomes_true(16s, () => instruments_in(tab).mark == 9)
   look_after(tab, 1s)
   (heart, fox) = (red_at(tab, 85.0, 272.0), red_at(tab, 700.0, 290.0))
   expect heart > 180 and fox > 180
@@ -283,7 +282,7 @@ test "the advice for the Whale's low tail names the vent on its other side" {
   tab.click("Balloons")
   tab.click("Whale")
   expect becomes_true(60s, () => tab.is_visible("The right side is low. Open the left vent."))
-  expect tab.texts(css(".flight dd"))[2].ends_with("° right")
+  expect instruments_in(tab).degrees > 0.0
 }
 
 test "a first drawing that hangs low on one side is told to draw a vent on the other" {
@@ -366,7 +365,7 @@ fn brightest_at(tab: BrowserTab, y: F64) -> F64 {
 
 test "a lopsided balloon is drawn at the tilt that's read out, and level at the drawing table" {
   set_time_limit(720s)
-  (side, low_side) = each((1.0, "° left"), (-1.0, "° right"))
+  side = each(1.0, -1.0)
   tab = open_festival()
   tab.click("Draw")
   tab.click("Clear")
@@ -377,8 +376,7 @@ test "a lopsided balloon is drawn at the tilt that's read out, and level at the 
   stroke_through(tab, outline.map(((x, y)) => (400.0 + side * x, y)))
   tab.click("Fly it")
   look_after(tab, 20s)
-  tilt = tab.texts(css(".flight dd"))[2]
-  degrees = tilt.strip_suffix(low_side)?.to_float() else panic("the tilt is {tilt}")
+  degrees = -side * instruments_in(tab).degrees
   rise = top_of_gold(tab, 400.0 - side * 55.0) - top_of_gold(tab, 400.0 + side * 25.0)
   expect degrees > 12.0 and ((rise / 80.0).atan().to_degrees() - degrees).abs() < 2.0
 
@@ -405,10 +403,10 @@ test "half a Whale that's left unlit reads level and is drawn upright, until it'
   stroke_through(tab, [(356.0, 20.0), (356.0, 380.0)])
   tab.click("Fly it")
   wait(30s)
-  expect tab.texts(css(".flight dd"))[2].ends_with("° left")
+  expect instruments_in(tab).degrees < 0.0
   tab.click("Autopilot")
   wait(60s)
-  expect tab.texts(css(".flight dd"))[2] == "level"
+  expect instruments_in(tab).degrees == 0.0
 
   // The burner stands on the basket, and the tip of its flame shows against the sky.
   tab.key_down("space")
@@ -416,7 +414,7 @@ test "half a Whale that's left unlit reads level and is drawn upright, until it'
   tab.key_up("space")
   expect (brightest_at(tab, 266.0) - 400.0).abs() <= 4.0
   tab.click("Autopilot")
-  expect becomes_true(30s, () => tab.texts(css(".flight dd"))[2].ends_with("° left"))
+  expect becomes_true(30s, () => instruments_in(tab).degrees < 0.0)
 }
 
 test "the flame is drawn leaning the way that it's pointed" {
@@ -440,16 +438,6 @@ test "the flame is drawn leaning the way that it's pointed" {
   expect brightest_at(tab, 266.0) > 408.0
 }
 
-fn load_in(tab: BrowserTab) -> Text { tab.texts(css(".flight dd"))[1].cut_text(" of ").1 else "" }
-
-// How many kilograms of air the page says have entered and left in these steps.
-fn ledger_change(tab: BrowserTab, steps: fn()) -> (F64, F64) {
-  before = figures(tab, ".ledger dd")
-  steps()
-  after = figures(tab, ".ledger dd")
-  (after[1] - before[1], after[2] - before[2])
-}
-
 test "Cut leaves an ear behind with its air and its weight, and Undo sews on a cold one" {
   set_time_limit(720s)
   tab = open_festival()
@@ -457,11 +445,11 @@ test "Cut leaves an ear behind with its air and its weight, and Undo sews on a c
   tab.click("Draw")
   tab.click("Cut")
   wait(1s)
-  expect load_in(tab) == "224 kg"
+  expect load_in(tab) == 224
 
   // About 95 cells go. Each has 0.23 kg of cloth, and 2 kg of warm air, or 2.4 kg of cold.
   (entered, left) = ledger_change(tab, () => stroke_through(tab, [(290.0, 120.0), (385.0, 120.0)]))
-  expect load_in(tab) == "202 kg" and entered == 0.0 and (left - 190.0).abs() < 10.0
+  expect load_in(tab) == 202 and entered == 0 and (left - 190).abs() < 10
 
   // The scrap stays on the drawing table, and doesn't fly.
   look_after(tab, 100ms)
@@ -471,7 +459,7 @@ test "Cut leaves an ear behind with its air and its weight, and Undo sews on a c
   expect red_at(tab, 330.0, 65.0) < 50 and red_at(tab, 465.0, 65.0) > 100
   tab.click("Draw")
   (sewn_in, lost) = ledger_change(tab, () => tab.click("Undo"))
-  expect load_in(tab) == "224 kg" and (sewn_in - 228.0).abs() < 10.0 and lost == 0.0
+  expect load_in(tab) == 224 and (sewn_in - 228).abs() < 10 and lost == 0
 }
 
 test "Dye colors the cloth that it crosses, and adds none beyond it" {
@@ -481,9 +469,9 @@ test "Dye colors the cloth that it crosses, and adds none beyond it" {
   tab.click("Dye")
   tab.click("Blue")
   wait(1s)
-  before = tab.texts(css("dd"))
+  before = instruments_in(tab)
   stroke_through(tab, [(200.0, 165.0), (380.0, 165.0)])
-  expect tab.texts(css("dd")) == before
+  expect instruments_in(tab) == before
   look_after(tab, 100ms)
   (dyed, plain) =
     (tab.color_at(css("canvas"), 360.0, 165.0), tab.color_at(css("canvas"), 440.0, 165.0))
@@ -513,11 +501,11 @@ test "the three latest kept glow on the far shore in their own colors, for as lo
   tab = open_festival()
   expect colors_on_shore(tab) == ["dark", "dark", "dark"]
   for name in ["Heart", "Octopus", "Fox", "Whale"] {
-    helpers.choose(tab, name)
+    player.choose(tab, name)
     keep_flying_as(tab, name)
   }
 
-  helpers.choose(tab, "Rabbit")
+  player.choose(tab, "Rabbit")
   tab.reload()
   expect colors_on_shore(tab) == ["blue", "warm", "violet"]
   open_hangar(tab)
@@ -534,16 +522,6 @@ test "a browser with no GPU is told so" {
   expect open_tab("/").is_visible("This page needs WebGPU.")
 }
 
-// The numbers in the instruments: the height and its mark, the lift and the load, and the tilt.
-fn flight_figures(tab: BrowserTab) -> List<F64> {
-  tab.texts(css(".flight dd"))[..3]
-    .join(" ")
-    .replace("°", "")
-    .words()
-    .list()
-    .filter_map(word => word.to_float())
-}
-
 // How much brighter the left is than the same place on the right, where the Teardrop's heat is.
 // It goes by green, since the flame's light takes red to the top of its range.
 fn glow_gap(tab: BrowserTab) -> Int {
@@ -554,7 +532,7 @@ fn glow_gap(tab: BrowserTab) -> Int {
 test "half a Teardrop that's mirrored glows and lifts on both sides, but Redo brings that back cold" {
   set_time_limit(720s)
   tab = open_festival()
-  helpers.choose(tab, "Teardrop")
+  player.choose(tab, "Teardrop")
   tab.click("Draw")
   tab.click("Cut")
   wait(1s)
@@ -562,21 +540,23 @@ test "half a Teardrop that's mirrored glows and lifts on both sides, but Redo br
   // All that's right of this cut comes loose.
   stroke_through(tab, [(416.0, 20.0), (416.0, 380.0)])
   wait(20s)
-  [height, mark, lift, _, tilt] = flight_figures(tab) else panic("it's tilted")
-  expect (height - 5.0).abs() < 0.5 and (lift - 170.0).abs() < 10.0 and (tilt - 11.0).abs() < 1.0
-  (entered, left) = ledger_change(tab, () => tab.click(helpers.mirror_button))
-  warm = flight_figures(tab)
-  expect warm == [height, mark, warm[2], 282.0, tilt] and (warm[2] - 320.0).abs() < 10.0
-  expect helpers.saved_in(tab).flying == shapes.Shape.teardrop.pattern()
-  expect tab.attribute(css("main"), "data-hands") is none
+  half = instruments_in(tab)
+  expect (half.meters - 5.0).abs() < 0.5 and (half.lift - 170).abs() < 10
+  expect (half.degrees.abs() - 11.0).abs() < 1.0
+  (entered, left) = ledger_change(tab, () => tab.click(mirror_button))
+  warm = instruments_in(tab)
+  expect (warm.meters, warm.mark, warm.degrees) == (half.meters, half.mark, half.degrees)
+  expect warm.load == 282 and (warm.lift - 320).abs() < 10
+  expect saved_in(tab).flying == shapes.Shape.teardrop.pattern()
+  expect is_pilot_flying(tab)
 
   // Cold, the 504 new cells' air would weigh 1,210 kg.
-  expect (entered - (1210.0 - (warm[2] - lift))).abs() < 3.0 and left == 0.0
+  expect (entered - (1210 - (warm.lift - half.lift))).abs() < 3 and left == 0
   expect glow_gap(tab).abs() < 15
   tab.click("Undo")
   (entered_cold, _) = ledger_change(tab, () => tab.click("Redo"))
-  expect (entered_cold - 1210.0).abs() < 2.0 and glow_gap(tab) > 50
-  expect load_in(tab) == "282 kg" and flight_figures(tab)[2] < 190.0
+  expect (entered_cold - 1210).abs() < 2 and glow_gap(tab) > 50
+  expect load_in(tab) == 282 and instruments_in(tab).lift < 190
 }
 
 test "an ear that Mirror adds behind a wall is dark and adds no lift, beside its warm twin" {
@@ -591,11 +571,11 @@ test "an ear that Mirror adds behind a wall is dark and adds no lift, beside its
   tab.click("Wall")
   stroke_through(tab, [(300.0, 128.0), (385.0, 128.0)])
   wait(100ms)
-  lift = flight_figures(tab)[2]
-  tab.click(helpers.mirror_button)
+  lift = instruments_in(tab).lift
+  tab.click(mirror_button)
 
   // The little that it does add is under the wall.
-  expect load_in(tab) == "224 kg" and flight_figures(tab)[2] < lift + 5.0
+  expect load_in(tab) == 224 and instruments_in(tab).lift < lift + 5
   look_after(tab, 0s)
   expect red_at(tab, 470.0, 80.0) < red_at(tab, 330.0, 80.0) - 60
 }

@@ -1,6 +1,7 @@
 import random
 import test_tabs { BrowserTab, css, open_tab }
-import ./helpers { hands_in }
+import ./instruments { load_in }
+import ./player { hands_in, is_pilot_flying }
 
 with test_tabs
 
@@ -211,8 +212,8 @@ test "Space chooses a balloon from the menu, and leaves the pilot flying" {
   tab = open_tab("/")
   tab.click("Balloons")
   tab.press_in("Heart", "space")
-  expect tab.attribute("Autopilot", "aria-pressed") == "true"
-  expect tab.texts(css(".flight dd"))[1].ends_with(" of 318 kg")
+  expect is_pilot_flying(tab)
+  expect load_in(tab) == 318
 }
 
 test "holding E goes to the drawing table, and stays there" {
@@ -245,7 +246,7 @@ test "while the menu is open, no key takes over from the pilot" {
   if each(false, true) { tab.click("Balloons") } else { tab.press_in("Balloons", "enter") }
   expect tab.is_visible("Whale")
   tab.press(flying_keys[each(0..7)])
-  expect tab.attribute("Autopilot", "aria-pressed") == "true"
+  expect is_pilot_flying(tab)
 }
 
 // A Mac reports no key that's let go while Cmd is down, so Space may well have come up.
@@ -280,7 +281,7 @@ test "Cmd shuts the vent that A holds, and leaves the burner that the mouse hold
 test "Cmd leaves the pilot flying" {
   tab = open_tab("/")
   tab.press("meta")
-  expect tab.attribute("Autopilot", "aria-pressed") == "true"
+  expect is_pilot_flying(tab)
 }
 
 test "Cmd is heard in the menu and on the paper too" {
@@ -337,5 +338,5 @@ test "a Space that Cmd let go of presses no button when it does come up" {
   tab.key_up("meta")
   expect hands_in(tab) == Controls {}.summary()
   tab.key_up("space")
-  expect tab.attribute("Autopilot", "aria-pressed") == "false" and tab.is_visible("Draw")
+  expect not is_pilot_flying(tab) and tab.is_visible("Draw")
 }

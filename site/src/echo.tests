@@ -1,18 +1,23 @@
-import test_tabs { BoundingBox, BrowserTab, css, open_blank_tab, wait }
+import test_tabs { BoundingBox, BrowserTab, css, wait }
+import ./instruments { Instruments, instruments_in, load_in }
 import ./link { Parcel }
-import ./helpers { Saved, choose, keep_flying_as, mirror_button, saved_in }
+import ./player {
+  Device, Saved, choose, is_pilot_flying, keep_flying_as, laptop, mirror_button, open_page,
+  open_table, phone, saved_in,
+}
 import ./shapes { Shape }
 
 with test_tabs
 
-type Device = laptop | phone
+const devices = [laptop, phone]
+
 data Spot { x: F64, y: F64 }
 
 // Presses whatever is at this spot of the window. A test can only aim by way of the top dialog.
-fn Device.press(self, tab: BrowserTab, spot: Spot) {
+fn press(device: Device, tab: BrowserTab, spot: Spot) {
   top = [".confirm", ".hangar"].first_where(name => tab.count(css(name)) > 0) else "html"
   box = tab.bounding_box(css(top))
-  if self == :phone {
+  if device.has_touch {
     tab.finger_down(css(top), spot.x - box.x, spot.y - box.y)
     tab.finger_up()
   } else {
@@ -22,35 +27,20 @@ fn Device.press(self, tab: BrowserTab, spot: Spot) {
   }
 }
 
-fn Device.press_twice(self, tab: BrowserTab, spot: Spot) {
-  @press(tab, spot)
+fn press_twice(device: Device, tab: BrowserTab, spot: Spot) {
+  press(device, tab, spot)
   wait(120ms)
-  @press(tab, spot)
+  press(device, tab, spot)
 }
 
 fn middle_of(box: BoundingBox) -> Spot {
   Spot { x: box.x + box.width / 2.0, y: box.y + box.height / 2.0 }
 }
 
-fn Device.blank_tab(self) -> BrowserTab {
-  tab = open_blank_tab()
-  if self == :phone {
-    tab.add_touch_screen()
-    tab.resize(390, 800)
-  }
-
-  tab
-}
-
 // The Whale is kept as Moby, and the mirrored Fox is Your drawing. The camera only closes in on the
 // paper where there's a GPU.
-fn Device.open_table(self) -> BrowserTab {
-  tab = @blank_tab()
-  tab.add_gpu()
-  tab.set_frame_rate(10)
-  tab.set_gpu_drawing(false)
-  tab.visit("/")
-  tab.press_in("Draw", "enter")
+fn open_with_moby(device: Device) -> BrowserTab {
+  tab = open_table(device: Device { ..device, has_gpu: true })
   choose(tab, "Whale")
   keep_flying_as(tab, "Moby")
   choose(tab, "Fox")
@@ -59,49 +49,47 @@ fn Device.open_table(self) -> BrowserTab {
   tab
 }
 
-fn is_pilot_flying(tab: BrowserTab) -> Bool { tab.attribute(css("main"), "data-hands") is none }
-
 test "a double click or tap on Fly, or in the menu, launches that balloon and keeps Your drawing" {
   set_time_limit(720s)
   (device, door, item, shape) = each(
-    (Device.laptop, "Keep", "Fly Moby", Shape.whale),
-    (Device.phone, "Keep", "Fly Moby", Shape.whale),
-    (Device.phone, "Balloons", "Whale", Shape.whale),
-    (Device.phone, "Balloons", "Octopus", Shape.octopus),
-    (Device.phone, "Balloons", "Heart", Shape.heart),
+    (laptop, "Keep", "Fly Moby", Shape.whale),
+    (phone, "Keep", "Fly Moby", Shape.whale),
+    (phone, "Balloons", "Whale", Shape.whale),
+    (phone, "Balloons", "Octopus", Shape.octopus),
+    (phone, "Balloons", "Heart", Shape.heart),
   )
-  tab = device.open_table()
+  tab = open_with_moby(device)
   fox = saved_in(tab).own
   tab.click(door)
-  device.press_twice(tab, middle_of(tab.bounding_box(item)))
+  press_twice(device, tab, middle_of(tab.bounding_box(item)))
   expect saved_in(tab) == Saved { flying: shape.pattern(), own: fox }
   tab.reload()
   choose(tab, "Your drawing")
-  expect tab.has_text(css(".flight"), " of 236 kg")
+  expect load_in(tab) == 236
 }
 
 test "in flight, a double click on Fly leaves the pilot flying" {
   set_time_limit(720s)
-  tab = Device.laptop.open_table()
+  tab = open_with_moby(laptop)
   tab.click("Fly it")
   choose(tab, "Hangar")
-  Device.laptop.press_twice(tab, middle_of(tab.bounding_box("Fly Moby")))
-  expect tab.has_text(css(".flight"), " of 265 kg") and is_pilot_flying(tab)
+  press_twice(laptop, tab, middle_of(tab.bounding_box("Fly Moby")))
+  expect load_in(tab) == 265 and is_pilot_flying(tab)
 }
 
 test "a press on that spot a second later draws, and two quick dabs on the paper both draw" {
   set_time_limit(720s)
-  device = Device.all[each(0..2)]
-  tab = device.open_table()
+  device = devices[each(0..2)]
+  tab = open_with_moby(device)
   tab.click("Keep")
   spot = middle_of(tab.bounding_box("Fly Moby"))
-  device.press(tab, spot)
+  press(device, tab, spot)
   wait(1s)
-  device.press(tab, spot)
+  press(device, tab, spot)
   dabbed = saved_in(tab)
   expect dabbed.flying != Shape.whale.pattern() and dabbed.own == dabbed.flying
   wait(120ms)
-  device.press(tab, Spot { ..spot, x: spot.x + 12.0 })
+  press(device, tab, Spot { ..spot, x: spot.x + 12.0 })
   expect saved_in(tab).flying != dabbed.flying
 }
 
@@ -149,12 +137,12 @@ fn Cover.ways_out(self, tab: BrowserTab) -> List<Spot> {
 }
 
 // A press on the paper gives it the focus, even where it draws nothing.
-data Scene { saved: Saved, figures: List<Text>, is_piloted: Bool, is_paper_focused: Bool }
+data Scene { saved: Saved, shown: Instruments, is_piloted: Bool, is_paper_focused: Bool }
 
 fn scene_in(tab: BrowserTab) -> Scene {
   Scene {
     saved: saved_in(tab),
-    figures: tab.texts(css("dd")),
+    shown: instruments_in(tab),
     is_piloted: is_pilot_flying(tab),
     is_paper_focused: tab.count(css("canvas:focus")) > 0,
   }
@@ -162,9 +150,8 @@ fn scene_in(tab: BrowserTab) -> Scene {
 
 test "whatever a click closes, and wherever it is, a second one there does nothing to the balloon" {
   set_time_limit(480s)
-  (device, cover, is_drawing) = (Device.all[each(0..2)], Cover.all[each(0..5)], each(true, false))
-  tab = device.blank_tab()
-  tab.visit("/")
+  (device, cover, is_drawing) = (devices[each(0..2)], Cover.all[each(0..5)], each(true, false))
+  tab = open_page(device)
   choose(tab, "Whale")
 
   // On the phone, the second of these has its Fly just where the menu has Hangar.
@@ -181,37 +168,35 @@ test "whatever a click closes, and wherever it is, a second one there does nothi
     }
 
     wait(1s)
-    device.press(tab, spot)
+    press(device, tab, spot)
     expect tab.count(cover.selector()) == 0
     before = scene_in(tab)
     wait([120ms, 0ms, 490ms][turn % 3])
-    device.press(tab, Spot { x: spot.x + 4.0, y: spot.y - 3.0 })
+    press(device, tab, Spot { x: spot.x + 4.0, y: spot.y - 3.0 })
     expect scene_in(tab) == before and before.is_piloted
   }
 }
 
 test "the second press counts if it's over 32 pixels away, or over half a second later" {
   set_time_limit(240s)
-  device = Device.all[each(0..2)]
+  device = devices[each(0..2)]
   (pause, distance, counts) =
     each((499ms, 0.0, false), (501ms, 0.0, true), (120ms, 30.0, false), (120ms, 34.0, true))
-  tab = device.blank_tab()
-  tab.visit("/")
+  tab = open_page(device)
   tab.click("Balloons")
   spot = middle_of(tab.bounding_box("Heart"))
-  device.press(tab, spot)
+  press(device, tab, spot)
   wait(pause)
-  device.press(tab, Spot { ..spot, x: spot.x + distance })
+  press(device, tab, Spot { ..spot, x: spot.x + distance })
   expect is_pilot_flying(tab) != counts
 }
 
 test "a press on the sky counts just after one on the edge of a message that's still there" {
-  tab = Device.laptop.blank_tab()
-  tab.visit("/#torn")
+  tab = open_page(laptop, address: "/#torn")
   box = tab.bounding_box(Cover.message.selector())
   for inset in [5.0, -5.0] {
     expect is_pilot_flying(tab)
-    Device.laptop.press(tab, Spot { ..middle_of(box), x: box.x + inset })
+    press(laptop, tab, Spot { ..middle_of(box), x: box.x + inset })
   }
 
   expect not is_pilot_flying(tab)

@@ -1,11 +1,13 @@
-import json { Json }
+import json
 import random
 import test_tabs { BrowserTab, css, open_blank_tab, open_tab }
 import ./chart
 import ./controls { Controls }
-import ./helpers {
-  Saved, choose, close_hangar, fly_kept, hands_in, keep_as, keep_flying_as, names_in, open_hangar,
-  saved_in, stroke,
+import ./helpers
+import ./instruments { instruments_in, ledger_in, lift_and_load_in }
+import ./player {
+  Device, Saved, choose, close_hangar, fly_kept, hands_in, is_pilot_flying, keep_as, keep_flying_as,
+  names_in, open_hangar, open_page, phone, saved_in, stroke,
 }
 import ./shapes { Shape }
 
@@ -124,8 +126,6 @@ test "a yes doesn't replace a drawing that another tab kept while the question w
   expect names_in(tab) == ["MOBY"] and picture_of(tab, "MOBY") == fox
 }
 
-fn figures_in(tab: BrowserTab) -> List<Text> { tab.texts(css("dd")) }
-
 test "a kept balloon flies as a ready-made one does, and strokes change only the one that's flying" {
   set_time_limit(240s)
   tab = open_tab("/")
@@ -144,15 +144,15 @@ test "a kept balloon flies as a ready-made one does, and strokes change only the
   // The Whale has no gold, but for this spot.
   expect picture_of(tab, "Moby")[0].contains("M30 26v1h-3v-1z")
   tab.click("Fly Moby")
-  expect figures_in(tab)[1] == "0 of 265 kg" and figures_in(tab)[4] == "2080 kg"
+  expect lift_and_load_in(tab) == (0, 265) and ledger_in(tab).at_first == 2080
   expect saved_in(tab) == Saved { flying: whale, own: rabbit }
   stroke(tab, "Cut", List.filled(4, "shift+right"), along: List.filled(8, "shift+up"))
-  (tailless, lighter) = (saved_in(tab).flying, figures_in(tab)[1])
+  (tailless, lighter) = (saved_in(tab).flying, lift_and_load_in(tab))
   fly_kept(tab, "Moby")
-  expect lighter != "0 of 265 kg" and figures_in(tab)[1] == "0 of 265 kg"
+  expect lighter != (0, 265) and lift_and_load_in(tab) == (0, 265)
   expect saved_in(tab) == Saved { flying: whale, own: tailless }
   tab.click("Undo")
-  expect figures_in(tab)[1] == lighter
+  expect lift_and_load_in(tab) == lighter
 }
 
 test "a drawing that was saved before there was a hangar still flies, and is still Your drawing" {
@@ -160,12 +160,12 @@ test "a drawing that was saved before there was a hangar still flies, and is sti
   old_drawing = helpers.box()
   tab.store(:local, "sketchbook", json.encode(Saved { flying: old_drawing, own: old_drawing }))
   tab.visit("/")
-  load = figures_in(tab)[1]
+  load = lift_and_load_in(tab)
   choose(tab, "Fox")
   keep_flying_as(tab, "Fox")
   fly_kept(tab, "Fox")
   choose(tab, "Your drawing")
-  expect load == "0 of 236 kg" and figures_in(tab)[1] == load
+  expect load == (0, 236) and lift_and_load_in(tab) == load
 }
 
 test "through any flying, undoing and reloading, only what a stroke made becomes Your drawing" {
@@ -306,8 +306,6 @@ test "a tab that missed another's Keep doesn't lose it, or take its name unasked
   expect names_in(tab).sorted() == ["Ahab", "Dick", "Moby"]
 }
 
-fn is_pilot_flying(tab: BrowserTab) -> Bool { tab.attribute(css("main"), "data-hands") is none }
-
 fn type_keys(tab: BrowserTab, keys: Str) {
   for key in keys.words() { tab.press(key) }
 }
@@ -318,13 +316,13 @@ test "a name's letters, spaces and arrows leave the pilot flying, and the page a
   stroke(tab, "Cut", ["shift+up"])
   if is_drawing { tab.click("Keep") } else { tab.click("Fly it") }
   if not is_drawing { open_hangar(tab) }
-  before = figures_in(tab)
+  before = instruments_in(tab)
   tab.focus("Name")
   type_keys(tab, "a space r d space s e left left left left e right right right right a enter")
   expect names_in(tab) == ["a red sea"]
   close_hangar(tab)
   expect is_pilot_flying(tab) and tab.is_visible("Fly it") == is_drawing
-  expect figures_in(tab) == before
+  expect instruments_in(tab) == before
 }
 
 const busy_keys = "e a d left right up down ctrl+z ctrl+shift+z ctrl+z"
@@ -333,7 +331,7 @@ test "wherever the focus is in the hangar, no key works the balloon or the drawi
   set_time_limit(240s)
   tab = open_tab("/")
   stroke(tab, "Cut", ["shift+up"])
-  before = (figures_in(tab), saved_in(tab))
+  before = (instruments_in(tab), saved_in(tab))
   tab.click("Keep")
   for name in ["Moby", "Dick"] { keep_as(tab, name) }
   for _ in 0..12 {
@@ -353,7 +351,7 @@ test "wherever the focus is in the hangar, no key works the balloon or the drawi
   expect names_in(tab) == ["Dick"]
   tab.press("escape")
   expect is_pilot_flying(tab) and tab.is_visible("Fly it") and tab.is_focused("Keep")
-  expect (figures_in(tab), saved_in(tab)) == before
+  expect (instruments_in(tab), saved_in(tab)) == before
 }
 
 test "a key that's still down when the hangar closes does nothing until it's pressed again" {
@@ -406,12 +404,12 @@ test "a link launches any drawing in a new browser, keeps nothing, and gives way
   tab = open_tab(link_from_friend(drawn, name))
   expect tab.is_visible("You've been sent “{name}”.") and tab.value("Name") == name
   expect saved_in(tab) == Saved { flying: drawn } and tab.stored_keys(:local) == ["sketchbook"]
-  load = figures_in(tab)[1]
+  load = lift_and_load_in(tab)
   stroke(tab, "Cloth", [], along: ["shift+up", "shift+up", "shift+left"])
-  (redrawn, heavier) = (saved_in(tab), figures_in(tab)[1])
+  (redrawn, heavier) = (saved_in(tab), lift_and_load_in(tab))
   expect redrawn.flying != drawn and redrawn.own == redrawn.flying and heavier != load
   tab.reload()
-  expect saved_in(tab) == redrawn and figures_in(tab)[1] == heavier and tab.address() == "/"
+  expect saved_in(tab) == redrawn and lift_and_load_in(tab) == heavier and tab.address() == "/"
   open_hangar(tab)
   expect names_in(tab) == []
 }
@@ -437,7 +435,7 @@ test "a link leaves Your drawing and the hangar alone, and Undo goes back from i
   keep_flying_as(tab, "moby")
   before = saved_in(tab)
   tab.visit(address)
-  expect figures_in(tab)[1] == "0 of 265 kg" and saved_in(tab).own == before.own
+  expect lift_and_load_in(tab) == (0, 265) and saved_in(tab).own == before.own
   tab.press_in("Name", "enter")
   expect tab.is_visible("Replace “moby”?")
   tab.click("Cancel")
@@ -457,10 +455,10 @@ test "a link that's cut short is refused, and the page opens as it otherwise wou
   stroke(earlier, "Dye", [])
   for name in ["One", "Two"] { keep_flying_as(earlier, name) }
   choose(earlier, "Fox")
-  (before, fox) = (saved_in(earlier), figures_in(earlier))
+  (before, fox) = (saved_in(earlier), instruments_in(earlier))
   tab = open_tab(address.first_bytes(each(address.size - 10, 4)))
   expect tab.is_visible("This page couldn't read the link, which may have been cut short.")
-  expect figures_in(tab) == fox and saved_in(tab) == before and before.own is not none
+  expect instruments_in(tab) == fox and saved_in(tab) == before and before.own is not none
   open_hangar(tab)
   expect names_in(tab) == ["Two", "One"]
 }
@@ -468,10 +466,8 @@ test "a link that's cut short is refused, and the page opens as it otherwise wou
 test "on a phone, the hangar and the offer fit the window and work by touch, with the widest name" {
   set_time_limit(240s)
   name = "W".repeat(30)
-  tab = open_blank_tab()
-  tab.add_touch_screen()
-  tab.resize(340, 600)
-  tab.visit(link_from_friend(helpers.box(), name))
+  address = link_from_friend(helpers.box(), name)
+  tab = open_page(Device { ..phone, width: 340, height: 600 }, address: address)
   banner = tab.bounding_box(css(".offer"))
   for other in ["main > header", "aside", "main > footer"] {
     expect not banner.overlaps(tab.bounding_box(css(other)))

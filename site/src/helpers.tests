@@ -1,11 +1,12 @@
-// Plain balloons and questions that several modules' tests use.
-import json { Json }
+// Plain balloons and questions that several modules' tests use. The page's tests also share
+// player.tests and instruments.tests.
 import random
-import test_tabs { BrowserTab, css, open_blank_tab }
 import ./cloth { Cloth }
+import ./controls { Controls }
 import ./grid
 import ./pattern { Brush, Dye, Part, Patch, Pattern }
 import ./pose { Pose }
+import ./world { World }
 
 // Paints the cells from `left` up to `right`, and from `top` down to `bottom`.
 pub fn paint_box(edit drawn: Pattern, brush: Brush, left: F32, top: F32, right: F32, bottom: F32) {
@@ -36,67 +37,9 @@ pub fn jumble(seed: u64) -> Pattern {
   drawn
 }
 
-// The world only steps where there's a GPU.
-pub fn open_festival() -> BrowserTab {
-  tab = open_blank_tab()
-  tab.add_gpu()
-  tab.resize(800, 500)
-  tab.set_frame_rate(10)
-  tab.set_gpu_drawing(false)
-  tab.visit("/")
-  tab
-}
-
-// The summary of the controls that the player is holding.
-pub fn hands_in(tab: BrowserTab) -> Text {
-  tab.attribute(css("main"), "data-hands") else panic("the autopilot is flying")
-}
-
-// This is the shape of what the page has always saved.
-pub data Saved { flying: Pattern? = none, own: Pattern? = none }
-pub Saved is Json
-
-pub fn saved_in(tab: BrowserTab) -> Saved {
-  json.try_decode<Saved>(tab.stored(:local, "sketchbook") else "\{}") else panic("it's damaged")
-}
-
-// Picks an item of the Balloons menu.
-pub fn choose(tab: BrowserTab, item: Str) {
-  tab.press_in("Balloons", "enter")
-  tab.press_in(item, "enter")
-}
-
-pub fn open_hangar(tab: BrowserTab) { choose(tab, "Hangar") }
-pub fn close_hangar(tab: BrowserTab) { tab.click("Close") }
-pub fn names_in(tab: BrowserTab) -> List<Text> { tab.texts(css(".hangar h3")) }
-
-pub fn keep_as(tab: BrowserTab, name: Str) {
-  tab.type("Name", name)
-  tab.press("enter")
-}
-
-// Keeps the balloon that's flying.
-pub fn keep_flying_as(tab: BrowserTab, name: Str) {
-  open_hangar(tab)
-  keep_as(tab, name)
-  close_hangar(tab)
-}
-
-pub fn fly_kept(tab: BrowserTab, name: Str) {
-  open_hangar(tab)
-  tab.click("Fly {name}")
-}
-
-pub const mirror_button = "Mirror left → right"
-
-// Draws a stroke with the keyboard's pen, which stays where each key leaves it.
-pub fn stroke(tab: BrowserTab, tool: Str, to_start: [Str], along: [Str] = []) {
-  if not tab.is_visible("Fly it") { tab.click("Draw") }
-  tab.click(tool)
-  for key in to_start { tab.press_in(css("canvas"), key) }
-  tab.press_in(css("canvas"), "enter")
-  for key in along { tab.press(key) }
-  tab.press("enter")
+// With no `player`, the festival's pilot flies.
+pub fn fly(edit festival: World, player: Controls?, seconds: Int) {
+  for _ in 0..seconds * 60 { festival.step(player, false) }
 }
 
 // How far the highest cloth is above the highest knot of the collar.

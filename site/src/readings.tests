@@ -1,5 +1,5 @@
 import random
-import ./helpers { box, paint_box }
+import ./helpers { box, fly, paint_box }
 import ./interior { Interior }
 import ./pattern { Pattern }
 import ./shapes { Shape }
@@ -56,11 +56,8 @@ test "the advice follows the drawing at once" {
 test "only a balloon with a vent is told to open one when it's too high" {
   set_time_limit(120s)
   var plain = World(box()), rabbit = World(Shape.rabbit.pattern())
-  for _ in 0..10 * 60 {
-    plain.step(Controls { is_burning: true }, false)
-    rabbit.step(Controls { is_burning: true }, false)
-  }
-
+  fly(edit plain, burn, 10)
+  fly(edit rabbit, burn, 10)
   expect advice_in(plain) == "Too high. Let it cool."
   expect advice_in(rabbit) == "Too high. Let it cool, or open a vent."
 }
@@ -102,7 +99,7 @@ test "however a balloon is drawn, the advice names a vent just when its cord let
   var low_left = flown_until(lopsided_box(), "The left side is low.")
   var low_right = flown_until(mirrored, "The right side is low.")
   var high = World(box()), chance = random.new(8)
-  for _ in 0..10 * 60 { high.step(Controls { is_burning: true }, false) }
+  fly(edit high, burn, 10)
   for _ in 0..150 {
     drawn = box_with_odd_vents(edit chance)
     low_left.resew(drawn)
@@ -141,10 +138,6 @@ const told_to_wait = "Burn, and wait: the lift comes late."
 
 const told_to_redraw =
   "It isn't lifting. Redraw it with a wider way for the heat, or less cloth that stays cold."
-
-fn fly(edit festival: World, player: Controls?, seconds: Int) {
-  for _ in 0..seconds * 60 { festival.step(player, false) }
-}
 
 fn walled_teardrop() -> Pattern {
   var drawn = Shape.teardrop.pattern()

@@ -1,45 +1,34 @@
 import test_tabs { BrowserTab, becomes_true, css, wait }
-import ./helpers {
+import ./instruments { Instruments, instruments_in }
+import ./player {
   choose, close_hangar, fly_kept, keep_as, keep_flying_as, mirror_button, open_festival,
   open_hangar, stroke,
 }
 
 with test_tabs
 
-data Dials { meters: F64, mark: F64, spare_lift: F64, hovers: F64 }
-
-fn dials_in(tab: BrowserTab) -> Dials {
-  shown = tab.texts(css(".flight dd"))
-    .map(text => text.words().list().filter_map(word => word.to_float()))
-  Dials {
-    meters: shown[0][0],
-    mark: shown[0][1],
-    spare_lift: shown[1][0] / shown[1][1] - 1.0,
-    hovers: shown[3][0],
-  }
-}
-
 // Flies to the mark with Space and the down arrow, going only by what the instruments say.
-fn fly_until(tab: BrowserTab, is_done: fn(Dials) -> Bool) {
-  var heights = [dials_in(tab).meters; 3], held: Text? = none
+fn fly_until(tab: BrowserTab, is_done: fn(Instruments) -> Bool) {
+  var heights = [instruments_in(tab).meters; 3], held: Text? = none
   tab.focus(css("main"))
   tab.press("left")
   for _ in 0..400 {
-    dials = dials_in(tab)
-    if is_done(dials) {
+    shown = instruments_in(tab)
+    if is_done(shown) {
       if held is some(key) { tab.key_up(key) }
       return
     }
 
-    climb = ((dials.mark - dials.meters) * 0.3).clamp(-1.3, 1.3)
-    excess = dials.spare_lift - climb * 0.17 - (climb - (dials.meters - heights[0]) / 0.9) * 0.25
+    climb = ((F64(shown.mark) - shown.meters) * 0.3).clamp(-1.3, 1.3)
+    spare_lift = F64(shown.lift) / F64(shown.load) - 1.0
+    excess = spare_lift - climb * 0.17 - (climb - (shown.meters - heights[0]) / 0.9) * 0.25
     wanted: Text? = if excess < 0.0 { "space" } else if excess > 0.2 { "down" } else { none }
     if wanted != held {
       if held is some(key) { tab.key_up(key) }
       if wanted is some(key) { tab.key_down(key) }
     }
 
-    (heights, held) = ([heights[1], heights[2], dials.meters], wanted)
+    (heights, held) = ([heights[1], heights[2], shown.meters], wanted)
     wait(300ms)
   }
 
@@ -47,8 +36,8 @@ fn fly_until(tab: BrowserTab, is_done: fn(Dials) -> Bool) {
 }
 
 fn score_a_hover(tab: BrowserTab) {
-  before = dials_in(tab).hovers
-  fly_until(tab, dials => dials.hovers > before)
+  before = instruments_in(tab).hovers
+  fly_until(tab, shown => shown.hovers > before)
 }
 
 // Each kept balloon's name and best flight.
@@ -75,7 +64,7 @@ test "a best flight goes on through dye and the pilot's hover, ends on the raft,
 
   // The balloon flies on behind the hangar.
   open_hangar(tab)
-  expect becomes_true(60s, () => dials_in(tab).mark == 3.0)
+  expect becomes_true(60s, () => instruments_in(tab).mark == 3)
   close_hangar(tab)
   stroke(tab, "Dye", ["shift+up"])
   tab.click("Fly it")
@@ -86,10 +75,10 @@ test "a best flight goes on through dye and the pilot's hover, ends on the raft,
   expect bests_in(tab) == bests
   tab.key_down("down")
   wait(10s)
-  expect dials_in(tab).meters == 0.0
+  expect instruments_in(tab).meters == 0.0
   tab.key_up("down")
   score_a_hover(tab)
-  expect dials_in(tab).hovers == 3.0 and bests_in(tab) == bests
+  expect instruments_in(tab).hovers == 3 and bests_in(tab) == bests
   tab.reload()
   expect bests_in(tab) == bests
 }
@@ -117,7 +106,7 @@ test "a wall that's undone still ends the count and its hover, and only dye keep
   tab.click("Fly it")
   score_a_hover(tab)
   score_a_hover(tab)
-  expect dials_in(tab).hovers == 3.0 and bests_in(tab) == "Drop 1 hover"
+  expect instruments_in(tab).hovers == 3 and bests_in(tab) == "Drop 1 hover"
   stroke(tab, "Dye", [])
   replace_kept(tab, "Drop")
   expect bests_in(tab) == "Drop 1 hover"

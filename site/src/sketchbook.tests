@@ -1,16 +1,13 @@
 import json
 import random
-import test_tabs { BrowserTab, css, open_blank_tab, open_tab }
-import ./helpers { Saved, choose, fly_kept, keep_flying_as, mirror_button, saved_in, stroke }
-import ./shapes { Shape }
+import test_tabs { BrowserTab, open_blank_tab }
+import ./helpers
+import ./instruments { load_in }
+import ./player {
+  Saved, choose, fly_kept, keep_flying_as, mirror_button, open_table, saved_in, stroke,
+}
 
 with test_tabs
-
-fn open_table() -> BrowserTab {
-  tab = open_tab("/")
-  tab.press_in("Draw", "enter")
-  tab
-}
 
 fn mirror(tab: BrowserTab, name: Str) {
   choose(tab, name)
@@ -23,11 +20,7 @@ fn mirror_in_another_tab(name: Str) {
   other.close()
 }
 
-fn load_in(tab: BrowserTab) -> Text {
-  tab.texts(css(".flight dd"))[1].cut_text(" of ").1 else panic("there's no load")
-}
-
-fn load_of_own(tab: BrowserTab) -> Text {
+fn load_of_own(tab: BrowserTab) -> Int {
   choose(tab, "Your drawing")
   load_in(tab)
 }
@@ -44,11 +37,11 @@ test "one Undo of Mirror brings Your drawing back, and Redo replaces it again" {
 
   tab.press_in(mirror_button, "enter")
   tab.press_in("Undo", "enter")
-  expect load_in(tab) == "265 kg"
+  expect load_in(tab) == 265
   ending = each("", "reload", "redo")
   if ending == "reload" { tab.reload() }
   if ending == "redo" { tab.press_in("Redo", "enter") }
-  expect load_of_own(tab) == (if ending == "redo" { "282 kg" } else { "236 kg" })
+  expect load_of_own(tab) == (if ending == "redo" { 282 } else { 236 })
 }
 
 test "one Undo of a first stroke leaves no Your drawing" {
@@ -68,9 +61,7 @@ test "Undo and Redo in an older tab leave a newer Your drawing, until a stroke r
   mirror_in_another_tab("Fox")
   fox = saved_in(tab).own
   choose(tab, "Heart")
-  for (button, load) in [
-    ("Undo", "282 kg"), ("Undo", "265 kg"), ("Redo", "282 kg"), ("Redo", "318 kg"),
-  ] {
+  for (button, load) in [("Undo", 282), ("Undo", 265), ("Redo", 282), ("Redo", 318)] {
     tab.press_in(button, "enter")
     expect load_in(tab) == load and saved_in(tab).own == fox
   }
@@ -78,7 +69,7 @@ test "Undo and Redo in an older tab leave a newer Your drawing, until a stroke r
   stroke(tab, "Cut", ["shift+up"])
   expect saved_in(tab).own == saved_in(tab).flying
   tab.press_in("Undo", "enter")
-  expect load_of_own(tab) == "236 kg"
+  expect load_of_own(tab) == 236
 }
 
 test "Undo and Redo leave another tab's Your drawing even if it looks just like this tab's" {
@@ -179,5 +170,5 @@ test "Undo gives back a Your drawing that was saved before it had a stamp, even 
   tab.set_storage_full(each(false, true))
   stroke(tab, "Cut", ["shift+up"])
   tab.press("ctrl+z")
-  expect load_of_own(tab) == "236 kg"
+  expect load_of_own(tab) == 236
 }

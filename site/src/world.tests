@@ -1,12 +1,8 @@
 import random
 import shading { vec2 }
 import ./grid { Cell }
-import ./helpers { box, meters_above_collar, paint_box }
+import ./helpers { box, fly, meters_above_collar, paint_box }
 import ./shapes { Shape }
-
-fn World.fly(edit self, player: Controls?, seconds: Int) {
-  for _ in 0..seconds * 60 { @step(player, false) }
-}
 
 fn World.lift_in(self, cells: [Cell]) -> Int {
   cells.sum(cell => @craft.inside.air.lightness(cell))
@@ -23,17 +19,17 @@ const left_ear = grid.cells_where(cell => grid.column_of(cell) < 28 and grid.row
 test "an ear that's walled off while it's warm loses its lift, a little at a time" {
   set_time_limit(240s)
   var festival = World(Shape.rabbit.pattern())
-  festival.fly(none, 10)
+  fly(edit festival, none, 10)
   at_first = festival.lift_in(left_ear)
   expect at_first > 15_000_000
   festival.resew(rabbit_with_walled_ear())
   festival.step(none, false)
   expect 100 * festival.lift_in(left_ear) >= 99 * at_first
-  festival.fly(none, 60)
+  fly(edit festival, none, 60)
   expect 5 * festival.lift_in(left_ear) < at_first
 
   // The open ear sags a little too at about two minutes, after the pilot's spell at the low marks.
-  festival.fly(none, 80)
+  fly(edit festival, none, 80)
   expect festival.cloth.place_of(vec2(14.5, 4.5)).y > 15
   expect festival.cloth.place_of(vec2(41.5, 4.5)).y < 6
 }
@@ -41,21 +37,21 @@ test "an ear that's walled off while it's warm loses its lift, a little at a tim
 test "an ear that's opened again keeps the air that it has, and later burns warm it" {
   set_time_limit(240s)
   var festival = World(Shape.rabbit.pattern())
-  festival.fly(none, 10)
+  fly(edit festival, none, 10)
   when_sealed = festival.lift_in(left_ear)
   festival.resew(rabbit_with_walled_ear())
-  festival.fly(none, 30)
+  fly(edit festival, none, 30)
   (weights, when_opened) = (festival.craft.inside.air.weights, festival.lift_in(left_ear))
   festival.resew(Shape.rabbit.pattern())
   expect left_ear.all(cell => festival.craft.inside.air.weights[cell] == weights[cell])
-  festival.fly(none, 20)
+  fly(edit festival, none, 20)
   expect 5 * when_opened < 2 * when_sealed and 2 * festival.lift_in(left_ear) > when_sealed
 }
 
 test "drawing a wall leaves limp cloth as it hangs" {
   set_time_limit(120s)
   var festival = World(Shape.rabbit.pattern())
-  festival.fly(Controls {}, 50)
+  fly(edit festival, Controls {}, 50)
   before = festival.cloth
   expect before.knots[grid.cell_at(14, 4)].firmness < 0.5
   festival.resew(rabbit_with_walled_ear())
@@ -65,12 +61,12 @@ test "drawing a wall leaves limp cloth as it hangs" {
 test "dyeing a balloon in flight changes nothing but its color" {
   set_time_limit(120s)
   var plain = World(Shape.rabbit.pattern()), drawn = Shape.rabbit.pattern()
-  plain.fly(none, 2)
+  fly(edit plain, none, 2)
   var dyed = copy plain
   paint_box(edit drawn, :dye(:blue), 0, 0, 28, 48)
   dyed.resew(drawn)
-  plain.fly(none, 2)
-  dyed.fly(none, 2)
+  fly(edit plain, none, 2)
+  fly(edit dyed, none, 2)
   expect dyed.craft.flight == plain.craft.flight
   expect dyed.craft.inside.air == plain.craft.inside.air and dyed.cloth.knots == plain.cloth.knots
 }
@@ -105,7 +101,7 @@ fn World.depth_of_cloth(self) -> F32 {
 test "a ready-made balloon that's left unlit lies on the lake, and stands up when it's heated" {
   set_time_limit(480s)
   var festival = World(Shape.all[each(0..6)].pattern())
-  festival.fly(Controls {}, 180)
+  fly(edit festival, Controls {}, 180)
   expect festival.depth_of_cloth() < 0.001 and festival.depth_of_cloth() > -0.05
   expect meters_above_collar(festival.cloth, festival.pose()) < 1
 
@@ -117,7 +113,7 @@ test "a ready-made balloon that's left unlit lies on the lake, and stands up whe
     }
   }
 
-  festival.fly(none, 40)
+  fly(edit festival, none, 40)
   expect festival.craft.flight.meters() > 2.0
 
   // Even in flight, the cloth low down and in a far lobe is limp.
@@ -163,7 +159,7 @@ test "half a Teardrop that's mirrored in flight stands and lifts at once, and do
   set_time_limit(240s)
   var festival = World(Shape.teardrop.pattern())
   festival.cut_right_half()
-  festival.fly(none, 20)
+  fly(edit festival, none, 20)
   half = copy festival.craft
   expect (half.flight.degrees().abs() - 11.0).abs() < 1.0
     and (half.flight.meters() - 5.0).abs() < 0.5
@@ -235,7 +231,7 @@ test "a maze that's mirrored in flight keeps its old air, warms what's open, and
   }
 
   festival.resew(drawn)
-  festival.fly(Controls { is_burning: true, lean: -1.0 }, 2)
+  fly(edit festival, Controls { is_burning: true, lean: -1.0 }, 2)
   before = copy festival.craft.inside.air
   festival.mirror()
   after = copy festival.craft.inside.air
@@ -269,7 +265,7 @@ test "a vent that's mirrored opens with the right cord, and copying it changes n
   paint_box(edit drawn, :dye(:green), 16, 27, 19, 30)
   paint_box(edit drawn, :dye(:blue), 34, 32, 37, 35)
   festival.resew(drawn)
-  festival.fly(none, 2)
+  fly(edit festival, none, 2)
   before = copy festival.craft.inside.air
   festival.mirror()
   (inside, new_vent) = (festival.craft.inside, grid.cell_at(35, 31))
@@ -283,7 +279,7 @@ const right_ear = left_ear.map(grid.twin_of)
 test "an ear that Mirror adds behind a wall comes in cold, goes limp and never lifts" {
   set_time_limit(240s)
   var festival = World(Shape.rabbit.pattern()), drawn = rabbit_with_walled_ear()
-  festival.fly(none, 10)
+  fly(edit festival, none, 10)
   paint_box(edit drawn, :cut, 28, 0, 56, 16)
   festival.resew(drawn)
   var unmirrored = copy festival
@@ -294,8 +290,8 @@ test "an ear that Mirror adds behind a wall comes in cold, goes limp and never l
   expect festival.lift_in(right_ear) == 0
     and after.entered == before.entered + added.size * 2_400_000
   expect festival.lift_in(left_ear) > 15_000_000
-  festival.fly(none, 20)
-  unmirrored.fly(none, 20)
+  fly(edit festival, none, 20)
+  fly(edit unmirrored, none, 20)
   expect festival.lift_in(right_ear) == 0
     and festival.lift_in(left_ear) == unmirrored.lift_in(left_ear)
   expect festival.cloth.place_of(vec2(41.5, 4.5)).y > 15
