@@ -10,17 +10,21 @@ import ./drawing
 import ./echo
 import ./gallery
 import ./hangar
-import ./pattern { Pattern }
+import ./history
+import ./keyboard_pen
+import ./offer
 import ./readings { Reading }
 import ./session
 import ./shapes { Shape }
 import ./sketchbook
+import ./toolbar
+import ./typing
 
 // Whatever is added to the page, a kept balloon is only deleted after a yes.
 claim before hangar.Hangar.delete(_, _) { dialog.confirm returned true }
 
 // And only a stroke or Mirror makes a new Your drawing.
-claim never uses sketchbook.keep_as_own except [drawing.end_stroke, drawing.mirror]
+claim never uses sketchbook.save_as_own except [drawing.end_stroke, drawing.mirror]
 
 type Shortcut = switch_mode | undo | redo
 
@@ -33,7 +37,7 @@ const commands = [
 var listener = Listener()
 
 fn press_key(event: KeyEvent) {
-  if gallery.owns_key(event) {
+  if typing.owns_key(event) {
     // Enter or Space would otherwise press the button that has got the focus back.
     if event.repeat { event.prevent_default() }
     return
@@ -41,8 +45,8 @@ fn press_key(event: KeyEvent) {
 
   match @listener.press(event, commands) {
     some(:switch_mode) => if not event.repeat { session.switch_mode() }
-    some(:undo) => drawing.go_back()
-    some(:redo) => drawing.go_forward()
+    some(:undo) => history.go_back()
+    some(:redo) => history.go_forward()
     none => cockpit.press_key(event)
   }
 }
@@ -81,15 +85,15 @@ view Page() {
         if session.is_drawing { drawing.drag(event) }
         cockpit.aim(event)
       }
-      on.keydown={if session.is_drawing { drawing.press_key(event) }}
-      on.focus={drawing.enter_paper()}
-      on.blur={drawing.leave_paper()}
+      on.keydown={if session.is_drawing { keyboard_pen.press_key(event) }}
+      on.focus={keyboard_pen.enter_paper()}
+      on.blur={keyboard_pen.leave_paper()}
     ></canvas>
     <Heading/>
-    <gallery.Offer/>
+    <offer.Offer/>
     <Instruments/>
     <footer on.mount={echo.guard(element)} on.pointerdown={echo.swallow(event)}>
-      if session.is_drawing { <drawing.Toolbar/> } else { <cockpit.Levers/> }
+      if session.is_drawing { <toolbar.Toolbar/> } else { <cockpit.Levers/> }
     </footer>
     <gallery.HangarDialog/>
     <toasts.ToastList/>
@@ -119,21 +123,15 @@ view Balloons() {
     <menus.Menu>
       view label() { "Balloons" }
       if sketchbook.own is some(drawn) {
-        <menus.MenuItem on.click={choose(drawn)}>"Your drawing"</menus.MenuItem>
+        <menus.MenuItem on.click={gallery.fly(drawn)}>"Your drawing"</menus.MenuItem>
       }
       for shape in Shape.all {
-        <menus.MenuItem on.click={choose(shape.pattern())}>{shape.label}</menus.MenuItem>
+        <menus.MenuItem on.click={gallery.fly(shape.pattern())}>{shape.label}</menus.MenuItem>
       }
       <hr/>
       <menus.MenuItem on.click={gallery.open(:menu)}>"Hangar"</menus.MenuItem>
     </menus.Menu>
   </div>
-}
-
-// If the focus stayed on the menu's button, the flying keys would open it again.
-fn choose(drawn: Pattern) {
-  drawing.start_from(drawn)
-  Window.focus("festival")
 }
 
 view Instruments() {

@@ -216,6 +216,15 @@ test "Space chooses a balloon from the menu, and leaves the pilot flying" {
   expect load_in(tab) == 318
 }
 
+test "a right click, or a flying key with Ctrl or Alt, leaves the pilot flying" {
+  tab = open_tab("/")
+  for target in [css("canvas"), "Burn"] { tab.right_click(target) }
+  for key in ["ctrl+a", "alt+d", "ctrl+left"] { tab.press(key) }
+  expect is_pilot_flying(tab)
+  tab.press("a")
+  expect not is_pilot_flying(tab)
+}
+
 test "holding E goes to the drawing table, and stays there" {
   tab = open_tab("/")
   tab.key_down("e")

@@ -4,7 +4,7 @@ import json { Json }
 import storage
 import widgets/toasts
 import ./chart
-import ./hangar { Hangar, Kept }
+import ./hangar { Hangar, Kept, Refusal }
 import ./names { Name }
 import ./pattern { Pattern }
 
@@ -13,7 +13,17 @@ const prefix = "hangar/"
 data Entry { name: Name, chart: Text, best: Size, turn: Int }
 Entry is Json { is_saved = true }
 
-pub type Unsaved {}
+// Why a change wasn't made.
+pub type Setback = refused(Refusal) | unsaved
+
+pub fn Setback.words(self) -> Text {
+  match self {
+    :refused(:full) => "The hangar is full, with {hangar.capacity} balloons. Delete one, or replace one by keeping under its name."
+    :refused(:taken(holder)) => "Another balloon is called “{holder.name}”."
+    :refused(:changed) => "Another tab has just changed that balloon, so it was left alone."
+    :unsaved => "This browser wouldn't save that, so the hangar is as it was."
+  }
+}
 
 var present = load()
 live other_tabs = storage.watch(prefix, on.outside_change: look_again())
@@ -36,11 +46,11 @@ fn load_one(key: Str) -> Kept? {
 
 // Changes the hangar as it's saved now, which this tab may not have heard of yet. Only the balloons
 // that differ are written, and the page shows only what was really saved.
-pub fn change<E>(make_change: fn(edit Hangar) fails E) fails E | Unsaved {
+pub fn change(make_change: fn(edit Hangar) fails Refusal) fails Setback {
   look_again()
   before = @present
   var after = copy before
-  make_change(edit after)
+  make_change(edit after) catch refusal { fail Setback.refused(refusal) }
   var is_saved = true
   for id, balloon in after.kept {
     if before.kept.get(id) != balloon and not save(id, balloon) { is_saved = false }
@@ -51,7 +61,7 @@ pub fn change<E>(make_change: fn(edit Hangar) fails E) fails E | Unsaved {
   }
 
   look_again()
-  if not is_saved { fail Unsaved {} }
+  if not is_saved { fail Setback.unsaved }
 }
 
 pub fn record(flown: Pattern, hovers: Size) {

@@ -2,6 +2,7 @@
 import unicode
 
 pub const longest_name = 30
+pub const name_rule = "A name needs 1 to {longest_name} characters."
 
 pub type Name = Text where 1 <= it.char_count() <= longest_name and unicode.trim(it) == it
 

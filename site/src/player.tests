@@ -103,6 +103,33 @@ pub fn fly_kept(tab: BrowserTab, name: Str) {
   tab.click("Fly {name}")
 }
 
+// What the cards say of the latest Rename, Send or Delete.
+pub fn remarks_in(tab: BrowserTab) -> Text { tab.texts(css(".hangar li > p")).join("") }
+
+// Sends a kept balloon, and gives the link without the site's own address.
+fn link_to(tab: BrowserTab, name: Str) -> Text {
+  open_hangar(tab)
+  tab.click("Send {name}")
+  address = tab.value("Link")
+  expect tab.copied() == address and remarks_in(tab) == "The link is copied."
+  expect address.starts_with("http") and address.size <= 4000 and tab.is_focused("Link")
+  close_hangar(tab)
+  "/#{address.cut_text("/#").1 else panic("the link is {address}")}"
+}
+
+// A link that a friend has made, in another browser.
+pub fn link_from_friend(drawn: Pattern, name: Str) -> Text {
+  tab = open_blank_tab(browser: "sender")
+  tab.store(:local, "sketchbook", json.encode(Saved { flying: drawn, own: drawn }))
+  tab.visit("/")
+  keep_flying_as(tab, name)
+  link_to(tab, name)
+}
+
+pub fn type_keys(tab: BrowserTab, keys: Str) {
+  for key in keys.words() { tab.press(key) }
+}
+
 pub const mirror_button = "Mirror left → right"
 
 // Draws a stroke with the keyboard's pen, which stays where each key leaves it.

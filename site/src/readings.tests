@@ -139,6 +139,15 @@ const told_to_wait = "Burn, and wait: the lift comes late."
 const told_to_redraw =
   "It isn't lifting. Redraw it with a wider way for the heat, or less cloth that stays cold."
 
+test "five seconds' burn takes the Rabbit to its first mark" {
+  var festival = World(Shape.rabbit.pattern())
+  fly(edit festival, burn, 5)
+  shown = Readings.of(festival.craft, festival.game)
+  expect shown.flight.map(row => row.value) == ["4.3 of 5 m", "377 of 224 kg", "level", "0"]
+  expect shown.air.map(row => row.value) == ["1712 kg", "0 kg", "164 kg", "1548 kg"]
+  expect advice_in(festival) == "Hovering level. Hold it there."
+}
+
 fn walled_teardrop() -> Pattern {
   var drawn = Shape.teardrop.pattern()
   paint_box(edit drawn, :wall, 0, 37, 56, 38)

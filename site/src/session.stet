@@ -7,6 +7,7 @@ import ./cockpit
 import ./controls { step_seconds }
 import ./drawing
 import ./keeper
+import ./keyboard_pen
 import ./painter { Painter }
 import ./pattern { Pattern }
 import ./readings { Readings }
@@ -74,6 +75,6 @@ task play {
 
     graphics.resize_to_display(canvas, most_pixels: 2_600_000)
     artist.invite(keeper.on_shore)
-    artist.draw(@festival, drawing.nib, canvas)
+    artist.draw(@festival, keyboard_pen.nib, canvas)
   }
 }

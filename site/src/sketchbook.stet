@@ -1,4 +1,4 @@
-// What the browser keeps of the player's drawing, from one visit to the next.
+// What the browser saves of the player's drawing, from one visit to the next.
 import json { Json }
 import page
 import storage
@@ -54,7 +54,7 @@ pub live own = @book.value.own
 pub fn last_flown() -> Pattern { @book.value.flying else Shape.rabbit.pattern() }
 
 // Saves the balloon that's flying. Undo and Redo pass the swap that goes with their step.
-pub fn keep(drawn: Pattern, swap: Swap?) {
+pub fn save_flying(drawn: Pattern, swap: Swap?) {
   @book.change(it => {
     it.flying = drawn
     if swap is some(wanted) { it.apply(wanted) }
@@ -62,7 +62,7 @@ pub fn keep(drawn: Pattern, swap: Swap?) {
 }
 
 // Saves it as Your drawing too, unless it's one that Clear or the menu can always bring back.
-pub fn keep_as_own(drawn: Pattern) -> Swap? {
+pub fn save_as_own(drawn: Pattern) -> Swap? {
   is_own = drawn != Pattern() and Shape.all.all(shape => shape.pattern() != drawn)
   stamp = page.uuid()
   @book.change(it => {

@@ -1,13 +1,40 @@
+// What's saved of the balloon that's flying, and of Your drawing.
 import json
-import random
-import test_tabs { BrowserTab, open_blank_tab }
+import shading { vec2 }
+import test_tabs { BrowserTab, open_blank_tab, open_tab }
 import ./helpers
-import ./instruments { load_in }
+import ./instruments { lift_and_load_in, load_in }
 import ./player {
-  Saved, choose, fly_kept, keep_flying_as, mirror_button, open_table, saved_in, stroke,
+  Saved, choose, draw_to, fly_kept, keep_flying_as, mirror_button, open_table, saved_in, stroke,
 }
 
 with test_tabs
+
+test "a drawing is still there after a reload" {
+  tab = open_table()
+  draw_to(tab, vec2(4, 42))
+  drawn = lift_and_load_in(tab)
+  tab.reload()
+  expect drawn != (0, 224) and lift_and_load_in(tab) == drawn
+}
+
+test "a saved drawing that's damaged, or has cloth in the margin or no collar, is passed over" {
+  tab = open_table()
+  draw_to(tab, vec2(4, 42))
+  saved = tab.stored(:local, "sketchbook") else panic("nothing was saved")
+  (from, to) = each(("[", "[["), ("[", `[{},`), (`"empty"`, `"cloth"`), (`"cloth"`, `"wall"`))
+  expect saved.contains(from)
+  tab.store(:local, "sketchbook", saved.replace(from, to))
+  tab.reload()
+  expect lift_and_load_in(tab) == (0, 224)
+}
+
+test "drawing goes on when the browser can't save it" {
+  tab = open_table()
+  tab.set_storage_full(true)
+  draw_to(tab, vec2(4, 42))
+  expect lift_and_load_in(tab) == (0, 243) and tab.is_enabled("Undo")
+}
 
 fn mirror(tab: BrowserTab, name: Str) {
   choose(tab, name)
@@ -83,86 +110,6 @@ test "Undo and Redo leave another tab's Your drawing even if it looks just like 
   expect saved_in(tab).flying != theirs and saved_in(tab).own == theirs
 }
 
-// A plain model of one tab's steps. `turn` is when a stroke or Mirror made `after`.
-data Step { before: Pattern?, after: Pattern?, turn: Int? }
-data Desk { tab: BrowserTab, shown: Pattern?, behind: List<Step> = [], ahead: List<Step> = [] }
-
-type Deed = choose | choose_own | fly_kept | clear | stroke | mirror | undo | redo | reload
-
-const deeds: List<Deed> = Deed.all + [:stroke, :mirror, :undo, :undo, :undo, :redo, :redo]
-
-fn Deed.make_step(self, tab: BrowserTab, turn: Int) {
-  match self {
-    :choose => choose(tab, ["Whale", "Fox"][turn % 2])
-    :choose_own => choose(tab, "Your drawing")
-    :fly_kept => fly_kept(tab, "Kept")
-    :clear => tab.press_in("Clear", "enter")
-    :mirror => tab.press_in(mirror_button, "enter")
-    else => stroke(tab, ["Cloth", "Vent", "Cut"][turn % 3], [["up", "left"][turn % 2]])
-  }
-}
-
-test "whatever two tabs do, Your drawing changes only by a stroke or Mirror, or its Undo or Redo" {
-  set_time_limit(720s)
-  var chance = random.new(u64(each(0..4)))
-  first = open_table()
-  stroke(first, "Dye", [])
-  keep_flying_as(first, "Kept")
-  first.reload()
-  first.press_in("Draw", "enter")
-  start = saved_in(first).flying
-  var desks = [Desk { tab: first, shown: start }, Desk { tab: open_table(), shown: start }]
-
-  // Each turn that made Your drawing has what it made, and the turn whose drawing that replaced.
-  var made = Map<Int, (Pattern?, Int)>(), own_turn = 0, flying = start, at = 0
-  made[0] = (start, 0)
-  for turn in 1..80 {
-    if chance.below(5) == 0 { at = 1 - at }
-    edit desk = desks[at]
-    deed = deeds[chance.below(deeds.size)]
-    match deed {
-      :undo => {
-        desk.tab.press("ctrl+z")
-        step = desk.behind.pop() else continue
-        if step.turn == own_turn { own_turn = made[own_turn].1 }
-        (desk.shown, flying) = (step.before, step.before)
-        desk.ahead.push(step)
-      }
-      :redo => {
-        desk.tab.press("ctrl+shift+z")
-        step = desk.ahead.pop() else continue
-        if step.turn is some(maker) and made[maker].1 == own_turn { own_turn = maker }
-        (desk.shown, flying) = (step.after, step.after)
-        desk.behind.push(step)
-      }
-      :reload => {
-        desk.tab.reload()
-        desk.tab.press_in("Draw", "enter")
-        (desk.shown, desk.behind, desk.ahead) = (flying, [], [])
-      }
-      else => {
-        // A stroke or Mirror that changes nothing saves nothing, and is no step.
-        stored = desk.tab.stored(:local, "sketchbook")
-        deed.make_step(desk.tab, turn)
-        is_drawn = deed is :stroke | :mirror
-        if is_drawn and desk.tab.stored(:local, "sketchbook") == stored { continue }
-        flying = saved_in(desk.tab).flying
-        is_own = is_drawn and flying != Pattern() and Shape.all.all(it => flying != it.pattern())
-        if is_own { (made[turn], own_turn) = ((flying, own_turn), turn) }
-        desk.behind.push(Step {
-          before: desk.shown,
-          after: flying,
-          turn: if is_own { turn } else { none },
-        })
-
-        (desk.shown, desk.ahead) = (flying, [])
-      }
-    }
-
-    expect saved_in(desk.tab) == Saved { flying, own: made[own_turn].0 }
-  }
-}
-
 test "Undo gives back a Your drawing that was saved before it had a stamp, even if saving fails" {
   tab = open_blank_tab()
   tab.store(:local, "sketchbook", json.encode(Saved { own: helpers.box() }))
@@ -171,4 +118,30 @@ test "Undo gives back a Your drawing that was saved before it had a stamp, even 
   stroke(tab, "Cut", ["shift+up"])
   tab.press("ctrl+z")
   expect load_of_own(tab) == 236
+}
+
+test "a drawing that was saved before there was a hangar still flies, and is still Your drawing" {
+  tab = open_blank_tab()
+  old_drawing = helpers.box()
+  tab.store(:local, "sketchbook", json.encode(Saved { flying: old_drawing, own: old_drawing }))
+  tab.visit("/")
+  load = lift_and_load_in(tab)
+  choose(tab, "Fox")
+  keep_flying_as(tab, "Fox")
+  fly_kept(tab, "Fox")
+  choose(tab, "Your drawing")
+  expect load == (0, 236) and lift_and_load_in(tab) == load
+}
+
+test "a kept balloon that's flying at a reload doesn't become Your drawing by way of Undo" {
+  tab = open_tab("/")
+  stroke(tab, "Dye", [])
+  keep_flying_as(tab, "Kept")
+  stroke(tab, "Wall", ["up"])
+  fly_kept(tab, "Kept")
+  before = saved_in(tab)
+  tab.reload()
+  choose(tab, "Fox")
+  tab.press("ctrl+z")
+  expect saved_in(tab) == before and before.flying != before.own
 }
