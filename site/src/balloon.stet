@@ -1,13 +1,13 @@
 // A whole balloon: the air in it, and the flight that comes of that.
 import ./controls { Controls }
+import ./cooling { cools_its_pockets, pockets_tend_to_cold }
 import ./currents { flows_on }
 import ./flight { Flight, Load, is_between_level_and, is_resting, turns_with_the_lift }
 import ./grid { Cell }
-import ./interior {
-  Filling, Interior, cools_its_pockets, has_working_vent, is_fresh, is_resewn, pockets_tend_to_cold,
-}
+import ./interior { Filling, Interior, is_fresh, is_resewn }
 import ./lift { Lift, lift_of }
 import ./pattern { Pattern }
+import ./vents { can_vent, has_working_vent }
 
 // These are in milligrams. All cloth has to be carried, whether or not the heat reaches it.
 const basket_weight = 40_000_000
@@ -63,8 +63,8 @@ pub spec fn stuck_after_redrawing(before: Balloon, drawn: Pattern) -> Int {
 pub fn Balloon.step(edit self, hands: Controls) {
   claim @inside.bag == old @inside.bag and identical(@hands, hands)
   claim identical(@inside, aired(old @inside, hands, old @flight.radians()))
-  claim cools_its_pockets(old @inside.air, @inside)
-  claim pockets_tend_to_cold(old @inside.air, @inside)
+  claim cools_its_pockets(old @inside.air, @inside.air, @inside.bag)
+  claim pockets_tend_to_cold(old @inside.air, @inside.air, @inside.bag)
   claim @lift == lift_of(@inside.air).total
 
   // The flame is no rocket. Whatever the pilot does, it's the air that has to lift the load.
@@ -90,7 +90,7 @@ pub fn Balloon.step(edit self, hands: Controls) {
   @lift = lifting.total
   @flight.rise(lifting, @load)
   @flight.turn(lifting, @load)
-  is_stuck = @flight.height == 0 and hands.is_burning and not @inside.can_vent(hands)
+  is_stuck = @flight.height == 0 and hands.is_burning and not can_vent(@inside.bag, hands)
   @steps_stuck = if is_stuck { @steps_stuck + 1 } else { 0 }
 }
 

@@ -7,6 +7,7 @@ import ./grid { cell_nearest, center_of }
 import ./lights { Light }
 import ./pattern { is_mouth, mouth }
 import ./pose { Pose }
+import ./vents
 
 const life_seconds = 2.4
 const born_each_step = 3
@@ -56,7 +57,7 @@ fn Motes.let_out(edit self, cell: grid.Cell, craft: Balloon) {
     if is_mouth(cell) {
       craft.inside.flow.down[cell]
     } else {
-      craft.inside.venting(cell, craft.hands)
+      vents.venting(craft.inside.bag, craft.inside.air, cell, craft.hands)
     }
   )
   if @chance() >= speed * 0.07 { return }

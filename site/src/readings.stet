@@ -3,7 +3,7 @@ import ./air { Air }
 import ./balloon { Balloon }
 import ./contest { Contest, Standing }
 import ./controls { Controls, steps_a_second }
-import ./interior { has_working_vent }
+import ./vents { can_vent, has_working_vent }
 
 // Even a balloon that fills the paper leaves the raft in about 18 seconds.
 const most_steps_stuck = 30 * steps_a_second
@@ -33,8 +33,8 @@ pub fn Readings.of(craft: Balloon, game: Contest) -> Readings {
 
   (meters, degrees) = (craft.flight.meters(), craft.flight.degrees())
   ledger = ledger_of(craft.inside.air)
-  has_left_vent = craft.inside.can_vent(Controls { pulls_left: true })
-  has_right_vent = craft.inside.can_vent(Controls { pulls_right: true })
+  has_left_vent = can_vent(craft.inside.bag, Controls { pulls_left: true })
+  has_right_vent = can_vent(craft.inside.bag, Controls { pulls_right: true })
   advice = if craft.steps_stuck >= most_steps_stuck {
     advice_to_redraw
   } else {

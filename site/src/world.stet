@@ -5,11 +5,12 @@ import ./balloon { Balloon, stuck_after_redrawing }
 import ./cloth { Cloth }
 import ./contest { Contest }
 import ./controls { Controls, step_seconds }
+import ./cooling { cools_its_pockets, pockets_tend_to_cold }
 import ./currents { flows_on }
 import ./envelope { joins_on_by_the_left }
 import ./flight { Flight }
 import ./grid { Cell, column_of, twin_of }
-import ./interior { Filling, cools_its_pockets, is_fresh, is_resewn, pockets_tend_to_cold }
+import ./interior { Filling, is_fresh, is_resewn }
 import ./lift { lift_of }
 import ./motes { Motes }
 import ./pattern { Pattern, is_mirrored, is_symmetric }
@@ -134,8 +135,8 @@ pub fn World.step(edit self, player: Controls?, is_drawing: Bool) {
   }
 
   claim @craft.inside.bag == old @craft.inside.bag
-  claim cools_its_pockets(old @craft.inside.air, @craft.inside)
-  claim pockets_tend_to_cold(old @craft.inside.air, @craft.inside)
+  claim cools_its_pockets(old @craft.inside.air, @craft.inside.air, @craft.inside.bag)
+  claim pockets_tend_to_cold(old @craft.inside.air, @craft.inside.air, @craft.inside.bag)
 
   @time += step_seconds
   @craft.step(player else pilot.steer(@craft, @game.mark_meters()))

@@ -3,6 +3,7 @@ import shading { vec2 }
 import ./grid { Cell }
 import ./helpers { box, fly, meters_above_collar, paint_box }
 import ./shapes { Shape }
+import ./vents { venting }
 
 fn World.lift_in(self, cells: [Cell]) -> Int {
   cells.sum(cell => @craft.inside.air.lightness(cell))
@@ -270,8 +271,8 @@ test "a vent that's mirrored opens with the right cord, and copying it changes n
   festival.mirror()
   (inside, new_vent) = (festival.craft.inside, grid.cell_at(35, 31))
   expect inside.air == before
-  expect inside.venting(new_vent, Controls { pulls_right: true }) > 0.0
-  expect inside.venting(new_vent, Controls { pulls_left: true }) == 0.0
+  expect venting(inside.bag, inside.air, new_vent, Controls { pulls_right: true }) > 0.0
+  expect venting(inside.bag, inside.air, new_vent, Controls { pulls_left: true }) == 0.0
 }
 
 const right_ear = left_ear.map(grid.twin_of)
