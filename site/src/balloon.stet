@@ -4,9 +4,10 @@ import ./cooling { cools_its_pockets, pockets_tend_to_cold }
 import ./currents { flows_on }
 import ./flight { Flight, Load, is_between_level_and, is_resting, turns_with_the_lift }
 import ./grid { Cell }
-import ./interior { Filling, Interior, is_fresh, is_resewn }
+import ./interior { Interior, is_fresh }
 import ./lift { Lift, lift_of }
 import ./pattern { Pattern }
+import ./sewing { Filling, is_filled, is_resewn }
 import ./vents { can_vent, has_working_vent }
 
 // These are in milligrams. All cloth has to be carried, whether or not the heat reaches it.
@@ -43,7 +44,8 @@ fn load_of(inside: Interior) -> Load {
 }
 
 pub fn Balloon.resew(edit self, take drawn: Pattern, filling: Filling = :cold) {
-  claim @inside.bag.pattern == drawn and is_resewn(old @inside.air, @inside, filling)
+  claim @inside.bag.pattern == drawn and is_resewn(old @inside.air, @inside.air)
+  claim is_filled(old @inside.air, @inside.air, @inside.bag, filling)
   claim flows_on(old @inside.flow, @inside.flow, @inside.bag)
   claim @steps_stuck == stuck_after_redrawing(old self, drawn)
   claim if filling == :like_twin { @lift == lift_of(@inside.air).total }
@@ -51,6 +53,10 @@ pub fn Balloon.resew(edit self, take drawn: Pattern, filling: Filling = :cold) {
   if drawn.parts() != @inside.bag.pattern.parts() { @steps_stuck = 0 }
   @inside.resew(drawn, filling: filling)
   @load = load_of(@inside)
+
+  // The pilot steers by `lift` before the next step works it out. Warm new cells lift at once, and
+  // without this their cloth would seem for that step to be all load. Cold ones add no lift, and
+  // what a cut takes away waits for the next step.
   if filling == :like_twin { @lift = lift_of(@inside.air).total }
 }
 

@@ -1,14 +1,15 @@
 // The inside of a balloon. The flame swells the air above it, which rises and pushes cold air out
 // of the mouth. Air that loses heat through the cloth shrinks, and draws the night back in.
-import ./air { Air, Passage, cold_weight }
+import ./air { Air, Passage }
 import ./burner
 import ./controls { Controls, step_seconds }
 import ./cooling { cools_its_pockets, pockets_tend_to_cold }
 import ./currents { Currents, flows_on, zeros }
 import ./drafts { Sources }
 import ./envelope { Envelope }
-import ./grid { Cell, cell_count, twin_of }
+import ./grid { Cell, cell_count }
 import ./pattern { Pattern }
+import ./sewing { Filling, is_filled, is_resewn }
 import ./vents { is_open_vent }
 
 pub type Interior { pub readonly bag: Envelope, pub readonly air: Air, pub readonly flow: Currents }
@@ -40,105 +41,6 @@ pub spec fn is_fresh(inside: Interior, drawn: Pattern) -> Bool {
     and inside.air.entered == 0
     and inside.air.left == 0
     and has_cold_pockets
-}
-
-// What a new cell fills with: the night's air, or air that the crew have warmed to match its
-// twin's. They can only warm a cell that's open to the mouth.
-pub type Filling = cold | like_twin
-
-fn Filling.weight_for(self, cell: Cell, before: Air, bag: Envelope) -> Int {
-  claim result == new_weight(before, bag, cell, self)
-
-  match self {
-    :like_twin if bag.is_room[cell] => cold_weight - before.lightness(twin_of(cell))
-    else => cold_weight
-  }
-}
-
-// Changes the balloon's shape in flight. The cells that it keeps keep their air.
-pub fn Interior.resew(edit self, take drawn: Pattern, filling: Filling = :cold) {
-  claim @bag.pattern == drawn and is_resewn(old @air, self, filling)
-  claim @air.at_first == old @air.at_first
-  claim flows_on(old @flow, @flow, @bag)
-
-  // So sealing a pocket, or opening it again, changes none of its air.
-  claim every cell in 0..cell_count {
-    if (old @air.is_inside)[cell] and @bag.holds_air(cell) {
-      @air.weights[cell] == (old @air.weights)[cell]
-    }
-  }
-
-  sewn = Envelope(drawn)
-  if sewn.is_room != @bag.is_room { @flow.resew(sewn) }
-  @bag = sewn
-  before = copy @air
-  for cell in 0..cell_count {
-    invariant @air.entered == old @air.entered + sewn_in(old @air, @bag, filling, cell)
-    invariant @air.left == old @air.left + cut_away(old @air, @bag, cell)
-    invariant every other: Cell {
-      if other < cell {
-        @air.is_inside[other] == @bag.holds_air(other)
-          and keeps_or_is_filled(old @air, @air, @bag, other, filling)
-      } else {
-        @air.is_inside[other] == (old @air.is_inside)[other]
-          and @air.weights[other] == (old @air.weights)[other]
-      }
-    }
-
-    @air.refit(cell, @bag.holds_air(cell), new_weight: filling.weight_for(cell, before, @bag))
-  }
-}
-
-// After a change of shape, all that has entered is the air of the new cells, and all that has
-// left is the air of those that were lost.
-pub spec fn is_resewn(before: Air, after: Interior, filling: Filling) -> Bool {
-  after.air.entered == before.entered + sewn_in(before, after.bag, filling, cell_count)
-    and after.air.left == before.left + cut_away(before, after.bag, cell_count)
-    and every cell: Cell {
-      keeps_or_is_filled(before, after.air, after.bag, cell, filling)
-    }
-}
-
-spec fn keeps_or_is_filled(
-  before: Air,
-  after: Air,
-  bag: Envelope,
-  cell: Cell,
-  filling: Filling,
-) -> Bool {
-  if after.is_inside[cell] {
-    after.weights[cell]
-      == (if before.is_inside[cell] {
-        before.weights[cell]
-      } else {
-        new_weight(before, bag, cell, filling)
-      })
-  }
-}
-
-spec fn new_weight(before: Air, bag: Envelope, cell: Cell, filling: Filling) -> Int {
-  twin = twin_of(cell)
-  if filling == :like_twin and bag.is_room[cell] and before.is_inside[twin] {
-    before.weights[twin]
-  } else {
-    cold_weight
-  }
-}
-
-spec fn sewn_in(before: Air, bag: Envelope, filling: Filling, end: Int) -> Int {
-  range_list(0, end).sum(cell => {
-    if 0 <= cell < cell_count and bag.holds_air(cell) and not before.is_inside[cell] {
-      new_weight(before, bag, cell, filling)
-    } else {
-      0
-    }
-  })
-}
-
-spec fn cut_away(before: Air, bag: Envelope, end: Int) -> Int {
-  range_list(0, end).sum(cell => {
-    if 0 <= cell < cell_count and not bag.holds_air(cell) { before.weights[cell] } else { 0 }
-  })
 }
 
 // `tilt` is in radians, clockwise.
@@ -197,4 +99,24 @@ fn Interior.sources(self, hands: Controls, warmth: [F64]) -> Sources {
 
   if hands.is_burning { burner.heat(edit swelling, warmth) }
   Sources { swelling, venting }
+}
+
+// Changes the balloon's shape in flight. The cells that it keeps keep their air.
+pub fn Interior.resew(edit self, take drawn: Pattern, filling: Filling = :cold) {
+  claim @bag.pattern == drawn and is_resewn(old @air, @air)
+  claim is_filled(old @air, @air, @bag, filling)
+  claim @air.at_first == old @air.at_first
+  claim flows_on(old @flow, @flow, @bag)
+
+  // So sealing a pocket, or opening it again, changes none of its air.
+  claim every cell in 0..cell_count {
+    if (old @air.is_inside)[cell] and @bag.holds_air(cell) {
+      @air.weights[cell] == (old @air.weights)[cell]
+    }
+  }
+
+  sewn = Envelope(drawn)
+  if sewn.is_room != @bag.is_room { @flow.resew(sewn) }
+  @bag = sewn
+  sewing.refit(edit @air, @bag, filling)
 }

@@ -1,6 +1,7 @@
 import random
 import shading { vec2 }
-import ./grid { cell_at, column_of, row_of }
+import ./air { cold_weight }
+import ./grid { cell_at, column_of, row_of, twin_of }
 import ./helpers { box, box_with_pocket, paint_box }
 import ./pattern { Brush, Patch, Stroke }
 import ./shapes { Shape }

@@ -10,12 +10,13 @@ import ./currents { flows_on }
 import ./envelope { joins_on_by_the_left }
 import ./flight { Flight }
 import ./grid { Cell, column_of, twin_of }
-import ./interior { Filling, is_fresh, is_resewn }
+import ./interior { is_fresh }
 import ./lift { lift_of }
 import ./motes { Motes }
 import ./pattern { Pattern, is_mirrored, is_symmetric }
 import ./pilot
 import ./pose { Pose }
+import ./sewing { Filling, is_filled, is_resewn }
 import ./stage { Framing, Stage }
 import ./streak { Streak }
 
@@ -61,8 +62,8 @@ pub fn World.launch(edit self, take drawn: Pattern) {
 }
 
 pub fn World.resew(edit self, take drawn: Pattern, filling: Filling = :cold) {
-  claim @craft.inside.bag.pattern == drawn
-    and is_resewn(old @craft.inside.air, @craft.inside, filling)
+  claim @craft.inside.bag.pattern == drawn and is_resewn(old @craft.inside.air, @craft.inside.air)
+  claim is_filled(old @craft.inside.air, @craft.inside.air, @craft.inside.bag, filling)
   claim flows_on(old @craft.inside.flow, @craft.inside.flow, @craft.inside.bag)
   claim @craft.steps_stuck == stuck_after_redrawing(old @craft, drawn)
   claim if every cell: Cell {
