@@ -3,10 +3,9 @@ import ./controls { Controls }
 import ./cooling { cools_its_pockets, pockets_tend_to_cold }
 import ./currents { flows_on }
 import ./flight { Flight, Load, is_between_level_and, is_resting, turns_with_the_lift }
-import ./grid { Cell }
 import ./interior { Interior, is_fresh }
 import ./lift { Lift, lift_of }
-import ./pattern { Pattern }
+import ./pattern { Pattern, has_same_parts }
 import ./sewing { Filling, is_filled, is_resewn }
 import ./vents { can_vent, has_working_vent }
 
@@ -50,7 +49,7 @@ pub fn Balloon.resew(edit self, take drawn: Pattern, filling: Filling = :cold) {
   claim @steps_stuck == stuck_after_redrawing(old self, drawn)
   claim if filling == :like_twin { @lift == lift_of(@inside.air).total }
 
-  if drawn.parts() != @inside.bag.pattern.parts() { @steps_stuck = 0 }
+  if not drawn.differs_only_in_dye(@inside.bag.pattern) { @steps_stuck = 0 }
   @inside.resew(drawn, filling: filling)
   @load = load_of(@inside)
 
@@ -62,8 +61,7 @@ pub fn Balloon.resew(edit self, take drawn: Pattern, filling: Filling = :cold) {
 
 // A change to anything but dye starts the count again.
 pub spec fn stuck_after_redrawing(before: Balloon, drawn: Pattern) -> Int {
-  is_only_dyed = every cell: Cell { drawn.part(cell) == before.inside.bag.pattern.part(cell) }
-  if is_only_dyed { before.steps_stuck } else { 0 }
+  if has_same_parts(drawn, before.inside.bag.pattern) { before.steps_stuck } else { 0 }
 }
 
 pub fn Balloon.step(edit self, hands: Controls) {

@@ -1,7 +1,6 @@
 // The balloons that the player has kept, and what may be done with them.
-import ./grid { Cell }
 import ./names { Name, is_same_name }
-import ./pattern { Pattern }
+import ./pattern { Pattern, has_same_parts }
 
 pub const capacity = 24
 
@@ -80,7 +79,7 @@ pub fn Hangar.keep(edit self, name: Name, drawn: Pattern, new_id: Str, doomed: K
 
   // It starts with no best, unless it replaces one that differs only in dye.
   claim if succeeds and @kept.get(result) is some(latest) {
-    if old @kept.get(result) is some(was) and was.drawn.parts() == drawn.parts() {
+    if old @kept.get(result) is some(was) and has_same_parts(was.drawn, drawn) {
       latest.best == was.best
     } else {
       latest.best == 0
@@ -91,7 +90,7 @@ pub fn Hangar.keep(edit self, name: Name, drawn: Pattern, new_id: Str, doomed: K
   if @find(other => is_same_name(other.name, name)) is some(holder) {
     if not (doomed is some(seen) and holder.is_still(seen)) { fail Refusal.taken(holder) }
     latest.id = holder.id
-    if holder.drawn.parts() == drawn.parts() { latest.best = holder.best }
+    if holder.drawn.differs_only_in_dye(drawn) { latest.best = holder.best }
   } else if @kept.size >= capacity {
     fail Refusal.full
   }
@@ -155,12 +154,12 @@ pub fn Hangar.delete(edit self, seen: Kept) {
 pub fn Hangar.record(edit self, flown: Pattern, hovers: Size) {
   claim @kept.size == old @kept.size
   claim every id, was in old @kept {
-    is_alike = every cell: Cell { was.drawn.part(cell) == flown.part(cell) }
+    is_alike = has_same_parts(was.drawn, flown)
     @kept.get(id)
       == (if is_alike and hovers > was.best { Kept { ..was, best: hovers } } else { was })
   }
 
   for _, edit balloon in @kept {
-    if balloon.drawn.parts() == flown.parts() { balloon.best = max(balloon.best, hovers) }
+    if balloon.drawn.differs_only_in_dye(flown) { balloon.best = max(balloon.best, hovers) }
   }
 }

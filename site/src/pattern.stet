@@ -82,9 +82,25 @@ pub fn Pattern.from_patches(take patches: List<Patch>) -> Pattern? {
 
 pub fn Pattern.part(self, cell: Cell) -> Part { @patches[cell].part }
 pub fn Pattern.is_hollow(self, cell: Cell) -> Bool { @part(cell) is :cloth | :vent }
-pub fn Pattern.parts(self) -> List<Part> { @patches.map(patch => patch.part) }
 pub fn Pattern.hollows(self) -> List<Bool> { @patches.map(patch => patch.part is :cloth | :vent) }
 pub fn Pattern.fabric(self) -> List<Bool> { @patches.map(patch => patch.part != :empty) }
+
+// Two such drawings fly alike, so going from one to the other starts no count again. It's true of
+// two that don't differ at all.
+pub fn Pattern.differs_only_in_dye(self, other: Pattern) -> Bool {
+  claim result == has_same_parts(self, other)
+
+  for cell in 0..cell_count {
+    if @part(cell) != other.part(cell) { return false }
+  }
+
+  true
+}
+
+// They have the same cloth, walls, vents and holes, loose scraps included.
+pub spec fn has_same_parts(a: Pattern, b: Pattern) -> Bool {
+  every cell: Cell { a.part(cell) == b.part(cell) }
+}
 
 // The collar takes only the dye, and the margin takes nothing.
 pub fn Pattern.set(edit self, cell: Cell, patch: Patch) {

@@ -13,7 +13,7 @@ import ./grid { Cell, column_of, twin_of }
 import ./interior { is_fresh }
 import ./lift { lift_of }
 import ./motes { Motes }
-import ./pattern { Pattern, is_mirrored, is_symmetric }
+import ./pattern { Pattern, has_same_parts, is_mirrored, is_symmetric }
 import ./pilot
 import ./pose { Pose }
 import ./sewing { Filling, is_filled, is_resewn }
@@ -66,9 +66,7 @@ pub fn World.resew(edit self, take drawn: Pattern, filling: Filling = :cold) {
   claim is_filled(old @craft.inside.air, @craft.inside.air, @craft.inside.bag, filling)
   claim flows_on(old @craft.inside.flow, @craft.inside.flow, @craft.inside.bag)
   claim @craft.steps_stuck == stuck_after_redrawing(old @craft, drawn)
-  claim if every cell: Cell {
-    drawn.part(cell) == (old @craft.inside.bag.pattern).part(cell)
-  } {
+  claim if has_same_parts(drawn, old @craft.inside.bag.pattern) {
     @streak == old @streak
   } else {
     @streak == Streak(@game)
@@ -78,7 +76,7 @@ pub fn World.resew(edit self, take drawn: Pattern, filling: Filling = :cold) {
   claim every cell in old @cloth.tied { identical(@cloth.knots[cell], (old @cloth.knots)[cell]) }
 
   if drawn == @craft.inside.bag.pattern { return }
-  if drawn.parts() != @craft.inside.bag.pattern.parts() { @streak = Streak(@game) }
+  if not drawn.differs_only_in_dye(@craft.inside.bag.pattern) { @streak = Streak(@game) }
   @craft.resew(drawn, filling: filling)
   @cloth.resew(@craft.inside.bag, @flying_pose())
 }
