@@ -138,7 +138,7 @@ view Instruments() {
   <aside aria-label="Instruments">
     <Figures class="flight" rows={session.readings.flight}/>
     <progress aria-label="Hover held" max="1" value={session.readings.progress}></progress>
-    <p role="status">{session.readings.advice}</p>
+    <p role="status">{session.readings.advice.words}</p>
     <Figures class="ledger wide-only" rows={session.readings.air}/>
   </aside>
 }

@@ -3,8 +3,8 @@ import ./chart
 import ./helpers
 import ./instruments { ledger_in, lift_and_load_in }
 import ./player {
-  Saved, choose, close_hangar, fly_kept, keep_as, keep_flying_as, names_in, open_hangar, remarks_in,
-  saved_in, stroke,
+  Saved, choose, close_hangar, fly_kept, keep_as, keep_flying_as, names_in, open_hangar, open_table,
+  remarks_in, saved_in, stroke,
 }
 import ./shapes { Shape }
 
@@ -37,6 +37,14 @@ test "Keep at the drawing table keeps the present drawing, which outlasts a relo
   expect names_in(tab) == ["Collar"] and tab.is_visible("1 of 24")
   expect picture_of(tab, "Collar")[0].starts_with("M31 39v1h-6v-1z")
   expect picture_of(tab, "Collar")[1..].all(path => path.is_empty())
+}
+
+test "a dye has its own color on the bar and in a kept balloon's picture" {
+  tab = open_table()
+  expect tab.attribute("Orange", "style") == "background-color: rgb(255, 122, 31);"
+  keep_flying_as(tab, "Bun")
+  open_hangar(tab)
+  expect tab.attribute(css(".hangar li path:nth-child(2)"), "fill") == "#ff7a1fff"
 }
 
 test "keeping under a name that's taken asks first, whatever its case" {

@@ -1,4 +1,5 @@
 // A balloon as the player draws it: what each cell is made of, and its color.
+import colors { Color }
 import json { Json }
 import shading { Vec2, mix, saturate, vec2 }
 import ./grid { Cell, cell_count, center_of, column_of, is_on_left, row_of, twin_of }
@@ -16,6 +17,11 @@ pub table Dye | label: Str | hex: u32 {
   green       | "Green"    | 0x3fdc8f
   cream       | "Cream"    | 0xffe9c0
   ink         | "Ink"      | 0x2c2038
+}
+
+// The dye as the page's markup takes it. The shaders use `hex`.
+pub fn Dye.color(self) -> Color {
+  colors.rgb(u8(@hex >> 16), u8((@hex >> 8) & 255), u8(@hex & 255))
 }
 
 pub data Patch { part: Part = :empty, dye: Dye = :gold }

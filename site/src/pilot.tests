@@ -47,8 +47,12 @@ test "the pilot makes steady hovers with every ready-made balloon" {
 test "doing as the advice says brings the Whale's low side up" {
   set_time_limit(120s)
   unadvised = compete(:whale, 0.24, 150, pilots => as_told("", pilots))
-  advised =
-    compete(:whale, 0.24, 150, pilots => as_told(advice_for(:tilted_right, true, true), pilots))
+  advised = compete(
+    :whale,
+    0.24,
+    150,
+    pilots => as_told(advice_for(:tilted_right, true, true).words, pilots),
+  )
   expect unadvised.mean_degrees > 2.0 and advised.mean_degrees.abs() < unadvised.mean_degrees - 0.5
 }
 
@@ -63,8 +67,8 @@ test "on every ready-made balloon, the advice for a low side raises that side" {
   set_time_limit(600s)
   shape = Shape.all[each(0..6)]
   unadvised = degrees_when_told(shape, "")
-  expect degrees_when_told(shape, advice_for(:tilted_right, true, true)) < unadvised - 0.1
-  expect degrees_when_told(shape, advice_for(:tilted_left, true, true)) > unadvised + 0.1
+  expect degrees_when_told(shape, advice_for(:tilted_right, true, true).words) < unadvised - 0.1
+  expect degrees_when_told(shape, advice_for(:tilted_left, true, true).words) > unadvised + 0.1
 }
 
 // Half of it is drawn as a loop of Cloth from the collar, and then mirrored.

@@ -8,26 +8,36 @@ import ./vents { can_vent, has_working_vent }
 // Even a balloon that fills the paper leaves the raft in about 18 seconds.
 const most_steps_stuck = 30 * steps_a_second
 
-const advice_to_redraw =
-  "It isn't lifting. Redraw it with a wider way for the heat, or less cloth that stays cold."
+// The claims go by these cases, so the words can change freely.
+pub table Advice  | words: Str {
+  burn            | "Burn, and wait: the lift comes late."
+  cool            | "Too high. Let it cool."
+  cool_or_vent    | "Too high. Let it cool, or open a vent."
+  open_left_vent  | "The right side is low. Open the left vent."
+  open_right_vent | "The left side is low. Open the right vent."
+  draw_left_vent  | "The right side is low. Draw a vent high on the left."
+  draw_right_vent | "The left side is low. Draw a vent high on the right."
+  hold            | "Hovering level. Hold it there."
+  redraw          | "It isn't lifting. Redraw it with a wider way for the heat, or less cloth that stays cold."
+}
 
 pub data Reading { key label: Text, value: Text }
-pub data Readings { advice: Text, progress: F64, flight: List<Reading>, air: List<Reading> }
+pub data Readings { advice: Advice, progress: F64, flight: List<Reading>, air: List<Reading> }
 
 pub fn Readings.of(craft: Balloon, game: Contest) -> Readings {
   // The advice never tells the player to open a vent that can't work.
   spec left_works = has_working_vent(craft.inside.bag, Controls { pulls_left: true })
   spec right_works = has_working_vent(craft.inside.bag, Controls { pulls_right: true })
-  claim if result.advice.contains("Open the left") { left_works }
-  claim if result.advice.contains("Open the right") { right_works }
-  claim if result.advice.contains("open a vent") { left_works or right_works }
+  claim if result.advice == :open_left_vent { left_works }
+  claim if result.advice == :open_right_vent { right_works }
+  claim if result.advice == :cool_or_vent { left_works or right_works }
 
   // Nor does it ask for a vent on a side that has one.
-  claim if result.advice.contains("vent high on the left") { not left_works }
-  claim if result.advice.contains("vent high on the right") { not right_works }
+  claim if result.advice == :draw_left_vent { not left_works }
+  claim if result.advice == :draw_right_vent { not right_works }
 
   // It gives up on a balloon after 30 seconds, and never on one that's flying or unlit.
-  spec gives_up = result.advice == advice_to_redraw
+  spec gives_up = result.advice == :redraw
   claim gives_up == (craft.steps_stuck >= 1800)
   claim if gives_up { craft.flight.height == 0 and craft.hands.is_burning }
 
@@ -36,7 +46,7 @@ pub fn Readings.of(craft: Balloon, game: Contest) -> Readings {
   has_left_vent = can_vent(craft.inside.bag, Controls { pulls_left: true })
   has_right_vent = can_vent(craft.inside.bag, Controls { pulls_right: true })
   advice = if craft.steps_stuck >= most_steps_stuck {
-    advice_to_redraw
+    Advice.redraw
   } else {
     advice_for(game.standing(meters, degrees), has_left_vent, has_right_vent)
   }
@@ -64,15 +74,15 @@ pub fn Readings.of(craft: Balloon, game: Contest) -> Readings {
 
 // A vent on the high side is the sure way to level. In a round balloon, the heat of a flame that's
 // kept leaning can roll over the crown, and lift the other side.
-pub table advice_for(standing: Standing, has_left_vent: Bool, has_right_vent: Bool) -> Str {
-  :low          | _     | _     => "Burn, and wait: the lift comes late."
-  :high         | false | false => "Too high. Let it cool."
-  :high         | _     | _     => "Too high. Let it cool, or open a vent."
-  :tilted_left  | _     | true  => "The left side is low. Open the right vent."
-  :tilted_left  | _     | false => "The left side is low. Draw a vent high on the right."
-  :tilted_right | true  | _     => "The right side is low. Open the left vent."
-  :tilted_right | false | _     => "The right side is low. Draw a vent high on the left."
-  :hovering     | _     | _     => "Hovering level. Hold it there."
+pub table advice_for(standing: Standing, has_left_vent: Bool, has_right_vent: Bool) -> Advice {
+  :low          | _     | _     => :burn
+  :high         | false | false => :cool
+  :high         | _     | _     => :cool_or_vent
+  :tilted_left  | _     | true  => :open_right_vent
+  :tilted_left  | _     | false => :draw_right_vent
+  :tilted_right | true  | _     => :open_left_vent
+  :tilted_right | false | _     => :draw_left_vent
+  :hovering     | _     | _     => :hold
 }
 
 // The ledger in whole kilograms.

@@ -12,7 +12,7 @@ fn lopsided_box() -> Pattern {
   drawn
 }
 
-fn advice_in(festival: World) -> Text { Readings.of(festival.craft, festival.game).advice }
+fn advice_in(festival: World) -> Text { Readings.of(festival.craft, festival.game).advice.words }
 
 // Lets the pilot fly until the advice begins with `words`.
 fn flown_until(drawn: Pattern, words: Str) -> World {
@@ -206,7 +206,7 @@ test "from quite cold, no ready-made balloon is said not to lift, nor one that f
   var craft = Balloon(drawn)
   for _ in 0..35 * 60 {
     craft.step(burn)
-    expect Readings.of(craft, Contest()).advice != told_to_redraw
+    expect Readings.of(craft, Contest()).advice != :redraw
   }
 
   expect craft.flight.meters() > 1.0

@@ -6,7 +6,7 @@ pub view Thumbnail(drawn: Pattern, ...svg) {
   <svg viewBox="0 0 {columns} {rows}" role="img" ...>
     for dye in Dye.all {
       <path
-        fill="rgb({dye.hex >> 16} {(dye.hex >> 8) & 255} {dye.hex & 255})"
+        fill="{dye.color()}"
         d={outline(drawn, patch => patch.part != :empty and patch.dye == dye)}
       />
     }

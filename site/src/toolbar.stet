@@ -28,7 +28,7 @@ pub view Toolbar() {
           class="plain"
           aria-label={choice.label}
           aria-pressed={choice == drawing.dye}
-          style.background-color="rgb({choice.hex >> 16} {(choice.hex >> 8) & 255} {choice.hex & 255})"
+          style.background-color="{choice.color()}"
           on.click={drawing.pick_dye(choice)}
         ></button>
       }
