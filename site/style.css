@@ -58,18 +58,8 @@ dialog { user-select: text; -webkit-user-select: text; overflow-wrap: anywhere; 
 .toasts { --toasts-inset: auto 1rem 9rem auto; }
 main:has(.hangar) .toasts { --toasts-inset: auto 1rem 1rem auto; }
 
-/* On one more row, the table's bar would cover the basket. */
-@media (width <= 340px), (640px < width <= 1040px) {
-  .drawing .bar button:not(.plain) { padding-inline: 0.4rem; }
-}
-
-@media (640px < width <= 900px) {
-  .drawing > footer { inset-inline: 0.3rem; }
-  .drawing .bar button:not([aria-label]) svg { display: none; }
-  .dyes { gap: 0.3rem; padding-inline: 0.2rem; }
-}
-
-@media (max-width: 640px) {
+/* On a phone, all that lies over the picture is smaller, or nearer the edge. */
+@media (width <= 640px) {
   main > header { top: 0.6rem; left: 0.7rem; }
   h1 { font-size: 1.05rem; }
   aside { top: 0.5rem; right: 0.5rem; width: 9.5rem; padding: 0.4rem 0.6rem; font-size: 0.7rem; }
@@ -80,13 +70,39 @@ main:has(.hangar) .toasts { --toasts-inset: auto 1rem 1rem auto; }
   .drawing .offer { inset: 9rem 0.3rem auto; }
 }
 
-/* A phone held sideways has room for just one row under the collar, so the colors go beside the paper. */
-@media (520px <= width <= 900px) and (height <= 510px), (520px <= width <= 640px) and (height <= 720px) {
-  .drawing > footer { inset: auto 0.3rem 0.2rem; }
-  .drawing .bar { padding: 0.15rem; }
+/* The table's bar has to stay under the collar, where there's nearly a quarter of the window's
+   height. A window is either upright or sideways, and never gets both of the blocks below. The
+   sizes that they give are a touch screen's, whose buttons are larger. layout.tests tries windows
+   on each side of most of the limits. */
+
+/* Upright, the bar wraps to as many as three rows. This keeps the narrowest phones from a fourth. */
+@media (width <= 340px) {
   .drawing .bar button:not(.plain) { padding-inline: 0.4rem; }
-  .drawing .bar button:not([aria-label]) svg { display: none; }
-  .dyes { position: absolute; left: 0; bottom: 3.4rem; display: grid; grid-template-columns: repeat(3, auto); gap: 0.45rem; padding: 0.5rem; border-radius: 0.8rem; background: inherit; }
-  .drawing .hint { padding-left: 7rem; }
-  .drawing .offer { inset: auto 0.3rem 3.6rem auto; z-index: 1; width: min(17rem, 40vw); background: #0a0d20; }
+}
+
+/* Sideways is any window that's wider than a phone, or that's too low for three rows, which need
+   720px. Under 520px not even the shortest row fits, so that counts as upright. The bar shrinks in
+   three stages, and each adds to the one before. */
+@media (width > 640px), (width >= 520px) and (height <= 720px) {
+  /* The whole bar is 990px long, and no longer fits between its margins. */
+  @media (width <= 1040px) {
+    .drawing .bar button:not(.plain) { padding-inline: 0.4rem; }
+  }
+
+  /* Nor do the 860px that are left. After this it's 800px, and wraps to two rows if it has to. */
+  @media (width <= 900px) {
+    .drawing > footer { inset-inline: 0.3rem; }
+    .drawing .bar button:not([aria-label]) svg { display: none; }
+    .dyes { gap: 0.3rem; padding-inline: 0.2rem; }
+  }
+
+  /* There's no room to wrap, since two rows need a height of 510px, and a phone's width could take
+     three. So the colors go beside the paper, which leaves one row of 480px. */
+  @media (width <= 900px) and (height <= 510px), (width <= 640px) {
+    .drawing > footer { bottom: 0.2rem; }
+    .drawing .bar { padding: 0.15rem; }
+    .dyes { position: absolute; left: 0; bottom: 3.4rem; display: grid; grid-template-columns: repeat(3, auto); gap: 0.45rem; padding: 0.5rem; border-radius: 0.8rem; background: inherit; }
+    .drawing .hint { padding-left: 7rem; }
+    .drawing .offer { inset: auto 0.3rem 3.6rem auto; z-index: 1; width: min(17rem, 40vw); background: #0a0d20; }
+  }
 }
